@@ -1,0 +1,16 @@
+# Notes
+
+## Open questions
+- **Does "smallest" depend on the starting values?** Taken as no. The spec wants the same totals "from any starting values", so a quantity isn't dropped just because it starts at 0 and stays there.
+- **May a rule add a constant?** Taken as no, since that isn't linear. The error says how to get the same effect, with a quantity that stays at 1.
+- **Must every quantity have a starting value?** Taken as no: one that has none starts at 0.
+
+## Rules that must always hold
+1. The smaller model gives exactly my watched totals, at every step, from any starting values. Nothing is ever rounded.
+2. The starting values that it prints are mine, translated by the dictionary.
+3. No variable of the smaller model is a linear combination of the others.
+4. A quantity is called irrelevant only if it can never affect a watched total.
+5. No exact linear replacement has fewer variables.
+6. A mistake in my file is refused with its line, and never read as some other model.
+
+## Other rules
