@@ -1,0 +1,47 @@
+// Exact fractions of any size.
+import big { Integer }
+
+pub type Denominator = Integer where not it.negative and not it.is_zero()
+
+// A fraction, which needn't be in lowest terms until it's printed.
+pub data Fraction { numerator: Integer, denominator: Denominator }
+
+pub fn Fraction.whole(n: Int) -> Fraction {
+  Fraction { numerator: Integer.from_int(n), denominator: Integer.from_int(1) }
+}
+
+pub fn Fraction.neg(self) -> Fraction { Fraction { ..self, numerator: @numerator.neg() } }
+
+pub fn Fraction.abs(self) -> Fraction { Fraction { ..self, numerator: @numerator.abs() } }
+
+// Returns none if the divisor is zero.
+pub fn Fraction.div(self, divisor: Fraction) -> Fraction? {
+  if divisor.numerator.is_zero() { return none }
+
+  quotient = Fraction {
+    numerator: @numerator.mul(divisor.denominator),
+    denominator: @denominator.mul(divisor.numerator.abs()),
+  }
+
+  if divisor.numerator.negative { quotient.neg() } else { quotient }
+}
+
+pub Fraction is Shown {
+  fn text(self) -> Text {
+    common = gcd(@numerator, @denominator)
+    numerator = exact_quotient(@numerator, common)
+    if common == @denominator { return "{numerator}" }
+    "{numerator}/{exact_quotient(@denominator, common)}"
+  }
+}
+
+fn gcd(a: Integer, b: Denominator) -> Denominator { a.magnitude.gcd(b.magnitude).to_integer() }
+
+pub fn lcm(a: Denominator, b: Denominator) -> Denominator { a.mul(exact_quotient(b, gcd(a, b))) }
+
+// Divides a number by one of its factors.
+pub fn exact_quotient(multiple: Integer, factor: Denominator) -> Integer {
+  division = multiple.div_rem_truncated(factor) else panic("a denominator is never zero")
+  if not division.remainder.is_zero() { panic("the divisor isn't a factor") }
+  division.quotient
+}
