@@ -1,0 +1,28 @@
+import ./samples { ratio, row }
+
+fn term(variable: Size, coefficient: Fraction) -> Term { Term { variable, coefficient } }
+
+test "a variable's terms add up, and may cancel" {
+  sum = Combination.of_terms(3, [
+    term(2, ratio(1, 2)),
+    term(0, ratio(1, 4)),
+    term(2, ratio(1, 3)),
+    term(0, ratio(-2, 8)),
+  ])
+  expect sum.is_same_as(row([0, 0, 5], over: 6))
+  expect sum.terms().map(found => found.variable) == [2]
+}
+
+test "combinations are compared by value" {
+  expect row([1, -2], over: 2).is_same_as(row([2, -4], over: 4))
+  expect not row([1, -2], over: 2).is_same_as(row([1, -2]))
+  expect not row([1, -2]).is_same_as(row([1, 2]))
+  expect not row([1]).is_same_as(row([1, 0]))
+}
+
+test "substituting x/3 + y/3 and y/4 in a/2 - c gives x/6 - y/12" {
+  definitions = [row([1, 1], over: 3), row([9, 9], over: 7), row([0, 1], over: 4)]
+  expect row([1, 0, -2], over: 2).substitute(definitions, 2).is_same_as(row([2, -1], over: 12))
+}
+
+expect row([]).substitute([], 2) == row([0, 0])
