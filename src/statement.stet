@@ -1,0 +1,167 @@
+// Reads one line of a model's file.
+import big { Integer }
+import scan { Scanner }
+import system
+import unicode
+import ./fraction { Fraction }
+
+pub data NamedTerm { name: Text, coefficient: Fraction }
+
+pub type Statement =
+  | next(name: Text, terms: List<NamedTerm>)
+  | watch(name: Text, terms: List<NamedTerm>)
+  | start(name: Text, value: Fraction)
+
+const digits = ascii_set("0123456789")
+
+// Without a bound, a few characters could ask for a number that fills the memory. A number that's
+// written out in full can be of any size.
+const max_exponent = 9999
+
+// Returns none for a line that's blank, or only a comment.
+pub fn parse(line: Str) -> Statement? {
+  var input = scan.new(line, scan.Comments { line: "#" })
+  if input.skip_to_token() is none { return none }
+
+  keyword_at = input.offset()
+  statement: Statement = match input.eat_chars_while(is_name_char) {
+    "next" => {
+      name = read_name(edit input)
+      input.expect_token("=")
+      :next(name, read_sum(edit input))
+    }
+    "watch" => read_watch(edit input)
+    "start" => read_start(edit input)
+    else => fail input.error_at(keyword_at, "expected next, watch or start")
+  }
+
+  statement
+}
+
+// `watch x` is short for `watch x = x`.
+fn read_watch(edit input: Scanner) -> Statement {
+  name = read_name(edit input)
+  if input.skip_to_token() is none {
+    return :watch(name, [NamedTerm { name, coefficient: Fraction.whole(1) }])
+  }
+
+  input.expect_token("=")
+  :watch(name, read_sum(edit input))
+}
+
+fn read_start(edit input: Scanner) -> Statement {
+  name = read_name(edit input)
+  input.expect_token("=")
+  is_negative = read_minus(edit input)
+  size = read_fraction(edit input)
+  if input.skip_to_token() is not none { fail input.error("expected the end of the line") }
+
+  :start(name, if is_negative { size.neg() } else { size })
+}
+
+// Reads terms up to the end of the line.
+fn read_sum(edit input: Scanner) -> List<NamedTerm> {
+  var terms = List<NamedTerm>(), is_subtracted = false
+  loop {
+    // A term may have a sign of its own, since programs often write `a + -2 b`.
+    is_negative = read_minus(edit input) != is_subtracted
+    if read_term(edit input) is some(term) {
+      coefficient = if is_negative { term.coefficient.neg() } else { term.coefficient }
+      terms.push(NamedTerm { name: term.name, coefficient })
+    }
+
+    if input.skip_to_token() is none { return terms }
+    is_subtracted = input.eat("-")
+    if not is_subtracted and not input.eat("+") {
+      fail input.error("expected +, - or the end of the line")
+    }
+  }
+}
+
+// Reads a term such as `x`, `3/4 x`, `0.75 * x` or `3 x / 4`. Returns none for a plain 0.
+fn read_term(edit input: Scanner) -> NamedTerm? {
+  var factor = Fraction.whole(1)
+  if input.skip_to_token() is some('0'..='9' | '.') {
+    number_at = input.offset()
+    factor = read_fraction(edit input)
+    if input.skip_to_token() is none | some('+' | '-') {
+      if factor.numerator.is_zero() { return none }
+      fail input.error_at(
+        number_at,
+        "a constant isn't linear, so multiply it by a quantity that starts at 1 and stays there",
+      )
+    }
+
+    _ = input.eat("*")
+  }
+
+  name = read_name(edit input)
+  NamedTerm { name, coefficient: read_divisor(edit input, factor) }
+}
+
+// Reads a sign, if there is one, and returns true if it's a minus.
+fn read_minus(edit input: Scanner) -> Bool { not input.eat_token("+") and input.eat_token("-") }
+
+fn read_fraction(edit input: Scanner) -> Fraction {
+  dividend = read_decimal(edit input)
+  read_divisor(edit input, dividend)
+}
+
+// Divides by the next number, if a slash comes first.
+fn read_divisor(edit input: Scanner, dividend: Fraction) -> Fraction {
+  if not input.eat_token("/") { return dividend }
+
+  _ = input.skip_to_token()
+  divisor_at = input.offset()
+  dividend.div(read_decimal(edit input)) else fail input.error_at(divisor_at, "can't divide by 0")
+}
+
+// Reads a number such as `12`, `0.25` or `2.5e-3`, exactly.
+fn read_decimal(edit input: Scanner) -> Fraction {
+  _ = input.skip_to_token()
+  number_at = input.offset()
+  whole = input.eat_while(digits)
+  decimals = if input.eat(".") { input.eat_while(digits) } else { "" }
+  significand = Integer.parse_decimal("{whole}{decimals}", system.no_limit)
+    else fail input.error_at(number_at, "expected a number")
+  exponent = read_exponent(edit input) - decimals.size
+
+  // If `2x` were a term, `2e-3x` could be read in two ways.
+  if input.peek() is some(after) and is_name_char(after) {
+    fail input.error("expected a space or * after the number")
+  }
+
+  scale = Integer.from_int(10).pow(exponent.abs())
+  if exponent < 0 {
+    return Fraction { numerator: significand, denominator: scale }
+  }
+
+  Fraction { numerator: significand.mul(scale), denominator: Integer.from_int(1) }
+}
+
+// Returns 0, and reads nothing, unless an exponent comes next.
+fn read_exponent(edit input: Scanner) -> Int {
+  var ahead = input
+  if not ahead.eat("e") and not ahead.eat("E") { return 0 }
+  is_negative = not ahead.eat("+") and ahead.eat("-")
+  written = ahead.eat_while(digits)
+  if written.is_empty() { return 0 }
+
+  if written.to_int() is some(size) and size <= max_exponent {
+    input = ahead
+    return if is_negative { -size } else { size }
+  }
+
+  fail input.error("expected an exponent from -{max_exponent} to {max_exponent}")
+}
+
+fn read_name(edit input: Scanner) -> Text {
+  starts_with_digit = input.skip_to_token() is some('0'..='9')
+  name_at = input.offset()
+  name = input.eat_chars_while(is_name_char)
+  if starts_with_digit or name.is_empty() { fail input.error_at(name_at, "expected a name") }
+
+  name
+}
+
+fn is_name_char(char: Char) -> Bool { unicode.is_letter(char) or char is '0'..='9' | '_' }

@@ -1,0 +1,46 @@
+fn terms_of(sum: Str) -> Text {
+  some(:next(_, terms)) = parse("next x = {sum}") else panic("expected a rule")
+  terms.map(term => "{term.coefficient} {term.name}").join(", ")
+}
+
+fn mistake_in(line: Str) -> Text {
+  _ = parse(line) catch e { return "{e.column}: {e.message}" }
+  "accepted"
+}
+
+test "a coefficient can be written in several ways" {
+  term = each("3/4 y", "3 / 4 * y", "3*y/4", "0.75 y", ".75 y", "75e-2 y", "1.5/2 y", "3E+1 y/40")
+  expect terms_of(term) == "3/4 y"
+}
+
+test "signs, zeros and comments" {
+  expect terms_of("-a + 2 b - c/3 + -d - -e # - f") == "-1 a, 2 b, -1/3 c, -1 d, 1 e"
+  expect terms_of("0") == ""
+  expect terms_of("2 e - 3 α_1") == "2 e, -3 α_1"
+  expect parse(each("", " \t", "# next x = y")) is none
+}
+
+test "a long number keeps every digit" {
+  expect terms_of("0.{"3".repeat(6000)} a") == "{"3".repeat(6000)}/1{"0".repeat(6000)} a"
+}
+
+test "totals and starting values" {
+  expect parse("watch x # as it is") == parse("watch x = x")
+  expect parse("start x = -2.5") is some(:start("x", value)) and "{value}" == "-5/2"
+}
+
+test "a mistake is refused, with its column" {
+  expect mistake_in("x = y") == "1: expected next, watch or start"
+  expect mistake_in("next 2x = y") == "6: expected a name"
+  expect mistake_in("next x =") == "9: expected a name"
+  expect mistake_in("next x = y +") == "13: expected a name"
+  expect mistake_in("next x = 2 (y + z)") == "12: expected a name"
+  expect mistake_in("next x = 1 1/2 y") == "12: expected a name"
+  expect mistake_in("next x = y * z") == "12: expected +, - or the end of the line"
+  expect mistake_in("next x = y / z") == "14: expected a number"
+  expect mistake_in("next x = y / 0.0") == "14: can't divide by 0"
+  expect mistake_in("next x = y + 1").starts_with("14: a constant isn't linear")
+  expect mistake_in("next x = 2e-3y") == "14: expected a space or * after the number"
+  expect mistake_in("start x = 1e10000") == "12: expected an exponent from -9999 to 9999"
+  expect mistake_in("start x = 1,000") == "12: expected the end of the line"
+}
