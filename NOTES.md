@@ -14,3 +14,6 @@
 6. A mistake in my file is refused with its line, and never read as some other model.
 
 ## Other rules
+- Only the first mistake that's found is reported. A file that watches nothing is a mistake.
+- A name that appears twice in one sum has its coefficients added.
+- Totals have their own names, so a total may share one with a quantity. In a sum, a name always means the quantity.
