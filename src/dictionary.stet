@@ -1,0 +1,54 @@
+// What each variable of a smaller model stands for.
+import ./linear { Combination }
+
+// Each entry is a combination of the `width` original quantities. It has a *pivot*, a quantity that
+// no other entry mentions, and that keeps the entries independent.
+pub data Dictionary { width: Size, entries: List<Combination>, pivots: List<Size> }
+  where pivots.size == entries.size
+    and every pivot in pivots { pivot < width }
+    and every entry in entries { entry.numerators.size == width }
+    and every i, entry in entries {
+      every j, pivot in pivots { entry.mentions(pivot) == (i == j) }
+    }
+
+// Rewrites a combination of the original quantities as one of the entries. It reads the answer off
+// at the pivots, whose coefficients should be 1, and returns none unless that answer is exact.
+pub fn Dictionary.express(self, original: Combination) -> Combination? {
+  require original.numerators.size == @width
+
+  shorter = Combination {
+    numerators: @pivots.map(pivot => original.numerators[pivot]),
+    denominator: original.denominator,
+  }
+
+  if not shorter.substitute(@entries, @width).is_same_as(original) { return none }
+  shorter
+}
+
+// Returns the original quantities that no entry mentions.
+pub fn Dictionary.unmentioned(self) -> List<Size> {
+  var quantities = List<Size>()
+  for quantity in 0..@width {
+    if not @entries.any(entry => entry.mentions(quantity)) { quantities.push(quantity) }
+  }
+
+  quantities
+}
+
+// An entry that's just one quantity keeps its name. The others are z1, z2 and so on, without the
+// names that are taken.
+pub fn Dictionary.names(self, quantities: [Text], totals: [Text]) -> List<Text> {
+  var names = List<Text>(), number = 1
+  for entry in @entries {
+    if entry.terms() is [only] {
+      names.push(quantities[only.variable])
+      continue
+    }
+
+    while quantities.has("z{number}") or totals.has("z{number}") { number += 1 }
+    names.push("z{number}")
+    number += 1
+  }
+
+  names
+}
