@@ -1,0 +1,85 @@
+// Arithmetic modulo a prime that fits in a machine word. Every residue is below the prime.
+import big { Integer, Nat }
+
+// There's room above the prime for the sum of two residues.
+pub data Field { prime: u64 } where 2 <= prime < 1 << 62
+
+pub const largest = Field { prime: (1 << 62) - 57 }
+
+// Returns the field of the next prime down.
+pub fn Field.previous(self) -> Field {
+  var candidate = Field { prime: @prime - 1 }
+  while not candidate.is_prime() { candidate = Field { prime: candidate.prime - 1 } }
+  candidate
+}
+
+// With these bases, the Miller-Rabin test is exact for every number of 64 bits.
+const bases: List<u64> = [2, 3, 5, 7, 11, 13, 17, 19, 23, 29, 31, 37]
+
+fn Field.is_prime(self) -> Bool {
+  if bases.any(base => @prime % base == 0) { return bases.has(@prime) }
+  bases.all(base => @passes_miller_rabin(base))
+}
+
+fn Field.passes_miller_rabin(self, base: u64) -> Bool {
+  twos = (@prime - 1).trailing_zeros()
+  var power = @pow(base, (@prime - 1) >> twos)
+  if power == 1 { return true }
+
+  for _ in 0..twos {
+    if power == @prime - 1 { return true }
+    power = @mul(power, power)
+  }
+
+  false
+}
+
+pub fn Field.modulus(self) -> Integer { Nat.from_u64(@prime).to_integer() }
+
+pub fn Field.residue(self, number: Integer) -> u64 {
+  var remainder: u64 = 0
+  for limb in reverse number.magnitude.limbs { remainder = remainder.div_wide(limb, @prime).1 }
+  if number.negative { @sub(0, remainder) } else { remainder }
+}
+
+pub fn Field.sub(self, a: u64, b: u64) -> u64 {
+  if a >= b { a - b } else { a + @prime - b }
+}
+
+pub fn Field.mul(self, a: u64, b: u64) -> u64 { a.mul_high(b).div_wide(a *% b, @prime).1 }
+
+// This is Fermat's little theorem.
+pub fn Field.inverse(self, a: u64) -> u64 {
+  require a != 0
+
+  @pow(a, @prime - 2)
+}
+
+fn Field.pow(self, base: u64, exponent: u64) -> u64 {
+  var power: u64 = 1
+  for bit in reverse 0..exponent.bit_width() {
+    power = @mul(power, power)
+    if ((exponent >> bit) & 1) == 1 { power = @mul(power, base) }
+  }
+
+  power
+}
+
+// Adds `factor` times each addend to its sum. Elimination spends its time here, so this uses
+// Shoup's method, which divides once for the whole row.
+pub fn Field.add_multiple(self, edit sums: [u64], factor: u64, addends: [u64]) {
+  require sums.size == addends.size
+
+  if factor == 0 { return }
+  prime = @prime
+  ratio = factor.div_wide(0, prime).0
+  for i, addend in addends {
+    // The estimated quotient is at most 1 too small, so the low words give the whole difference.
+    product = reduce_once(factor *% addend -% ratio.mul_high(addend) *% prime, prime)
+    sums[i] = reduce_once(sums[i] + product, prime)
+  }
+}
+
+// Reduces a number that's below twice the prime, without a branch. If it's already below the
+// prime, the difference wraps around to something larger.
+fn reduce_once(number: u64, prime: u64) -> u64 { min(number, number -% prime) }
