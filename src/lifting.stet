@@ -1,0 +1,80 @@
+// Recovers a basis's fractions from its residues modulo several primes.
+import big { Integer }
+import ./dictionary { Dictionary }
+import ./elimination { Basis }
+import ./field { Field }
+import ./fraction { Fraction }
+import ./linear { Combination, Term }
+
+// A basis modulo the product of the primes that have agreed on its pivots.
+pub type Lifting { width: Size, pivots: List<Size>, modulus: Integer, rows: List<List<Integer>> }
+
+pub fn Lifting.new(width: Size, pivots: [Size]) -> Lifting {
+  rows = List.filled(pivots.size, List.filled(width, Integer.from_int(0)))
+  Lifting { width, pivots, modulus: Integer.from_int(1), rows }
+}
+
+// Takes in the basis for one more prime, by the Chinese remainder theorem.
+pub fn Lifting.add(edit self, basis: Basis, field: Field) {
+  if is_better(basis.pivots, @pivots) { self = Lifting.new(@width, basis.pivots) }
+  if basis.pivots != @pivots { return }
+
+  scale = field.inverse(field.residue(@modulus))
+  for i, residues in basis.rows {
+    for j, residue in residues {
+      edit known = @rows[i][j]
+      steps = field.mul(field.sub(residue, field.residue(known)), scale)
+      if steps != 0 { known = known.add(@modulus.mul_int(Int(steps))) }
+    }
+  }
+
+  @modulus = @modulus.mul(field.modulus())
+}
+
+// A prime is unlucky if it divides a number that isn't 0, and so hides it. That can lose a row or
+// move a pivot later, but never the opposite.
+fn is_better(pivots: [Size], other: [Size]) -> Bool {
+  if pivots.size == other.size { pivots < other } else { pivots.size > other.size }
+}
+
+// Returns small fractions that have these residues, if there are any. They're the true ones once
+// the modulus is large enough, and may be wrong until then.
+pub fn Lifting.guess(self) -> Dictionary? {
+  bound = @modulus.magnitude.shr(1).sqrt().to_integer()
+  var entries = List<Combination>()
+  for row in @rows { entries.push(try guess_row(row, @modulus, bound)) }
+
+  Dictionary { width: @width, entries, pivots: @pivots }
+}
+
+// A row's fractions mostly share a denominator. So each is multiplied by the denominator so far,
+// which leaves Euclid's algorithm little to do.
+fn guess_row(residues: [Integer], modulus: Integer, bound: Integer) -> Combination? {
+  var terms = List<Term>(), denominator = Integer.from_int(1)
+  for variable, residue in residues {
+    if residue.is_zero() { continue }
+    scaled = guess_fraction(residue.mul(denominator), modulus, bound)
+    denominator = denominator.mul(scaled.denominator)
+    if denominator.compare(bound) > 0 { return none }
+    coefficient = Fraction { numerator: scaled.numerator, denominator }
+    terms.push(Term { variable, coefficient })
+  }
+
+  Combination.of_terms(residues.size, terms)
+}
+
+// Runs Euclid's algorithm until the remainder is within the bound. All along, a remainder is its
+// factor times the residue, modulo the modulus.
+fn guess_fraction(residue: Integer, modulus: Integer, bound: Integer) -> Fraction {
+  var last_remainder = residue, last_factor = Integer.from_int(1)
+  var remainder = modulus, factor = Integer.from_int(0)
+  while remainder.compare(bound) > 0 {
+    division = last_remainder.div_rem_floor(remainder) else panic("the bound is negative")
+    next_factor = last_factor.sub(division.quotient.mul(factor))
+    last_remainder = replace(edit remainder, division.remainder)
+    last_factor = replace(edit factor, next_factor)
+  }
+
+  size = Fraction { numerator: remainder, denominator: factor.abs() }
+  if factor.negative { size.neg() } else { size }
+}

@@ -1,0 +1,21 @@
+import ./samples { row }
+
+test "every small fraction is recovered from its residue" {
+  small = Field { prime: 211 }
+  (numerator, denominator) = (each(-10..=10), each(1..=10))
+  residue = small.mul(u64(numerator.floor_mod(211)), small.inverse(u64(denominator)))
+  var lifted = Lifting.new(2, [])
+  lifted.add(Basis { pivots: [0], rows: [[1, residue]] }, small)
+  expect lifted.guess() is some(found)
+    and found.entries[0].is_same_as(row([denominator, numerator], over: denominator))
+}
+
+test "primes are combined, and unlucky ones are left out wherever they come" {
+  var lifted = Lifting.new(2, [])
+  lifted.add(Basis { pivots: [1], rows: [[0, 1]] }, Field { prime: 97 })
+  lifted.add(Basis { pivots: [0], rows: [[1, 101 - 60]] }, Field { prime: 101 })
+  lifted.add(Basis {}, Field { prime: 103 })
+  lifted.add(Basis { pivots: [1], rows: [[0, 1]] }, Field { prime: 107 })
+  lifted.add(Basis { pivots: [0], rows: [[1, 109 - 60]] }, Field { prime: 109 })
+  expect lifted.guess() is some(found) and found.entries == [row([1, -60])]
+}

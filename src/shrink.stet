@@ -1,0 +1,26 @@
+// Finds the smallest exact replacement for a model.
+import ./elimination
+import ./field
+import ./lifting { Lifting }
+import ./model { Model }
+import ./reduction { Reduction }
+
+// Adds primes until the dictionary that they suggest turns out to be exact.
+//
+// That one is also the smallest. Combinations that are independent modulo a prime are independent
+// as fractions too, so no prime can suggest more variables than the totals really need.
+pub fn shrink(original: Model) -> Reduction {
+  var lifted = Lifting.new(original.size(), []), current = field.largest, primes_used = 0
+  loop {
+    // A guess costs more as the numbers grow, so guesses get further apart.
+    batch = 1 + primes_used / 4
+    for _ in 0..batch {
+      if elimination.follow_totals(original, current) is some(basis) { lifted.add(basis, current) }
+      current = current.previous()
+    }
+
+    primes_used += batch
+    dictionary = lifted.guess() else continue
+    if Reduction.of(original, dictionary) is some(reduction) { return reduction }
+  }
+}
