@@ -1,0 +1,73 @@
+// These tests run the real main on a simulated machine.
+import server/scenarios { CommandResult, run_command, write_file }
+
+const lakes: [u8] = embed "../examples/lakes.txt"
+
+const smaller_lakes = """
+  # Reduced from 6 quantities to 2 variables.
+
+  # Dictionary
+  #   z1 = east_field + 1/2 west_field
+  #   z2 = upper + middle + lower
+
+  # Rules
+  next z1 = 3/4 z1
+  next z2 = 1/4 z1 + 9/10 z2
+
+  # Watched totals
+  watch in_water = z2
+
+  # Starting values
+  start z1 = 105/2
+  start z2 = 7/3
+
+  # Irrelevant, since they can never affect a watched total
+  #   sediment
+
+  """
+
+fn with_tool(scene: fn()) { scenarios.run(main, autostart: false, scene) }
+
+test "the README's example" with scenarios {
+  with_tool(() => {
+    write_file("lakes.txt", lakes)
+    expect run_command("lakes.txt") == CommandResult { stdout: smaller_lakes }
+  })
+}
+
+test "the output is a model, which can't be shrunk again" with scenarios {
+  with_tool(() => {
+    again = run_command("-", input: smaller_lakes).stdout
+    expect again.starts_with("# Already as small as it can be, with 2 quantities.\n")
+    expect again.contains("next z2 = 1/4 z1 + 9/10 z2\n")
+    expect again.ends_with("# No quantity is irrelevant.\n")
+  })
+}
+
+test "a total that's always 0 leaves no variables" with scenarios {
+  with_tool(() => {
+    expect run_command("-", input: "next a = a\nwatch t = a - a").stdout == """
+      # Reduced from 1 quantity to 0 variables.
+
+      # Watched totals
+      watch t = 0
+
+      # Irrelevant, since they can never affect a watched total
+      #   a
+
+      """
+  })
+}
+
+test "failures have a message and an exit code, and print no model" with scenarios {
+  with_tool(() => {
+    expect run_command("-", input: "next a = a\nwatch b")
+      == CommandResult { exit_code: 1, stderr: "shrink: line 2: b has no rule (next b = ...)\n" }
+    write_file("binary", [u8(0xff)])
+    expect run_command("binary")
+      == CommandResult { exit_code: 1, stderr: "shrink: the model isn't UTF-8 text\n" }
+    expect run_command("x")
+      == CommandResult { exit_code: 2, stderr: "shrink: \"x\": no such file or folder\n" }
+    expect run_command("").exit_code == 2
+  })
+}
