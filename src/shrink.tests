@@ -1,3 +1,4 @@
+import big { Integer }
 import ./reading { read_model }
 
 // The dictionary's coefficients, with a semicolon between entries.
@@ -40,4 +41,70 @@ test "a prime that divides a coefficient or a denominator doesn't change it" {
 test "a total that's always 0 needs no variables" {
   expect entries_for(["next a = a", "watch t = 0"]) == ""
   expect entries_for(["watch t = 0"]) == ""
+}
+
+// A plain version follows, which shares no code with the program. With few quantities and small
+// coefficients, terms often cancel.
+const quantity_count = 5
+
+type Quantity = Int where 0 <= it < quantity_count
+type Sixths = Int where -3 <= it <= 3
+data Flow { into: Quantity, source: Quantity, sixths: Sixths }
+
+fn sum_text(flows: [Flow], into: Int) -> Text {
+  terms = flows.filter(flow => flow.into == into).map(flow => " + {flow.sixths}/6 x{flow.source}")
+  "0{terms.join("")}"
+}
+
+// Each total's coefficients at each step, times a power of 6. By the Cayley-Hamilton theorem, later
+// steps add nothing.
+fn future_totals(rules: [Flow], totals: [Flow]) -> List<List<Integer>> {
+  var rows = List<List<Integer>>()
+  for total in 0..quantity_count {
+    var row = List.filled(quantity_count, 0)
+    for flow in totals {
+      if flow.into == total { row[flow.source] += flow.sixths }
+    }
+
+    for _ in 0..quantity_count {
+      rows.push(row.map(n => Integer.from_int(n)))
+      var next = List.filled(quantity_count, 0)
+      for flow in rules { next[flow.source] += row[flow.into] * flow.sixths }
+      row = next
+    }
+  }
+
+  rows
+}
+
+fn plain_rank(take rows: List<List<Integer>>) -> Int {
+  var rank = 0
+  for column in 0..quantity_count {
+    found = rows.find_where(row => not row[column].is_zero()) else continue
+    pivot = rows.remove(found)
+    rows = rows.map(row => {
+      List.filled_by(quantity_count, i => row[i].mul(pivot[column]).sub(pivot[i].mul(row[column])))
+    })
+
+    rank += 1
+  }
+
+  rank
+}
+
+test "the size and the irrelevant quantities match a plain version" (
+  rules: [Flow],
+  totals: [Flow],
+) {
+  var text = ""
+  for i in 0..quantity_count {
+    text += "next x{i} = {sum_text(rules, i)}\nwatch t{i} = {sum_text(totals, i)}\n"
+  }
+
+  reduction = shrink(read_model(text))
+  future = future_totals(rules, totals)
+  expect reduction.smaller.size() == plain_rank(future)
+  for i in 0..quantity_count {
+    expect reduction.irrelevant.has(i) == future.all(row => row[i].is_zero())
+  }
 }
