@@ -41,6 +41,8 @@ pub fn lcm(a: Denominator, b: Denominator) -> Denominator { a.mul(exact_quotient
 
 // Divides a number by one of its factors.
 pub fn exact_quotient(multiple: Integer, factor: Denominator) -> Integer {
+  claim result.value() * factor.value() == multiple.value()
+
   division = multiple.div_rem_truncated(factor) else panic("a denominator is never zero")
   if not division.remainder.is_zero() { panic("the divisor isn't a factor") }
   division.quotient

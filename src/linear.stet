@@ -2,11 +2,43 @@
 import big { Integer }
 import ./fraction { Denominator, Fraction, exact_quotient, lcm }
 
+part proofs/linear
+
 // The sum of `numerators[i] / denominator` times variable i. With one denominator for all the
 // coefficients, the inner loops need only whole numbers.
 pub data Combination { numerators: List<Integer>, denominator: Denominator }
 
 pub data Term { variable: Size, coefficient: Fraction }
+
+// For claims, a value for each variable. Proofs have no fractions, so these are whole numbers of
+// any size, in a unit that all of a claim's states share. That leaves nothing out, since any
+// fractions are whole in the unit of their common denominator.
+pub spec data State { values: List<Int> }
+
+pub spec fn State.at(self, variable: Int) -> Int { @values.get(variable) else 0 }
+
+// The sum of the first `count` numerators, each times its variable's value.
+pub spec fn weighted_sum(numerators: [Integer], state: State, count: Int) -> Int {
+  if count <= 0 or count > numerators.size { return 0 }
+  weighted_sum(numerators, state, count - 1) + numerators[count - 1].value() * state.at(count - 1)
+}
+
+// The combination's value in a state is this over its denominator.
+pub spec fn Combination.numerator_in(self, state: State) -> Int {
+  weighted_sum(@numerators, state, @numerators.size)
+}
+
+// The value of `a` in one state is exactly that of `b` in another.
+pub spec fn same_value(a: Combination, a_state: State, b: Combination, b_state: State) -> Bool {
+  a.numerator_in(a_state) * b.denominator.value() == b.numerator_in(b_state) * a.denominator.value()
+}
+
+// Each variable of `output` is the value of its sum in `input`.
+pub spec fn maps(sums: [Combination], input: State, output: State) -> Bool {
+  every i, sum in sums {
+    sum.numerator_in(input) == sum.denominator.value() * output.at(i)
+  }
+}
 
 // Adds up terms in `width` variables. A variable may have several terms, or none.
 pub fn Combination.of_terms(width: Size, terms: [Term]) -> Combination {
@@ -57,6 +89,10 @@ pub fn Combination.is_same_as(self, other: Combination) -> Bool {
 pub fn Combination.substitute(self, definitions: [Combination], width: Size) -> Combination {
   require @numerators.size == definitions.size
   require every definition in definitions { definition.numerators.size == width }
+  claim result.numerators.size == width
+  claim every input: State, output: State {
+    if maps(definitions, input, output) { same_value(result, input, self, output) }
+  }
 
   var common: Denominator = Integer.from_int(1)
   for variable, definition in definitions {
@@ -65,9 +101,26 @@ pub fn Combination.substitute(self, definitions: [Combination], width: Size) -> 
 
   var numerators = List.filled(width, Integer.from_int(0))
   for variable, definition in definitions {
-    if not @mentions(variable) { continue }
+    invariant numerators.size == width
+    invariant is_substituted(numerators, @numerators, definitions, common.value(), variable)
+
+    if not @mentions(variable) {
+      proof skip_variable(numerators, @numerators, definitions, common.value(), variable)
+      continue
+    }
+
+    spec before = numerators
     scale = exact_quotient(common, definition.denominator)
     add_multiple(edit numerators, @numerators[variable].mul(scale), definition.numerators)
+    proof add_variable(
+      before,
+      numerators,
+      @numerators,
+      definitions,
+      common.value(),
+      scale.value(),
+      variable,
+    )
   }
 
   Combination { numerators, denominator: @denominator.mul(common) }
@@ -75,8 +128,15 @@ pub fn Combination.substitute(self, definitions: [Combination], width: Size) -> 
 
 fn add_multiple(edit sums: [Integer], factor: Integer, addends: [Integer]) {
   require sums.size == addends.size
+  claim is_multiple_added(old sums, sums, factor.value(), addends)
 
   for i, addend in addends {
+    invariant every j in 0..i {
+      sums[j].value() == (old sums)[j].value() + factor.value() * addends[j].value()
+    }
+
+    invariant every j in i..sums.size { sums[j] == (old sums)[j] }
+
     if not addend.is_zero() { sums[i] = sums[i].add(factor.mul(addend)) }
   }
 }
