@@ -1,5 +1,5 @@
 // What each variable of a smaller model stands for.
-import ./linear { Combination }
+import ./linear { Combination, State, maps, same_value }
 
 // Each entry is a combination of the `width` original quantities. It has a *pivot*, a quantity that
 // no other entry mentions, and that keeps the entries independent.
@@ -11,17 +11,33 @@ pub data Dictionary { width: Size, entries: List<Combination>, pivots: List<Size
       every j, pivot in pivots { entry.mentions(pivot) == (i == j) }
     }
 
+// `shorter` has the value of `original` in every state, once the state is translated.
+pub spec fn Dictionary.translates(self, original: Combination, shorter: Combination) -> Bool {
+  every state: State, small: State {
+    if maps(@entries, state, small) { same_value(original, state, shorter, small) }
+  }
+}
+
 // Rewrites a combination of the original quantities as one of the entries. It reads the answer off
 // at the pivots, whose coefficients should be 1, and returns none unless that answer is exact.
 pub fn Dictionary.express(self, original: Combination) -> Combination? {
   require original.numerators.size == @width
+  claim if result is some(found) { @translates(original, found) }
 
   shorter = Combination {
     numerators: @pivots.map(pivot => original.numerators[pivot]),
     denominator: original.denominator,
   }
 
-  if not shorter.substitute(@entries, @width).is_same_as(original) { return none }
+  expanded = shorter.substitute(@entries, @width)
+  if not original.is_same_as(expanded) { return none }
+
+  prove every state: State, small: State {
+    if maps(@entries, state, small) { same_value(original, state, shorter, small) }
+  } by {
+    linear.same_value_chains(original, state, expanded, state, shorter, small)
+  }
+
   shorter
 }
 

@@ -80,6 +80,11 @@ pub fn Combination.terms(self) -> List<Term> {
 
 // Compares the coefficients by value, where `==` would tell 1/2 from 2/4.
 pub fn Combination.is_same_as(self, other: Combination) -> Bool {
+  claim if result {
+    every state: State { same_value(self, state, other, state) }
+  }
+
+  proof same_coefficients(self, other)
   @numerators.size == other.numerators.size and every i in 0..@numerators.size {
     @numerators[i].mul(other.denominator) == other.numerators[i].mul(@denominator)
   }

@@ -1,5 +1,5 @@
 // A linear simulation. The original and its smaller replacement are both of this type.
-import ./linear { Combination }
+import ./linear { Combination, State, maps, same_value }
 
 pub data Model {
   names: List<Text>,
@@ -17,3 +17,24 @@ pub data Model {
 
 // The number of variables.
 pub fn Model.size(self) -> Size { @names.size }
+
+// For claims, the state at each of any number of steps.
+pub spec data Run { states: List<State> }
+
+// The run has a first state, which can be anything, and the rules give each later one.
+pub spec fn Model.produces(self, run: Run) -> Bool {
+  run.states.size > 0
+    and every step in 1..run.states.size { maps(@rules, run.states[step - 1], run.states[step]) }
+}
+
+pub spec fn same_totals(a: Model, a_state: State, b: Model, b_state: State) -> Bool {
+  a.total_names == b.total_names
+    and every i, total in a.totals { same_value(total, a_state, b.totals[i], b_state) }
+}
+
+// The totals are the same at every step that both runs reach.
+pub spec fn same_totals_throughout(a: Model, a_run: Run, b: Model, b_run: Run) -> Bool {
+  every step in 0..min(a_run.states.size, b_run.states.size) {
+    same_totals(a, a_run.states[step], b, b_run.states[step])
+  }
+}

@@ -1,14 +1,39 @@
 // Builds a smaller model from a proposed dictionary, and decides whether it's exact.
 import ./dictionary { Dictionary }
-import ./linear { Combination }
-import ./model { Model }
+import ./linear { Combination, State, maps, same_value }
+import ./model { Model, Run, same_totals, same_totals_throughout }
+
+part proofs/reduction
 
 pub data Reduction { smaller: Model, dictionary: Dictionary, irrelevant: List<Size> }
+
+// From any starting values and their translation, both models give the same totals at every step.
+pub spec fn Reduction.keeps_totals(self, original: Model) -> Bool {
+  every run: Run, small_run: Run {
+    if original.produces(run)
+        and @smaller.produces(small_run)
+        and maps(@dictionary.entries, run.states[0], small_run.states[0]) {
+      same_totals_throughout(original, run, @smaller, small_run)
+    }
+  }
+}
+
+// The smaller model's starting values are the original's, translated by the dictionary. The only
+// variable of `one` is the number 1, in the unit of the other states.
+pub spec fn Reduction.translates_start(self, original: Model) -> Bool {
+  every one: State, first: State, small_first: State {
+    if maps(original.start, one, first) and maps(@smaller.start, one, small_first) {
+      maps(@dictionary.entries, first, small_first)
+    }
+  }
+}
 
 // Returns none unless the dictionary's entries are enough to work out both the watched totals and
 // their own next values.
 pub fn Reduction.of(original: Model, take dictionary: Dictionary) -> Reduction? {
   require dictionary.width == original.size()
+  claim if result is some(found) { found.keeps_totals(original) }
+  claim if result is some(found) { found.translates_start(original) }
 
   totals = try express_all(dictionary, original.totals)
   next_values = substitute_all(dictionary.entries, original.rules, original.size())
@@ -21,7 +46,14 @@ pub fn Reduction.of(original: Model, take dictionary: Dictionary) -> Reduction? 
     totals,
   }
 
-  Reduction { smaller, irrelevant: dictionary.unmentioned(), dictionary }
+  reduction = Reduction { smaller, irrelevant: dictionary.unmentioned(), dictionary }
+  proof {
+    rules_stay_in_step(original, reduction, next_values)
+    totals_are_kept(original, reduction)
+    start_is_translated(original, reduction)
+  }
+
+  reduction
 }
 
 fn substitute_all(
@@ -29,13 +61,27 @@ fn substitute_all(
   definitions: [Combination],
   width: Size,
 ) -> List<Combination> {
+  claim are_substituted(sums, definitions, result)
+
   var substituted = List<Combination>()
-  for sum in sums { substituted.push(sum.substitute(definitions, width)) }
+  for done, sum in sums {
+    invariant are_substituted(sums[..done], definitions, substituted)
+
+    substituted.push(sum.substitute(definitions, width))
+  }
+
   substituted
 }
 
 fn express_all(dictionary: Dictionary, originals: [Combination]) -> List<Combination>? {
+  claim if result is some(all) { are_translated(dictionary, originals, all) }
+
   var expressed = List<Combination>()
-  for original in originals { expressed.push(try dictionary.express(original)) }
+  for done, original in originals {
+    invariant are_translated(dictionary, originals[..done], expressed)
+
+    expressed.push(try dictionary.express(original))
+  }
+
   expressed
 }

@@ -10,6 +10,12 @@ import ./reduction { Reduction }
 // That one is also the smallest. Combinations that are independent modulo a prime are independent
 // as fractions too, so no prime can suggest more variables than the totals really need.
 pub fn shrink(original: Model) -> Reduction {
+  // The smaller model gives exactly the same totals at every step, from any starting values.
+  claim result.keeps_totals(original)
+
+  // Its starting values are the original's, translated by the dictionary.
+  claim result.translates_start(original)
+
   var lifted = Lifting.new(original.size(), []), current = field.largest, primes_used = 0
   loop {
     // A guess costs more as the numbers grow, so guesses get further apart.

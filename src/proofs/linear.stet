@@ -98,3 +98,77 @@ proof fn add_variable(
       == common * (outer[variable].value() * output.at(variable))
   }
 }
+
+spec fn are_proportional(a: Combination, b: Combination) -> Bool {
+  a.numerators.size == b.numerators.size and every i in 0..a.numerators.size {
+    a.numerators[i].value() * b.denominator.value()
+      == b.numerators[i].value() * a.denominator.value()
+  }
+}
+
+proof fn sums_are_proportional(a: Combination, b: Combination, state: State, count: Int) {
+  require are_proportional(a, b)
+  claim weighted_sum(a.numerators, state, count) * b.denominator.value()
+    == weighted_sum(b.numerators, state, count) * a.denominator.value()
+
+  if count > 0 { sums_are_proportional(a, b, state, count - 1) }
+}
+
+proof fn same_coefficients(a: Combination, b: Combination) {
+  claim every state: State {
+    if are_proportional(a, b) { same_value(a, state, b, state) }
+  } by {
+    sums_are_proportional(a, b, state, a.numerators.size)
+  }
+}
+
+proof fn fractions_chain(a: Int, a_over: Int, b: Int, b_over: Int, c: Int, c_over: Int) {
+  require b_over != 0, a * b_over == b * a_over, b * c_over == c * b_over
+  claim a * c_over == c * a_over
+
+  prove a * b_over * c_over == b * a_over * c_over
+  prove b * c_over * a_over == c * b_over * a_over
+  prove (a * c_over - c * a_over) * b_over == 0
+}
+
+pub proof fn same_value_chains(
+  a: Combination,
+  a_state: State,
+  b: Combination,
+  b_state: State,
+  c: Combination,
+  c_state: State,
+) {
+  require same_value(a, a_state, b, b_state), same_value(b, b_state, c, c_state)
+  claim same_value(a, a_state, c, c_state)
+
+  fractions_chain(
+    a.numerator_in(a_state),
+    a.denominator.value(),
+    b.numerator_in(b_state),
+    b.denominator.value(),
+    c.numerator_in(c_state),
+    c.denominator.value(),
+  )
+}
+
+pub proof fn same_whole_value(
+  a: Combination,
+  a_state: State,
+  b: Combination,
+  b_state: State,
+  value: Int,
+) {
+  require same_value(a, a_state, b, b_state),
+    b.numerator_in(b_state) == b.denominator.value() * value
+  claim a.numerator_in(a_state) == a.denominator.value() * value
+
+  fractions_chain(
+    a.numerator_in(a_state),
+    a.denominator.value(),
+    b.numerator_in(b_state),
+    b.denominator.value(),
+    value,
+    1,
+  )
+}

@@ -1,0 +1,121 @@
+// Why a reduction that's exact for one step is exact at every step.
+part of reduction
+
+spec fn are_substituted(
+  sums: [Combination],
+  definitions: [Combination],
+  results: [Combination],
+) -> Bool {
+  results.size == sums.size and every i in 0..sums.size {
+    every input: State, output: State {
+      if maps(definitions, input, output) { same_value(results[i], input, sums[i], output) }
+    }
+  }
+}
+
+spec fn are_translated(
+  dictionary: Dictionary,
+  originals: [Combination],
+  results: [Combination],
+) -> Bool {
+  results.size == originals.size
+    and every i in 0..originals.size { dictionary.translates(originals[i], results[i]) }
+}
+
+// If the dictionary holds before a step of both models, it holds after it.
+spec fn Reduction.stays_in_step(self, original: Model) -> Bool {
+  every state: State, next: State, small: State, small_next: State {
+    if maps(@dictionary.entries, state, small)
+        and maps(original.rules, state, next)
+        and maps(@smaller.rules, small, small_next) {
+      maps(@dictionary.entries, next, small_next)
+    }
+  }
+}
+
+proof fn rules_stay_in_step(original: Model, reduction: Reduction, next_values: [Combination]) {
+  spec entries = reduction.dictionary.entries
+  spec rules = reduction.smaller.rules
+
+  require are_substituted(entries, original.rules, next_values)
+  require are_translated(reduction.dictionary, next_values, rules)
+
+  claim reduction.stays_in_step(original)
+
+  prove every state: State, next: State, small: State, small_next: State {
+    if maps(entries, state, small)
+        and maps(original.rules, state, next)
+        and maps(rules, small, small_next) {
+      maps(entries, next, small_next)
+    }
+  } by {
+    prove every i, entry in entries {
+      entry.numerator_in(next) == entry.denominator.value() * small_next.at(i)
+    } by {
+      linear.same_whole_value(next_values[i], state, rules[i], small, small_next.at(i))
+      linear.same_whole_value(entry, next, next_values[i], state, small_next.at(i))
+    }
+  }
+}
+
+proof fn dictionary_holds_at(
+  original: Model,
+  reduction: Reduction,
+  run: Run,
+  small_run: Run,
+  step: Int,
+) {
+  require reduction.stays_in_step(original)
+  require original.produces(run), reduction.smaller.produces(small_run)
+  require maps(reduction.dictionary.entries, run.states[0], small_run.states[0])
+  require 0 <= step < min(run.states.size, small_run.states.size)
+  claim maps(reduction.dictionary.entries, run.states[step], small_run.states[step])
+
+  if step > 0 {
+    dictionary_holds_at(original, reduction, run, small_run, step - 1)
+  }
+}
+
+proof fn totals_are_kept(original: Model, reduction: Reduction) {
+  spec smaller = reduction.smaller
+
+  require reduction.stays_in_step(original), smaller.total_names == original.total_names
+  require are_translated(reduction.dictionary, original.totals, smaller.totals)
+
+  claim reduction.keeps_totals(original)
+
+  prove every run: Run, small_run: Run {
+    if original.produces(run)
+        and smaller.produces(small_run)
+        and maps(reduction.dictionary.entries, run.states[0], small_run.states[0]) {
+      same_totals_throughout(original, run, smaller, small_run)
+    }
+  } by {
+    prove every step in 0..min(run.states.size, small_run.states.size) {
+      same_totals(original, run.states[step], smaller, small_run.states[step])
+    } by {
+      dictionary_holds_at(original, reduction, run, small_run, step)
+    }
+  }
+}
+
+proof fn start_is_translated(original: Model, reduction: Reduction) {
+  spec entries = reduction.dictionary.entries
+  spec start = reduction.smaller.start
+
+  require are_substituted(entries, original.start, start)
+
+  claim reduction.translates_start(original)
+
+  prove every one: State, first: State, small_first: State {
+    if maps(original.start, one, first) and maps(start, one, small_first) {
+      maps(entries, first, small_first)
+    }
+  } by {
+    prove every i, entry in entries {
+      entry.numerator_in(first) == entry.denominator.value() * small_first.at(i)
+    } by {
+      linear.same_whole_value(entry, first, start[i], one, small_first.at(i))
+    }
+  }
+}
