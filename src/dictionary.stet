@@ -1,6 +1,8 @@
 // What each variable of a smaller model stands for.
 import ./linear { Combination, State, maps, same_value }
 
+part proofs/dictionary
+
 // Each entry is a combination of the `width` original quantities. It has a *pivot*, a quantity that
 // no other entry mentions, and that keeps the entries independent.
 pub data Dictionary { width: Size, entries: List<Combination>, pivots: List<Size> }
@@ -16,6 +18,18 @@ pub spec fn Dictionary.translates(self, original: Combination, shorter: Combinat
   every state: State, small: State {
     if maps(@entries, state, small) { same_value(original, state, shorter, small) }
   }
+}
+
+// Each variable can be nonzero while all the others are 0, which no combination of them could be.
+pub spec fn Dictionary.is_independent(self) -> Bool {
+  every variable in 0..@entries.size {
+    any state: State, small: State { @isolates(variable, state, small) }
+  }
+}
+
+spec fn Dictionary.isolates(self, variable: Int, state: State, small: State) -> Bool {
+  maps(@entries, state, small)
+    and every other in 0..@entries.size { (small.at(other) != 0) == (other == variable) }
 }
 
 // Rewrites a combination of the original quantities as one of the entries. It reads the answer off
@@ -43,6 +57,10 @@ pub fn Dictionary.express(self, original: Combination) -> Combination? {
 
 // Returns the original quantities that no entry mentions.
 pub fn Dictionary.unmentioned(self) -> List<Size> {
+  claim every quantity in result {
+    quantity < @width and every entry in @entries { not entry.mentions(quantity) }
+  }
+
   var quantities = List<Size>()
   for quantity in 0..@width {
     if not @entries.any(entry => entry.mentions(quantity)) { quantities.push(quantity) }

@@ -28,12 +28,34 @@ pub spec fn Reduction.translates_start(self, original: Model) -> Bool {
   }
 }
 
+// Changing the irrelevant quantities, in any state and by any amounts, changes no total then or
+// later.
+pub spec fn Reduction.ignores_safely(self, original: Model) -> Bool {
+  every run: Run, other: Run {
+    if original.produces(run)
+        and original.produces(other)
+        and @only_irrelevant_differ(run.states[0], other.states[0]) {
+      same_totals_throughout(original, run, original, other)
+    }
+  }
+}
+
+spec fn Reduction.only_irrelevant_differ(self, a: State, b: State) -> Bool {
+  every quantity in 0..@dictionary.width {
+    @irrelevant.has(quantity) or a.at(quantity) == b.at(quantity)
+  }
+}
+
 // Returns none unless the dictionary's entries are enough to work out both the watched totals and
 // their own next values.
 pub fn Reduction.of(original: Model, take dictionary: Dictionary) -> Reduction? {
   require dictionary.width == original.size()
   claim if result is some(found) { found.keeps_totals(original) }
   claim if result is some(found) { found.translates_start(original) }
+  claim if result is some(found) { found.ignores_safely(original) }
+  claim if result is some(found) {
+    found.smaller.size() == found.dictionary.entries.size and found.dictionary.is_independent()
+  }
 
   totals = try express_all(dictionary, original.totals)
   next_values = substitute_all(dictionary.entries, original.rules, original.size())
@@ -51,6 +73,8 @@ pub fn Reduction.of(original: Model, take dictionary: Dictionary) -> Reduction? 
     rules_stay_in_step(original, reduction, next_values)
     totals_are_kept(original, reduction)
     start_is_translated(original, reduction)
+    irrelevant_have_no_effect(original, reduction)
+    reduction.dictionary.pivots_give_independence()
   }
 
   reduction

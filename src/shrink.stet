@@ -16,6 +16,13 @@ pub fn shrink(original: Model) -> Reduction {
   // Its starting values are the original's, translated by the dictionary.
   claim result.translates_start(original)
 
+  // None of its variables is a linear combination of the others.
+  claim result.smaller.size() == result.dictionary.entries.size
+    and result.dictionary.is_independent()
+
+  // The quantities that are called irrelevant can never affect a watched total.
+  claim result.ignores_safely(original)
+
   var lifted = Lifting.new(original.size(), []), current = field.largest, primes_used = 0
   loop {
     // A guess costs more as the numbers grow, so guesses get further apart.

@@ -27,10 +27,10 @@ spec fn is_substituted(
   }
 }
 
-proof fn sum_of_zeros(numerators: [Integer], state: State, count: Int) {
+pub proof fn sum_of_zeros(numerators: [Integer], state: State, count: Int) {
   about weighted_sum(numerators, state, count)
 
-  require every numerator in numerators { numerator.value() == 0 }
+  require every i, numerator in numerators { numerator.value() == 0 or state.at(i) == 0 }
 
   claim weighted_sum(numerators, state, count) == 0
 }
@@ -171,4 +171,33 @@ pub proof fn same_whole_value(
     value,
     1,
   )
+}
+
+pub spec fn difference(a: State, b: State, width: Int) -> State {
+  State { values: range_list(0, width).map(i => a.at(i) - b.at(i)) }
+}
+
+pub proof fn sum_of_difference(numerators: [Integer], a: State, b: State, count: Int) {
+  claim weighted_sum(numerators, difference(a, b, numerators.size), count)
+    == weighted_sum(numerators, a, count) - weighted_sum(numerators, b, count)
+
+  if count > 0 { sum_of_difference(numerators, a, b, count - 1) }
+}
+
+pub proof fn maps_difference(
+  sums: [Combination],
+  a: State,
+  a_next: State,
+  b: State,
+  b_next: State,
+) {
+  require every sum in sums { sum.numerators.size == sums.size }
+  require maps(sums, a, a_next), maps(sums, b, b_next)
+  claim maps(sums, difference(a, b, sums.size), difference(a_next, b_next, sums.size))
+
+  prove every sum in sums {
+    sum.numerator_in(difference(a, b, sums.size)) == sum.numerator_in(a) - sum.numerator_in(b)
+  } by {
+    sum_of_difference(sum.numerators, a, b, sums.size)
+  }
 }

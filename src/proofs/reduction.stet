@@ -119,3 +119,90 @@ proof fn start_is_translated(original: Model, reduction: Reduction) {
     }
   }
 }
+
+spec fn zero_state() -> State { State { values: [] } }
+
+spec fn run_of_differences(run: Run, other: Run, width: Int) -> Run {
+  steps = range_list(0, min(run.states.size, other.states.size))
+  Run { states: steps.map(step => linear.difference(run.states[step], other.states[step], width)) }
+}
+
+proof fn differences_are_a_run(original: Model, run: Run, other: Run) {
+  require original.produces(run), original.produces(other)
+  claim original.produces(run_of_differences(run, other, original.size()))
+
+  changes = run_of_differences(run, other, original.size()).states
+  prove every step in 1..changes.size {
+    maps(original.rules, changes[step - 1], changes[step])
+  } by {
+    linear.maps_difference(
+      original.rules,
+      run.states[step - 1],
+      run.states[step],
+      other.states[step - 1],
+      other.states[step],
+    )
+  }
+}
+
+proof fn zero_gives_zero(sums: [Combination]) {
+  claim every sum in sums { sum.numerator_in(zero_state()) == 0 } by {
+    linear.sum_of_zeros(sum.numerators, zero_state(), sum.numerators.size)
+  }
+}
+
+proof fn totals_of_difference(original: Model, a: State, b: State, smaller: Model) {
+  require same_totals(original, linear.difference(a, b, original.size()), smaller, zero_state())
+  claim same_totals(original, a, original, b)
+
+  zero_gives_zero(smaller.totals)
+  prove every i, total in original.totals { total.numerator_in(a) == total.numerator_in(b) } by {
+    linear.sum_of_difference(total.numerators, a, b, original.size())
+    change = linear.difference(a, b, original.size())
+    linear.same_whole_value(total, change, smaller.totals[i], zero_state(), 0)
+  }
+}
+
+// The difference of the two runs is itself a run. The dictionary translates it to all zeros, where
+// the smaller model stays, so its totals are always 0.
+proof fn runs_have_same_totals(original: Model, reduction: Reduction, run: Run, other: Run) {
+  require reduction.keeps_totals(original), reduction.dictionary.width == original.size()
+  require reduction.irrelevant == reduction.dictionary.unmentioned()
+  require original.produces(run), original.produces(other)
+  require reduction.only_irrelevant_differ(run.states[0], other.states[0])
+  claim same_totals_throughout(original, run, original, other)
+
+  changes = run_of_differences(run, other, original.size())
+  zeros = Run { states: changes.states.map(_ => zero_state()) }
+  differences_are_a_run(original, run, other)
+  zero_gives_zero(reduction.smaller.rules)
+  prove reduction.smaller.produces(zeros)
+  prove every entry in reduction.dictionary.entries {
+    entry.numerator_in(changes.states[0]) == 0
+  } by {
+    linear.sum_of_zeros(entry.numerators, changes.states[0], original.size())
+  }
+
+  prove same_totals_throughout(original, changes, reduction.smaller, zeros)
+  prove every step in 0..changes.states.size {
+    same_totals(original, run.states[step], original, other.states[step])
+  } by {
+    totals_of_difference(original, run.states[step], other.states[step], reduction.smaller)
+  }
+}
+
+proof fn irrelevant_have_no_effect(original: Model, reduction: Reduction) {
+  require reduction.keeps_totals(original), reduction.dictionary.width == original.size()
+  require reduction.irrelevant == reduction.dictionary.unmentioned()
+  claim reduction.ignores_safely(original)
+
+  prove every run: Run, other: Run {
+    if original.produces(run)
+        and original.produces(other)
+        and reduction.only_irrelevant_differ(run.states[0], other.states[0]) {
+      same_totals_throughout(original, run, original, other)
+    }
+  } by {
+    runs_have_same_totals(original, reduction, run, other)
+  }
+}
