@@ -46,12 +46,6 @@ pub fn Dictionary.express(self, original: Combination) -> Combination? {
   expanded = shorter.substitute(@entries, @width)
   if not original.is_same_as(expanded) { return none }
 
-  prove every state: State, small: State {
-    if maps(@entries, state, small) { same_value(original, state, shorter, small) }
-  } by {
-    linear.same_value_chains(original, state, expanded, state, shorter, small)
-  }
-
   shorter
 }
 

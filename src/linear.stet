@@ -106,7 +106,7 @@ pub fn Combination.substitute(self, definitions: [Combination], width: Size) -> 
 
   var numerators = List.filled(width, Integer.from_int(0))
   for variable, definition in definitions {
-    invariant numerators.size == width
+    // The numerators hold `common` times the terms that are done.
     invariant is_substituted(numerators, @numerators, definitions, common.value(), variable)
 
     if not @mentions(variable) {
@@ -136,12 +136,6 @@ fn add_multiple(edit sums: [Integer], factor: Integer, addends: [Integer]) {
   claim is_multiple_added(old sums, sums, factor.value(), addends)
 
   for i, addend in addends {
-    invariant every j in 0..i {
-      sums[j].value() == (old sums)[j].value() + factor.value() * addends[j].value()
-    }
-
-    invariant every j in i..sums.size { sums[j] == (old sums)[j] }
-
     if not addend.is_zero() { sums[i] = sums[i].add(factor.mul(addend)) }
   }
 }

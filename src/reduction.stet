@@ -88,11 +88,7 @@ fn substitute_all(
   claim are_substituted(sums, definitions, result)
 
   var substituted = List<Combination>()
-  for done, sum in sums {
-    invariant are_substituted(sums[..done], definitions, substituted)
-
-    substituted.push(sum.substitute(definitions, width))
-  }
+  for sum in sums { substituted.push(sum.substitute(definitions, width)) }
 
   substituted
 }
@@ -101,11 +97,7 @@ fn express_all(dictionary: Dictionary, originals: [Combination]) -> List<Combina
   claim if result is some(all) { are_translated(dictionary, originals, all) }
 
   var expressed = List<Combination>()
-  for done, original in originals {
-    invariant are_translated(dictionary, originals[..done], expressed)
-
-    expressed.push(try dictionary.express(original))
-  }
+  for original in originals { expressed.push(try dictionary.express(original)) }
 
   expressed
 }

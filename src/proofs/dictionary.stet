@@ -27,7 +27,6 @@ proof fn Dictionary.pivot_isolates(self, variable: Int) {
     sum_of_one_term(entry, pivot, value, @width)
   }
 
-  prove every i, entry in @entries { (entry.numerators[pivot].value() != 0) == (i == variable) }
   prove @isolates(variable, state, small)
 }
 

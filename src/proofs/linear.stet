@@ -1,4 +1,4 @@
-// Why substitution keeps a combination's value.
+// Weighted sums are linear, which is why substitution keeps a combination's value.
 part of linear
 
 spec fn is_multiple_added(
@@ -92,10 +92,6 @@ proof fn add_variable(
     }
   } by {
     sum_is_linear(before, after, factor, definition.numerators, input, after.size)
-    prove definition.numerator_in(input) == definition.denominator.value() * output.at(variable)
-    prove weighted_sum(before, input, before.size) == common * weighted_sum(outer, output, variable)
-    prove factor * definition.numerator_in(input)
-      == common * (outer[variable].value() * output.at(variable))
   }
 }
 
@@ -122,36 +118,6 @@ proof fn same_coefficients(a: Combination, b: Combination) {
   }
 }
 
-proof fn fractions_chain(a: Int, a_over: Int, b: Int, b_over: Int, c: Int, c_over: Int) {
-  require b_over != 0, a * b_over == b * a_over, b * c_over == c * b_over
-  claim a * c_over == c * a_over
-
-  prove a * b_over * c_over == b * a_over * c_over
-  prove b * c_over * a_over == c * b_over * a_over
-  prove (a * c_over - c * a_over) * b_over == 0
-}
-
-pub proof fn same_value_chains(
-  a: Combination,
-  a_state: State,
-  b: Combination,
-  b_state: State,
-  c: Combination,
-  c_state: State,
-) {
-  require same_value(a, a_state, b, b_state), same_value(b, b_state, c, c_state)
-  claim same_value(a, a_state, c, c_state)
-
-  fractions_chain(
-    a.numerator_in(a_state),
-    a.denominator.value(),
-    b.numerator_in(b_state),
-    b.denominator.value(),
-    c.numerator_in(c_state),
-    c.denominator.value(),
-  )
-}
-
 pub proof fn same_whole_value(
   a: Combination,
   a_state: State,
@@ -162,15 +128,6 @@ pub proof fn same_whole_value(
   require same_value(a, a_state, b, b_state),
     b.numerator_in(b_state) == b.denominator.value() * value
   claim a.numerator_in(a_state) == a.denominator.value() * value
-
-  fractions_chain(
-    a.numerator_in(a_state),
-    a.denominator.value(),
-    b.numerator_in(b_state),
-    b.denominator.value(),
-    value,
-    1,
-  )
 }
 
 pub spec fn difference(a: State, b: State, width: Int) -> State {

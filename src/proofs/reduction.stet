@@ -145,17 +145,10 @@ proof fn differences_are_a_run(original: Model, run: Run, other: Run) {
   }
 }
 
-proof fn zero_gives_zero(sums: [Combination]) {
-  claim every sum in sums { sum.numerator_in(zero_state()) == 0 } by {
-    linear.sum_of_zeros(sum.numerators, zero_state(), sum.numerators.size)
-  }
-}
-
 proof fn totals_of_difference(original: Model, a: State, b: State, smaller: Model) {
   require same_totals(original, linear.difference(a, b, original.size()), smaller, zero_state())
   claim same_totals(original, a, original, b)
 
-  zero_gives_zero(smaller.totals)
   prove every i, total in original.totals { total.numerator_in(a) == total.numerator_in(b) } by {
     linear.sum_of_difference(total.numerators, a, b, original.size())
     change = linear.difference(a, b, original.size())
@@ -175,7 +168,6 @@ proof fn runs_have_same_totals(original: Model, reduction: Reduction, run: Run, 
   changes = run_of_differences(run, other, original.size())
   zeros = Run { states: changes.states.map(_ => zero_state()) }
   differences_are_a_run(original, run, other)
-  zero_gives_zero(reduction.smaller.rules)
   prove reduction.smaller.produces(zeros)
   prove every entry in reduction.dictionary.entries {
     entry.numerator_in(changes.states[0]) == 0
