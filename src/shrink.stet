@@ -1,6 +1,7 @@
 // Finds the smallest exact replacement for a model.
+import parallel
 import ./elimination
-import ./field
+import ./field { Field }
 import ./lifting { Lifting }
 import ./model { Model }
 import ./reduction { Reduction }
@@ -25,15 +26,33 @@ pub fn shrink(original: Model) -> Reduction {
 
   var lifted = Lifting.new(original.size(), []), current = field.largest, primes_used = 0
   loop {
-    // A guess costs more as the numbers grow, so guesses get further apart.
-    batch = 1 + primes_used / 4
-    for _ in 0..batch {
-      if elimination.follow_totals(original, current) is some(basis) { lifted.add(basis, current) }
+    var batch = List<Field>()
+    for _ in 0..batch_size(primes_used) {
+      batch.push(current)
       current = current.previous()
     }
 
-    primes_used += batch
+    add_primes(edit lifted, original, batch)
+    primes_used += batch.size
     dictionary = lifted.guess() else continue
     if Reduction.of(original, dictionary) is some(reduction) { return reduction }
+  }
+}
+
+// One prime is often enough. After that, batches keep several cores busy, and they grow because a
+// guess costs more as the numbers get longer.
+fn batch_size(primes_used: Int) -> Int {
+  if primes_used == 0 { 1 } else { 4 * primes_used.ceil_div(16) }
+}
+
+// This bounds how many bases are in memory at once.
+const primes_at_once = 16
+
+fn add_primes(edit lifted: Lifting, original: Model, batch: [Field]) {
+  for fields in batch.chunks(primes_at_once) {
+    bases = parallel.map(fields, modulo => elimination.follow_totals(original, modulo))
+    for i, found in bases {
+      if found is some(basis) { lifted.add(basis, fields[i]) }
+    }
   }
 }
