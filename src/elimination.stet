@@ -10,10 +10,12 @@ import ./model { Model }
 // have 0, and the pivots rise. A set of combinations has only one such basis.
 pub data Basis { pivots: List<Size> = [], rows: List<List<u64>> = [] }
 
+data Term { variable: Size, coefficient: u64 }
+
 // Returns a basis for the totals now and at every later step, or none if the prime divides one of
 // the rules' or the totals' denominators.
 pub fn follow_totals(model: Model, field: Field) -> Basis? {
-  rules = try residues(model.rules, field)
+  rules = (try residues(model.rules, field)).map(rule => nonzero_terms(rule))
   var pending = try residues(model.totals, field), basis = Basis {}
   while pending.pop() is some(row) {
     if basis.add(row, field) is some(added) { pending.push(next_value(added, rules, field)) }
@@ -34,10 +36,27 @@ fn residues(sums: [Combination], field: Field) -> List<List<u64>>? {
   rows
 }
 
+// Most rules mention only a few of the quantities.
+fn nonzero_terms(row: [u64]) -> List<Term> {
+  var terms = List<Term>()
+  for variable, coefficient in row {
+    if coefficient != 0 { terms.push(Term { variable, coefficient }) }
+  }
+
+  terms
+}
+
 // Returns a combination's value after one step, in terms of the values before it.
-fn next_value(row: [u64], rules: [List<u64>], field: Field) -> List<u64> {
+fn next_value(row: [u64], rules: [List<Term>], field: Field) -> List<u64> {
   var next = List.filled(row.size, u64(0))
-  for variable, rule in rules { field.add_multiple(edit next, row[variable], rule) }
+  for variable, rule in rules {
+    if row[variable] == 0 { continue }
+    factor = field.multiplier(row[variable])
+    for term in rule {
+      factor.add_product(edit next[term.variable], term.coefficient)
+    }
+  }
+
   next
 }
 
@@ -57,8 +76,9 @@ fn Basis.add(edit self, row: [u64], field: Field) -> List<u64>? {
   rest
 }
 
-// Makes a row 0 at a pivot, using a row that's 1 there.
+// Makes a row 0 at a pivot, using a row that begins with a 1 there.
 fn eliminate(edit row: [u64], pivot: Size, pivot_row: [u64], field: Field) {
-  factor = field.sub(0, row[pivot])
-  field.add_multiple(edit row, factor, pivot_row)
+  if row[pivot] == 0 { return }
+  factor = field.multiplier(field.sub(0, row[pivot]))
+  for i in pivot..row.size { factor.add_product(edit row[i], pivot_row[i]) }
 }

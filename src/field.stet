@@ -65,19 +65,18 @@ fn Field.pow(self, base: u64, exponent: u64) -> u64 {
   power
 }
 
-// Adds `factor` times each addend to its sum. Elimination spends its time here, so this uses
-// Shoup's method, which divides once for the whole row.
-pub fn Field.add_multiple(self, edit sums: [u64], factor: u64, addends: [u64]) {
-  require sums.size == addends.size
+// A factor that's ready for many products. Elimination spends its time on those, so this uses
+// Shoup's method, which divides only once.
+pub type Multiplier { factor: u64, prime: u64, ratio: u64 }
 
-  if factor == 0 { return }
-  prime = @prime
-  ratio = factor.div_wide(0, prime).0
-  for i, addend in addends {
-    // The estimated quotient is at most 1 too small, so the low words give the whole difference.
-    product = reduce_once(factor *% addend -% ratio.mul_high(addend) *% prime, prime)
-    sums[i] = reduce_once(sums[i] + product, prime)
-  }
+pub fn Field.multiplier(self, factor: u64) -> Multiplier {
+  Multiplier { factor, prime: @prime, ratio: factor.div_wide(0, @prime).0 }
+}
+
+pub fn Multiplier.add_product(self, edit sum: u64, residue: u64) {
+  // The estimated quotient is at most 1 too small, so the low words give the whole difference.
+  product = reduce_once(@factor *% residue -% @ratio.mul_high(residue) *% @prime, @prime)
+  sum = reduce_once(sum + product, @prime)
 }
 
 // Reduces a number that's below twice the prime, without a branch. If it's already below the

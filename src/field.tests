@@ -28,7 +28,7 @@ test "arithmetic agrees with big integers" (a: Integer, b: Integer, c: Integer) 
   expect largest.mul(x, y) == plain_residue(a.mul(b))
   if x != 0 { expect largest.mul(x, largest.inverse(x)) == 1 }
 
-  var sums = [z]
-  largest.add_multiple(edit sums, x, [y])
-  expect sums[0] == plain_residue(c.add(a.mul(b)))
+  var sum = z
+  largest.multiplier(x).add_product(edit sum, y)
+  expect sum == plain_residue(c.add(a.mul(b)))
 }
