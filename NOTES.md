@@ -11,9 +11,13 @@
 3. No variable of the smaller model is a linear combination of the others.
 4. A quantity is called irrelevant only if it can never affect a watched total.
 5. No exact linear replacement has fewer variables.
-6. A mistake in my file is refused with its line, and never read as some other model.
+6. A mistake in my file is refused with a message, and never read as some other model.
 
 ## Other rules
 - Only the first mistake that's found is reported. A file that watches nothing is a mistake.
 - A name that appears twice in one sum has its coefficients added.
 - Totals have their own names, so a total may share one with a quantity. In a sum, a name always means the quantity.
+- Each dictionary entry begins with a quantity that no other entry has, with a coefficient of 1. Entries, terms and irrelevant quantities follow the order of the `next` lines.
+- New variables are z1, z2 and so on, skipping any name that a quantity or a total already has.
+- A quantity whose effects cancel exactly is irrelevant too, even if a watched quantity's rule mentions it.
+- A model that can't be shrunk is still printed, and that's a success.
