@@ -30,9 +30,7 @@ fn main() -> u8 {
   original = reading.read_model(text) catch mistake { return give_up(1, "{mistake}") }
 
   output = report.describe(original, shrink(original))
-  io.with_stdout(print => print(output)) catch e {
-    return give_up(3, "the output is incomplete: {e}")
-  }
+  io.write_stdout(output) catch e { return give_up(3, "the output is incomplete: {e}") }
 
   0
 }

@@ -1,5 +1,5 @@
 // These tests run the real main on a simulated machine.
-import server/scenarios { CommandResult, run_command, write_file }
+import server/scenarios { CommandResult, run_command, start_command, write_file }
 
 const lakes: [u8] = embed "../examples/lakes.txt"
 
@@ -69,5 +69,16 @@ test "failures have a message and an exit code, and print no model" with scenari
     expect run_command("x")
       == CommandResult { exit_code: 2, stderr: "shrink: \"x\": no such file or folder\n" }
     expect run_command("").exit_code == 2
+  })
+}
+
+test "output that nobody is left to read is lost, and the exit code says so" with scenarios {
+  with_tool(() => {
+    tool = start_command("-")
+    tool.close_output()
+    tool.type_bytes(lakes)
+    tool.close_input()
+    expect tool.wait_for_exit(1s) == 3
+    expect tool.stderr().starts_with("shrink: the output is incomplete: ")
   })
 }
