@@ -33,6 +33,17 @@ test "a model has to watch something" {
   expect mistake_in(each("", "next a = a")).starts_with("nothing is watched")
 }
 
+test "a stray line break doesn't hide a statement in a comment, or join two lines" {
+  stray = each("\r", "\u{b}", "\u{c}", "\u{85}", "\u{2028}", "\u{2029}")
+  lines = each("watch a # it{stray}start a = 5", "watch ab = a{stray}- a")
+  expect mistake_in("next a = a\n{lines}")
+    == "line 2, column 13: a line has to end with LF or CR LF"
+}
+
+test "a spare carriage return at either end of a line does no harm" {
+  expect read_model("next a = a\r\r\n\rwatch a # it\r") == read_model("next a = a\nwatch a")
+}
+
 expect mistake_in("\n# note\nnext a = a/0") == "line 3, column 12: can't divide by 0"
 
 test "a damaged file is read or refused, without a panic" (position: u8, replacement: Char?) {

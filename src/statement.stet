@@ -21,6 +21,7 @@ const max_exponent = 9999
 // Returns none for a line that's blank, or only a comment.
 pub fn parse(line: Str) -> Statement? {
   var input = scan.new(line, scan.Comments { line: "#" })
+  refuse_inner_break(input)
   if input.skip_to_token() is none { return none }
 
   keyword_at = input.offset()
@@ -36,6 +37,18 @@ pub fn parse(line: Str) -> Statement? {
   }
 
   statement
+}
+
+// An editor may show what follows one of these as another line. Here it would be lost in this
+// line's comment, or become a part of its sum.
+fn is_line_break(char: Char) -> Bool {
+  char is '\r' | '\u{b}' | '\u{c}' | '\u{85}' | '\u{2028}' | '\u{2029}'
+}
+
+fn refuse_inner_break(take input: Scanner) {
+  _ = input.eat_chars_while(char => char.is_space())
+  _ = input.eat_chars_while(char => not is_line_break(char))
+  if not input.rest.is_blank() { fail input.error("a line has to end with LF or CR LF") }
 }
 
 // `watch x` is short for `watch x = x`.
