@@ -1,4 +1,5 @@
-import ./samples { row }
+import ./plain_reader { plain_model }
+import ./samples { are_same_model, row }
 
 fn mistake_in(text: Str) -> Text {
   _ = read_model(text) catch mistake { return "{mistake}" }
@@ -46,9 +47,54 @@ test "a spare carriage return at either end of a line does no harm" {
 
 expect mistake_in("\n# note\nnext a = a/0") == "line 3, column 12: can't divide by 0"
 
-test "a damaged file is read or refused, without a panic" (position: u8, replacement: Char?) {
+// Both readers refuse the text, or both read it as the same model.
+fn readers_agree(text: Str) -> Bool {
+  expected = plain_model(text)
+  found = read_model(text) catch _ { return expected is none }
+  expected is some(model) and are_same_model(found, model)
+}
+
+fn text_of(chars: [Char]) -> Text { chars.map(char => "{char}").join("") }
+
+test "a damaged file is refused, or read as what it now says" (position: u8, replacement: Char?) {
   var chars = sample.char_list()
   at = Int(position) % chars.size
   if replacement is some(char) { chars[at] = char } else { chars.truncate(at) }
-  _ = mistake_in(chars.map(char => "{char}").join(""))
+  expect readers_agree(text_of(chars))
+}
+
+// Its names are one slip away from each other, and from an exponent.
+const every_form = """
+  next e = -3/4 e1 + .5 * α - -2 e / 7 # e
+  next e1 = 0
+  next α = 25e-2 α+e/1.5
+  watch e
+  watch t = e1 - α
+  start e1 = -7/3
+  start α = 1.E+2
+  """
+
+test "every slip of one character is refused, or read as what it now says" {
+  set_time_limit(120s)
+  expect mistake_in(every_form) == "accepted"
+
+  chars = every_form.char_list()
+  typed = "019.eEα_+-*/=#,(− \t\r\n".char_list().map(char => "{char}") + [""]
+  for at in 0..chars.size {
+    (before, rest, after) = (text_of(chars[..at]), text_of(chars[at..]), text_of(chars[at + 1..]))
+    inserted = typed.map(slip => before + slip + rest)
+    replaced = typed.map(slip => before + slip + after)
+    expect (inserted + replaced + [before]).filter(text => not readers_agree(text)) == []
+  }
+}
+
+test "every short run of words is refused, or read as what it says" {
+  set_time_limit(120s)
+  words = ["", "a", "0", "3", "+", "-", "*", "/"]
+  var lines: List<Text> = [each("watch t =", "start a =")]
+  for _ in 0..4 {
+    lines = lines.flat_map(line => words.map(word => "{line} {word}"))
+  }
+
+  expect lines.filter(line => not readers_agree("next a = a\nwatch a\n{line}")) == []
 }
