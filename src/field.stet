@@ -1,10 +1,23 @@
 // Arithmetic modulo a prime that fits in a machine word. Every residue is below the prime.
 import big { Integer, Nat }
 
+part proofs/field
+
 // There's room above the prime for the sum of two residues.
 pub data Field { prime: u64 } where 2 <= prime < 1 << 62
 
 pub const largest = Field { prime: (1 << 62) - 57 }
+
+// The number is a multiple of the prime, so it counts as 0.
+pub spec fn Field.divides(self, number: Int) -> Bool {
+  opaque
+
+  number % @prime == 0
+}
+
+pub spec fn Field.is_residue(self, residue: Int, number: Int) -> Bool {
+  0 <= residue < @prime and @divides(number - residue)
+}
 
 // Returns the field of the next prime down.
 pub fn Field.previous(self) -> Field {
@@ -37,22 +50,48 @@ fn Field.passes_miller_rabin(self, base: u64) -> Bool {
 pub fn Field.modulus(self) -> Integer { Nat.from_u64(@prime).to_integer() }
 
 pub fn Field.residue(self, number: Integer) -> u64 {
+  claim @is_residue(result, number.value())
+
+  limbs = number.magnitude.limbs
   var remainder: u64 = 0
-  for limb in reverse number.magnitude.limbs { remainder = remainder.div_wide(limb, @prime).1 }
-  if number.negative { @sub(0, remainder) } else { remainder }
+  for i, limb in reverse limbs {
+    invariant @is_residue(remainder, big.limbs_value(limbs[i..]))
+
+    division = remainder.div_wide(limb, @prime)
+    proof @one_more_limb(limbs, i, remainder, division.0, division.1)
+    remainder = division.1
+  }
+
+  if not number.negative { return remainder }
+
+  negated = @sub(0, remainder)
+  proof @multiples_add(-1, big.limbs_value(limbs) - remainder, 1, 0 - remainder - negated)
+  negated
 }
 
 pub fn Field.sub(self, a: u64, b: u64) -> u64 {
+  claim if a < @prime and b < @prime { @is_residue(result, a - b) }
+
+  proof @multiple(-1)
   if a >= b { a - b } else { a + @prime - b }
 }
 
-pub fn Field.mul(self, a: u64, b: u64) -> u64 { a.mul_high(b).div_wide(a *% b, @prime).1 }
+pub fn Field.mul(self, a: u64, b: u64) -> u64 {
+  claim @is_residue(result, a * b)
 
-// This is Fermat's little theorem.
+  division = a.mul_high(b).div_wide(a *% b, @prime)
+  proof @multiple(division.0)
+  division.1
+}
+
+// This is Fermat's little theorem. The answer is checked, so no proof relies on the prime test.
 pub fn Field.inverse(self, a: u64) -> u64 {
   require a != 0
+  claim @is_residue(1, a * result)
 
-  @pow(a, @prime - 2)
+  inverse = @pow(a, @prime - 2)
+  if @mul(a, inverse) != 1 { panic("the modulus isn't a prime") }
+  inverse
 }
 
 fn Field.pow(self, base: u64, exponent: u64) -> u64 {
@@ -67,16 +106,31 @@ fn Field.pow(self, base: u64, exponent: u64) -> u64 {
 
 // A factor that's ready for many products. Elimination spends its time on those, so this uses
 // Shoup's method, which divides only once.
-pub type Multiplier { factor: u64, prime: u64, ratio: u64 }
+pub type Multiplier { pub readonly factor: u64, pub readonly field: Field, ratio: u64 }
+  claim 0 <= @factor * (1 << 64) - @ratio * @field.prime < @field.prime
 
 pub fn Field.multiplier(self, factor: u64) -> Multiplier {
-  Multiplier { factor, prime: @prime, ratio: factor.div_wide(0, @prime).0 }
+  claim result.factor == factor and result.field == self
+
+  Multiplier { factor, field: self, ratio: factor.div_wide(0, @prime).0 }
 }
 
 pub fn Multiplier.add_product(self, edit sum: u64, residue: u64) {
+  claim if old sum < @field.prime { @field.is_residue(sum, old sum + @factor * residue) }
+
   // The estimated quotient is at most 1 too small, so the low words give the whole difference.
-  product = reduce_once(@factor *% residue -% @ratio.mul_high(residue) *% @prime, @prime)
-  sum = reduce_once(sum + product, @prime)
+  prime = @field.prime
+  quotient = @ratio.mul_high(residue)
+  difference = @factor *% residue -% quotient *% prime
+  proof {
+    @estimate_is_close(residue, quotient)
+    low_words_are_enough(@factor, residue, quotient, prime)
+    @field.multiple(quotient)
+    @field.multiple(quotient + 1)
+    @field.multiple(quotient + 2)
+  }
+
+  sum = reduce_once(sum + reduce_once(difference, prime), prime)
 }
 
 // Reduces a number that's below twice the prime, without a branch. If it's already below the

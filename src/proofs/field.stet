@@ -1,0 +1,53 @@
+// Facts about the multiples of a prime, and why the word-sized arithmetic gives true residues.
+part of field
+
+pub proof fn Field.multiple(self, times: Int) { claim @divides(times * @prime) }
+
+pub proof fn Field.small_multiple(self, number: Int) {
+  about @divides(number)
+
+  require -@prime < number < @prime
+
+  claim @divides(number) == (number == 0)
+}
+
+pub proof fn Field.multiples_add(self, a_times: Int, a: Int, b_times: Int, b: Int) {
+  require @divides(a), @divides(b)
+  claim @divides(a_times * a + b_times * b)
+
+  prove a == a / @prime * @prime and b == b / @prime * @prime
+
+  @multiple(a_times * (a / @prime) + b_times * (b / @prime))
+}
+
+pub proof fn Field.residue_is_unique(self, a: Int, b: Int, number: Int) {
+  require @is_residue(a, number), @is_residue(b, number)
+  claim a == b
+
+  @multiples_add(1, number - a, -1, number - b)
+}
+
+proof fn Field.one_more_limb(self, limbs: [u64], i: Int, before: Int, quotient: Int, after: Int) {
+  require 0 <= i < limbs.size, @divides(big.limbs_value(limbs[i + 1..]) - before)
+  require quotient * @prime + after == before * (1 << 64) + limbs[i]
+  claim @divides(big.limbs_value(limbs[i..]) - after)
+
+  big.value_split_at_limb(limbs, i)
+  @multiple(quotient)
+  @multiples_add(1 << 64, big.limbs_value(limbs[i + 1..]) - before, 1, quotient * @prime)
+}
+
+proof fn Multiplier.estimate_is_close(self, residue: u64, quotient: Int) {
+  require quotient == @ratio * residue / (1 << 64)
+  claim 0 <= @factor * residue - quotient * @field.prime < 2 * @field.prime
+
+  ratio_error = @factor * (1 << 64) - @ratio * @field.prime
+  quotient_error = @ratio * residue - quotient * (1 << 64)
+  prove 0 <= ratio_error * residue < @field.prime * (1 << 64)
+  prove 0 <= quotient_error * @field.prime < @field.prime * (1 << 64)
+}
+
+proof fn low_words_are_enough(a: u64, b: u64, c: u64, d: u64) {
+  require 0 <= a * b - c * d < 1 << 64
+  claim a *% b -% c *% d == a * b - c * d
+}
