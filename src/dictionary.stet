@@ -1,5 +1,5 @@
 // What each variable of a smaller model stands for.
-import ./linear { Combination, State, maps, same_value }
+import ./linear { Combination, State, maps, only, same_value }
 
 part proofs/dictionary
 

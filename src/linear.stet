@@ -17,6 +17,12 @@ pub spec data State { values: List<Int> }
 
 pub spec fn State.at(self, variable: Int) -> Int { @values.get(variable) else 0 }
 
+pub spec fn State.is_zero_outside(self, variables: [Size], width: Int) -> Bool {
+  every i in 0..width {
+    @at(i) == 0 or any variable in variables { variable == i }
+  }
+}
+
 // The sum of the first `count` numerators, each times its variable's value.
 pub spec fn weighted_sum(numerators: [Integer], state: State, count: Int) -> Int {
   if count <= 0 or count > numerators.size { return 0 }

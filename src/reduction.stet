@@ -1,6 +1,6 @@
 // Builds a smaller model from a proposed dictionary, and decides whether it's exact.
 import ./dictionary { Dictionary }
-import ./linear { Combination, State, maps, same_value }
+import ./linear { Combination, State, maps, same_value, zero_state }
 import ./model { Model, Run, same_totals, same_totals_throughout }
 
 part proofs/reduction

@@ -1,10 +1,6 @@
 // Why entries with pivots are independent: set one pivot, and leave every other quantity at 0.
 part of dictionary
 
-spec fn only(width: Int, variable: Int, value: Int) -> State {
-  State { values: range_list(0, width).map(i => if i == variable { value } else { 0 }) }
-}
-
 proof fn sum_of_one_term(entry: Combination, variable: Int, value: Int, count: Int) {
   require 0 <= variable < entry.numerators.size, 0 <= count <= entry.numerators.size
   claim linear.weighted_sum(entry.numerators, only(entry.numerators.size, variable, value), count)

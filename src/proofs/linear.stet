@@ -158,3 +158,118 @@ pub proof fn maps_difference(
     sum_of_difference(sum.numerators, a, b, sums.size)
   }
 }
+
+pub spec fn zero_state() -> State { State { values: [] } }
+
+pub spec fn only(width: Int, variable: Int, value: Int) -> State {
+  State { values: range_list(0, width).map(i => if i == variable { value } else { 0 }) }
+}
+
+pub spec fn mix(a_times: Int, a: State, b_times: Int, b: State, width: Int) -> State {
+  claim is_mix(result, a_times, a, b_times, b, width)
+
+  State { values: range_list(0, width).map(i => a_times * a.at(i) + b_times * b.at(i)) }
+}
+
+pub spec fn is_mix(
+  mixed: State,
+  a_times: Int,
+  a: State,
+  b_times: Int,
+  b: State,
+  width: Int,
+) -> Bool {
+  every i in 0..width { mixed.at(i) == a_times * a.at(i) + b_times * b.at(i) }
+}
+
+pub proof fn sum_of_mix(
+  numerators: [Integer],
+  mixed: State,
+  a_times: Int,
+  a: State,
+  b_times: Int,
+  b: State,
+  count: Int,
+) {
+  require is_mix(mixed, a_times, a, b_times, b, numerators.size)
+  claim weighted_sum(numerators, mixed, count)
+    == a_times * weighted_sum(numerators, a, count) + b_times * weighted_sum(numerators, b, count)
+
+  if count > 0 {
+    sum_of_mix(numerators, mixed, a_times, a, b_times, b, count - 1)
+  }
+}
+
+pub spec fn scaled(times: Int, state: State, width: Int) -> State {
+  mix(times, state, 0, state, width)
+}
+
+pub proof fn sum_of_scaled(sum: Combination, times: Int, state: State) {
+  claim sum.numerator_in(scaled(times, state, sum.numerators.size))
+    == times * sum.numerator_in(state)
+
+  width = sum.numerators.size
+  sum_of_mix(sum.numerators, scaled(times, state, width), times, state, 0, state, width)
+}
+
+// If there are more unknowns than sums, this makes every sum 0, though some unknown isn't. It
+// solves all but the last sum in two independent ways, and mixes those so that the last one
+// cancels.
+pub spec fn solution(sums: [Combination], unknowns: [Size], width: Int) -> State {
+  decreases sums.size
+
+  last = sums.last() else return only(width, unknowns.first() else 0, 1)
+  earlier = sums[..sums.size - 1]
+  a = solution(earlier, unknowns, width)
+  used = unknowns.find_where(unknown => a.at(unknown) != 0) else return a
+  b = solution(earlier, unknowns.without(used), width)
+  if last.numerator_in(b) == 0 { return b }
+  mix(last.numerator_in(b), a, -last.numerator_in(a), b, width)
+}
+
+pub spec fn are_different_variables(variables: [Size], width: Int) -> Bool {
+  every j in 0..variables.size {
+    variables[j] < width and every i in 0..j { variables[i] != variables[j] }
+  }
+}
+
+pub proof fn solution_is_right(sums: [Combination], unknowns: [Size], width: Int) {
+  spec found = solution(sums, unknowns, width)
+
+  require sums.size < unknowns.size, are_different_variables(unknowns, width)
+  require every sum in sums { sum.numerators.size == width }
+  decreases sums.size
+
+  claim every sum in sums { sum.numerator_in(found) == 0 }
+  claim found.is_zero_outside(unknowns, width)
+  claim any unknown in unknowns { found.at(unknown) != 0 }
+
+  if sums.last() is some(last) {
+    earlier = sums[..sums.size - 1]
+    a = solution(earlier, unknowns, width)
+    solution_is_right(earlier, unknowns, width)
+    if unknowns.find_where(unknown => a.at(unknown) != 0) is some(used) {
+      b = solution(earlier, unknowns.without(used), width)
+      solution_is_right(earlier, unknowns.without(used), width)
+      prove not unknowns.without(used).has(unknowns[used])
+      prove b.at(unknowns[used]) == 0
+      prove b.is_zero_outside(unknowns, width)
+      if last.numerator_in(b) != 0 {
+        prove found.at(unknowns[used]) != 0
+        prove every sum in sums { sum.numerator_in(found) == 0 } by {
+          sum_of_mix(
+            sum.numerators,
+            found,
+            last.numerator_in(b),
+            a,
+            -last.numerator_in(a),
+            b,
+            width,
+          )
+        }
+      }
+    }
+  } else {
+    prove found.at(unknowns[0]) == 1
+  }
+}

@@ -120,8 +120,6 @@ proof fn start_is_translated(original: Model, reduction: Reduction) {
   }
 }
 
-spec fn zero_state() -> State { State { values: [] } }
-
 spec fn run_of_differences(run: Run, other: Run, width: Int) -> Run {
   steps = range_list(0, min(run.states.size, other.states.size))
   Run { states: steps.map(step => linear.difference(run.states[step], other.states[step], width)) }
