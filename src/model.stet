@@ -38,3 +38,25 @@ pub spec fn same_totals_throughout(a: Model, a_run: Run, b: Model, b_run: Run) -
     same_totals(a, a_run.states[step], b, b_run.states[step])
   }
 }
+
+// From any starting values and their translation, both models give the same totals at every step.
+pub spec fn Model.replaces(self, original: Model, translation: [Combination]) -> Bool {
+  every run: Run, small_run: Run {
+    if original.produces(run)
+        and @produces(small_run)
+        and maps(translation, run.states[0], small_run.states[0]) {
+      same_totals_throughout(original, run, self, small_run)
+    }
+  }
+}
+
+// Every exact replacement has at least this many variables, whatever combinations they stand for.
+pub spec fn Model.needs_variables(self, count: Int) -> Bool {
+  every rival: Model, translation: List<Combination> {
+    if translation.size == rival.size()
+        and (every entry in translation { entry.numerators.size == @size() })
+        and rival.replaces(self, translation) {
+      rival.size() >= count
+    }
+  }
+}

@@ -7,15 +7,8 @@ part proofs/reduction
 
 pub data Reduction { smaller: Model, dictionary: Dictionary, irrelevant: List<Size> }
 
-// From any starting values and their translation, both models give the same totals at every step.
 pub spec fn Reduction.keeps_totals(self, original: Model) -> Bool {
-  every run: Run, small_run: Run {
-    if original.produces(run)
-        and @smaller.produces(small_run)
-        and maps(@dictionary.entries, run.states[0], small_run.states[0]) {
-      same_totals_throughout(original, run, @smaller, small_run)
-    }
-  }
+  @smaller.replaces(original, @dictionary.entries)
 }
 
 // The smaller model's starting values are the original's, translated by the dictionary. The only
