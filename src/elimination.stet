@@ -3,8 +3,10 @@
 // With fractions, the numbers along the way can reach tens of thousands of digits even when those
 // in the answer are small. Modulo a prime, each stays in one word.
 import ./field { Field }
-import ./linear { Combination }
+import ./linear { Combination, State, weighted_sum }
 import ./model { Model }
+
+part proofs/rows
 
 // Independent rows in reduced echelon form: each begins with a 1 at its pivot, where the other rows
 // have 0, and the pivots rise. A set of combinations has only one such basis.
@@ -25,21 +27,40 @@ pub fn follow_totals(model: Model, field: Field) -> Basis? {
 }
 
 fn residues(sums: [Combination], field: Field) -> List<List<u64>>? {
-  var rows = List<List<u64>>()
-  for sum in sums {
-    denominator = field.residue(sum.denominator)
-    if denominator == 0 { return none }
-    scale = field.inverse(denominator)
-    rows.push(sum.numerators.map(numerator => field.mul(field.residue(numerator), scale)))
+  claim if result is some(all) {
+    all.size == sums.size and every i, sum in sums { stands_for(all[i], sum, field) }
   }
+
+  var rows = List<List<u64>>()
+  for sum in sums { rows.push(try residues_of(sum, field)) }
 
   rows
 }
 
+fn residues_of(sum: Combination, field: Field) -> List<u64>? {
+  claim if result is some(found) { stands_for(found, sum, field) }
+
+  denominator = field.residue(sum.denominator)
+  if denominator == 0 { return none }
+
+  scale = field.inverse(denominator)
+  var row = sum.numerators.map(numerator => field.residue(numerator))
+  spec numerators = row
+  multiply(edit row, scale, field)
+  proof quotients_stand_for(sum, numerators, denominator, scale, row, field)
+  row
+}
+
 // Most rules mention only a few of the quantities.
 fn nonzero_terms(row: [u64]) -> List<Term> {
+  claim every state: State { terms_value(result, state) == value(row, state) }
+
   var terms = List<Term>()
   for variable, coefficient in row {
+    invariant every state: State {
+      terms_value(terms, state) == value_up_to(row, state, variable)
+    }
+
     if coefficient != 0 { terms.push(Term { variable, coefficient }) }
   }
 
@@ -48,16 +69,37 @@ fn nonzero_terms(row: [u64]) -> List<Term> {
 
 // Returns a combination's value after one step, in terms of the values before it.
 fn next_value(row: [u64], rules: [List<Term>], field: Field) -> List<u64> {
+  claim is_row(result, row.size, field)
+  claim is_next_value(result, row, rules, rules.size, field)
+
   var next = List.filled(row.size, u64(0))
   for variable, rule in rules {
+    invariant is_row(next, row.size, field)
+    invariant is_next_value(next, row, rules, variable, field)
+
     if row[variable] == 0 { continue }
-    factor = field.multiplier(row[variable])
-    for term in rule {
-      factor.add_product(edit next[term.variable], term.coefficient)
-    }
+    spec before = next
+    add_terms(edit next, row[variable], rule, field)
+    proof one_more_rule(before, next, row, rules, variable, field)
   }
 
   next
+}
+
+fn add_terms(edit row: [u64], times: u64, terms: [Term], field: Field) {
+  proved require is_row(row, row.size, field)
+  claim is_row(row, old row.size, field)
+  claim are_terms_added(old row, row, times, terms, field)
+
+  factor = field.multiplier(times)
+  for i, term in terms {
+    invariant is_row(row, old row.size, field)
+    invariant are_terms_added(old row, row, times, terms[..i], field)
+
+    spec before = row
+    factor.add_product(edit row[term.variable], term.coefficient)
+    proof one_more_term(old row, before, row, times, terms, i, field)
+  }
 }
 
 // Adds the part of a row that the basis can't express and returns it, or none if there isn't any.
@@ -67,7 +109,7 @@ fn Basis.add(edit self, row: [u64], field: Field) -> List<u64>? {
 
   pivot = try rest.find_where(residue => residue != 0)
   scale = field.inverse(rest[pivot])
-  for edit residue in rest { residue = field.mul(residue, scale) }
+  multiply(edit rest, scale, field)
   for edit known in @rows { eliminate(edit known, pivot, rest, field) }
 
   position = @pivots.count(earlier => earlier < pivot)
@@ -81,4 +123,10 @@ fn eliminate(edit row: [u64], pivot: Size, pivot_row: [u64], field: Field) {
   if row[pivot] == 0 { return }
   factor = field.multiplier(field.sub(0, row[pivot]))
   for i in pivot..row.size { factor.add_product(edit row[i], pivot_row[i]) }
+}
+
+fn multiply(edit row: [u64], scale: u64, field: Field) {
+  claim is_sum_of_rows(row, scale, old row, 0, old row, field)
+
+  for edit residue in row { residue = field.mul(residue, scale) }
 }

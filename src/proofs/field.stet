@@ -27,6 +27,25 @@ pub proof fn Field.residue_is_unique(self, a: Int, b: Int, number: Int) {
   @multiples_add(1, number - a, -1, number - b)
 }
 
+pub spec fn Field.is_inverse(self, inverse: u64, number: Int) -> Bool {
+  @divides(number * inverse - 1)
+}
+
+pub spec fn Field.has_inverse(self, number: Int) -> Bool {
+  any inverse: u64 { @is_inverse(inverse, number) }
+}
+
+pub proof fn Field.cancel(self, factor: Int, number: Int) {
+  require @has_inverse(factor), @divides(factor * number)
+  claim @divides(number)
+
+  prove every inverse: u64 {
+    if @is_inverse(inverse, factor) { @divides(number) }
+  } by {
+    @multiples_add(inverse, factor * number, -number, factor * inverse - 1)
+  }
+}
+
 proof fn Field.one_more_limb(self, limbs: [u64], i: Int, before: Int, quotient: Int, after: Int) {
   require 0 <= i < limbs.size, @divides(big.limbs_value(limbs[i + 1..]) - before)
   require quotient * @prime + after == before * (1 << 64) + limbs[i]
