@@ -3,10 +3,11 @@
 // With fractions, the numbers along the way can reach tens of thousands of digits even when those
 // in the answer are small. Modulo a prime, each stays in one word.
 import ./field { Field }
+import ./hidden { is_hidden, reveals }
 import ./linear { Combination, State, weighted_sum }
 import ./model { Model }
 
-part proofs/rows
+part proofs/rows, proofs/elimination
 
 // Independent rows in reduced echelon form: each begins with a 1 at its pivot, where the other rows
 // have 0, and the pivots rise. A set of combinations has only one such basis.
@@ -17,12 +18,25 @@ data Term { variable: Size, coefficient: u64 }
 // Returns a basis for the totals now and at every later step, or none if the prime divides one of
 // the rules' or the totals' denominators.
 pub fn follow_totals(model: Model, field: Field) -> Basis? {
-  rules = (try residues(model.rules, field)).map(rule => nonzero_terms(rule))
+  claim if result is some(found) { reveals(model, found.pivots) }
+
+  rules = try sparse_residues(model.rules, field)
   var pending = try residues(model.totals, field), basis = Basis {}
+  proof totals_are_needed(model, pending, field)
   while pending.pop() is some(row) {
-    if basis.add(row, field) is some(added) { pending.push(next_value(added, rules, field)) }
+    invariant basis.is_reduced(model.size(), field)
+    invariant every each in basis.rows { is_needed(model, each, field) }
+    invariant every each in pending {
+      is_row(each, model.size(), field) and is_needed(model, each, field)
+    }
+
+    added = basis.add(row, field) else continue
+    next = next_value(added, rules, field)
+    proof next_value_is_needed(model, rules, added, next, field)
+    pending.push(next)
   }
 
+  proof pivots_are_revealed(model, basis, field)
   basis
 }
 
@@ -52,6 +66,15 @@ fn residues_of(sum: Combination, field: Field) -> List<u64>? {
 }
 
 // Most rules mention only a few of the quantities.
+fn sparse_residues(sums: [Combination], field: Field) -> List<List<Term>>? {
+  claim if result is some(all) { terms_stand_for(all, sums, field) }
+
+  rows = try residues(sums, field)
+  sparse = rows.map(row => nonzero_terms(row))
+  proof terms_follow_rules(sums, rows, sparse, field)
+  sparse
+}
+
 fn nonzero_terms(row: [u64]) -> List<Term> {
   claim every state: State { terms_value(result, state) == value(row, state) }
 
@@ -104,25 +127,96 @@ fn add_terms(edit row: [u64], times: u64, terms: [Term], field: Field) {
 
 // Adds the part of a row that the basis can't express and returns it, or none if there isn't any.
 fn Basis.add(edit self, row: [u64], field: Field) -> List<u64>? {
-  var rest = copy row
-  for i, known in @rows { eliminate(edit rest, @pivots[i], known, field) }
+  proved require @is_reduced(row.size, field), is_row(row, row.size, field)
+  claim @is_reduced(row.size, field)
+  claim if result is some(added) { @rows.has(added) }
+  claim every state: State {
+    if all_vanish(old @rows, state, field) and vanishes(row, state, field) {
+      all_vanish(@rows, state, field)
+    }
+  }
 
+  var rest = @remainder(row, field)
   pivot = try rest.find_where(residue => residue != 0)
-  scale = field.inverse(rest[pivot])
-  multiply(edit rest, scale, field)
-  for edit known in @rows { eliminate(edit known, pivot, rest, field) }
+  normalize(edit rest, pivot, field)
+  @insert(pivot, rest, field)
+  rest
+}
+
+// Takes multiples of the basis's rows from a row, until it's 0 at every pivot.
+fn Basis.remainder(self, row: [u64], field: Field) -> List<u64> {
+  proved require @is_reduced(row.size, field), is_row(row, row.size, field)
+  claim is_row(result, row.size, field) and every pivot in @pivots { result[pivot] == 0 }
+  claim every state: State {
+    if all_vanish(@rows, state, field) and vanishes(row, state, field) {
+      vanishes(result, state, field)
+    }
+  }
+
+  var rest = copy row
+  for i, known in @rows {
+    invariant is_row(rest, row.size, field) and every j in 0..i { rest[@pivots[j]] == 0 }
+    invariant every state: State {
+      if all_vanish(@rows, state, field) and vanishes(row, state, field) {
+        vanishes(rest, state, field)
+      }
+    }
+
+    eliminate(edit rest, @pivots[i], known, field)
+  }
+
+  rest
+}
+
+fn Basis.insert(edit self, pivot: Size, row: [u64], field: Field) {
+  proved require @is_reduced(row.size, field), @has_room_for(pivot, row, field)
+  claim @is_reduced(row.size, field) and @rows.has(row)
+  claim every state: State {
+    if all_vanish(old @rows, state, field) and vanishes(row, state, field) {
+      all_vanish(@rows, state, field)
+    }
+  }
+
+  for edit known in @rows { eliminate(edit known, pivot, row, field) }
+  spec cleared = self
+  proof clearing_keeps_form(old self, cleared, pivot, row, field)
 
   position = @pivots.count(earlier => earlier < pivot)
   @pivots.insert(position, pivot)
-  @rows.insert(position, rest)
-  rest
+  @rows.insert(position, row)
+  proof inserting_keeps_form(cleared, self, position, pivot, row, field)
+  prove @rows[position] == row
 }
 
 // Makes a row 0 at a pivot, using a row that begins with a 1 there.
 fn eliminate(edit row: [u64], pivot: Size, pivot_row: [u64], field: Field) {
+  proved require is_row(row, pivot_row.size, field), begins_at(pivot_row, pivot)
+  claim is_eliminated(old row, row, pivot, pivot_row, field)
+
   if row[pivot] == 0 { return }
   factor = field.multiplier(field.sub(0, row[pivot]))
   for i in pivot..row.size { factor.add_product(edit row[i], pivot_row[i]) }
+  proof multiple_eliminates(old row, row, factor.factor, pivot, pivot_row, field)
+}
+
+// Scales a row so that its first residue that isn't 0, which is at `pivot`, becomes 1.
+fn normalize(edit row: [u64], pivot: Size, field: Field) {
+  proved require pivot < row.size, every i in 0..pivot { row[i] == 0 }
+  claim is_row(row, old row.size, field) and begins_at(row, pivot)
+  claim every i in 0..row.size {
+    if (old row)[i] == 0 { row[i] == 0 }
+  }
+
+  claim every state: State {
+    if vanishes(old row, state, field) { vanishes(row, state, field) }
+  }
+
+  scale = field.inverse(row[pivot])
+  multiply(edit row, scale, field)
+  proof {
+    field.residue_is_unique(row[pivot], 1, (old row)[pivot] * scale)
+    sum_vanishes(row, scale, old row, 0, old row, field)
+  }
 }
 
 fn multiply(edit row: [u64], scale: u64, field: Field) {

@@ -63,6 +63,34 @@ proof fn part_is_hidden_for(
   }
 }
 
+pub proof fn part_is_hidden(
+  model: Model,
+  mixed: State,
+  a_times: Int,
+  a: State,
+  b_times: Int,
+  b: State,
+) {
+  require is_mix(mixed, a_times, a, b_times, b, model.size()), a_times != 0
+  require is_hidden(model, mixed), b_times == 0 or is_hidden(model, b)
+  claim is_hidden(model, a)
+
+  prove every steps: Steps { is_hidden_for(model, a, steps.count) } by {
+    part_is_hidden_for(model, mixed, a_times, a, b_times, b, steps.count)
+  }
+}
+
+pub proof fn stays_hidden(model: Model, state: State) {
+  require is_hidden(model, state)
+  claim are_all_zero(model.totals, state) and is_hidden(model, whole_step(model, state))
+
+  prove is_hidden_for(model, state, Steps { count: 0 }.count)
+  prove every steps: Steps { is_hidden_for(model, whole_step(model, state), steps.count) } by {
+    longer = Steps { count: max(steps.count, 0) + 1 }
+    prove is_hidden_for(model, state, longer.count)
+  }
+}
+
 // A run that starts from a multiple of the state, which is large enough to stay whole.
 spec fn whole_run(model: Model, state: State, steps: Int) -> Run {
   decreases steps
