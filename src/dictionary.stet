@@ -49,8 +49,15 @@ pub fn Dictionary.express(self, original: Combination) -> Combination? {
   shorter
 }
 
+pub spec fn Dictionary.mentions_all_but(self, quantities: [Size]) -> Bool {
+  every quantity in 0..@width {
+    quantities.has(quantity) or any entry in @entries { entry.mentions(quantity) }
+  }
+}
+
 // Returns the original quantities that no entry mentions.
 pub fn Dictionary.unmentioned(self) -> List<Size> {
+  claim @mentions_all_but(result)
   claim every quantity in result {
     quantity < @width and every entry in @entries { not entry.mentions(quantity) }
   }

@@ -7,7 +7,12 @@ import ./fraction { Fraction }
 import ./linear { Combination, Term }
 
 // A basis modulo the product of the primes that have agreed on its pivots.
-pub type Lifting { width: Size, pivots: List<Size>, modulus: Integer, rows: List<List<Integer>> }
+pub type Lifting {
+  width: Size,
+  pub readonly pivots: List<Size>,
+  modulus: Integer,
+  rows: List<List<Integer>>,
+}
 
 pub fn Lifting.new(width: Size, pivots: [Size]) -> Lifting {
   rows = List.filled(pivots.size, List.filled(width, Integer.from_int(0)))
@@ -16,6 +21,8 @@ pub fn Lifting.new(width: Size, pivots: [Size]) -> Lifting {
 
 // Takes in the basis for one more prime, by the Chinese remainder theorem.
 pub fn Lifting.add(edit self, basis: Basis, field: Field) {
+  claim @pivots == old @pivots or @pivots == basis.pivots
+
   if is_better(basis.pivots, @pivots) { self = Lifting.new(@width, basis.pivots) }
   if basis.pivots != @pivots { return }
 
@@ -40,6 +47,8 @@ fn is_better(pivots: [Size], other: [Size]) -> Bool {
 // Returns small fractions that have these residues, if there are any. They're the true ones once
 // the modulus is large enough, and may be wrong until then.
 pub fn Lifting.guess(self) -> Dictionary? {
+  claim if result is some(found) { found.pivots == @pivots }
+
   bound = @modulus.magnitude.shr(1).sqrt().to_integer()
   var entries = List<Combination>()
   for row in @rows { entries.push(try guess_row(row, @modulus, bound)) }

@@ -60,3 +60,15 @@ pub spec fn Model.needs_variables(self, count: Int) -> Bool {
     }
   }
 }
+
+// There are two runs whose totals differ, though only this quantity differs at their start.
+pub spec fn Model.depends_on(self, quantity: Int) -> Bool {
+  any run: Run, other: Run {
+    @produces(run)
+      and @produces(other)
+      and (every i in 0..@size() {
+        i == quantity or run.states[0].at(i) == other.states[0].at(i)
+      })
+      and not same_totals_throughout(self, run, self, other)
+  }
+}

@@ -1,9 +1,10 @@
 // Builds a smaller model from a proposed dictionary, and decides whether it's exact.
 import ./dictionary { Dictionary }
+import ./hidden { is_hidden, reveals }
 import ./linear { Combination, State, maps, same_value, zero_state }
 import ./model { Model, Run, same_totals, same_totals_throughout }
 
-part proofs/reduction
+part proofs/reduction, proofs/smallest
 
 pub data Reduction { smaller: Model, dictionary: Dictionary, irrelevant: List<Size> }
 
@@ -39,6 +40,12 @@ spec fn Reduction.only_irrelevant_differ(self, a: State, b: State) -> Bool {
   }
 }
 
+pub spec fn Reduction.lists_every_irrelevant(self, original: Model) -> Bool {
+  every quantity in 0..original.size() {
+    @irrelevant.has(quantity) or original.depends_on(quantity)
+  }
+}
+
 // Returns none unless the dictionary's entries are enough to work out both the watched totals and
 // their own next values.
 pub fn Reduction.of(original: Model, take dictionary: Dictionary) -> Reduction? {
@@ -48,6 +55,12 @@ pub fn Reduction.of(original: Model, take dictionary: Dictionary) -> Reduction? 
   claim if result is some(found) { found.ignores_safely(original) }
   claim if result is some(found) {
     found.smaller.size() == found.dictionary.entries.size and found.dictionary.is_independent()
+  }
+
+  claim if result is some(found) {
+    found.dictionary == old dictionary
+      and found.dictionary.width == original.size()
+      and found.dictionary.mentions_all_but(found.irrelevant)
   }
 
   totals = try express_all(dictionary, original.totals)

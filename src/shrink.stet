@@ -2,6 +2,7 @@
 import parallel
 import ./elimination
 import ./field { Field }
+import ./hidden { reveals }
 import ./lifting { Lifting }
 import ./model { Model }
 import ./reduction { Reduction }
@@ -24,8 +25,16 @@ pub fn shrink(original: Model) -> Reduction {
   // The quantities that are called irrelevant can never affect a watched total.
   claim result.ignores_safely(original)
 
+  // Each of the other quantities can.
+  claim result.lists_every_irrelevant(original)
+
+  // No exact linear replacement has fewer variables.
+  claim original.needs_variables(result.smaller.size())
+
   var lifted = Lifting.new(original.size(), []), current = field.largest, primes_used = 0
   loop {
+    invariant reveals(original, lifted.pivots)
+
     var batch = List<Field>()
     for _ in 0..batch_size(primes_used) {
       batch.push(current)
@@ -35,7 +44,9 @@ pub fn shrink(original: Model) -> Reduction {
     add_primes(edit lifted, original, batch)
     primes_used += batch.size
     dictionary = lifted.guess() else continue
-    if Reduction.of(original, dictionary) is some(reduction) { return reduction }
+    reduction = Reduction.of(original, dictionary) else continue
+    proof reduction.has_nothing_spare(original)
+    return reduction
   }
 }
 
@@ -49,6 +60,9 @@ fn batch_size(primes_used: Int) -> Int {
 const primes_at_once = 16
 
 fn add_primes(edit lifted: Lifting, original: Model, batch: [Field]) {
+  proved require reveals(original, lifted.pivots)
+  claim reveals(original, lifted.pivots)
+
   for fields in batch.chunks(primes_at_once) {
     bases = parallel.map(fields, modulo => elimination.follow_totals(original, modulo))
     for i, found in bases {

@@ -1,14 +1,6 @@
 // Why entries with pivots are independent: set one pivot, and leave every other quantity at 0.
 part of dictionary
 
-proof fn sum_of_one_term(entry: Combination, variable: Int, value: Int, count: Int) {
-  require 0 <= variable < entry.numerators.size, 0 <= count <= entry.numerators.size
-  claim linear.weighted_sum(entry.numerators, only(entry.numerators.size, variable, value), count)
-    == if variable < count { entry.numerators[variable].value() * value } else { 0 }
-
-  if count > 0 { sum_of_one_term(entry, variable, value, count - 1) }
-}
-
 proof fn Dictionary.pivot_isolates(self, variable: Int) {
   require 0 <= variable < @entries.size
   claim any state: State, small: State { @isolates(variable, state, small) }
@@ -20,7 +12,7 @@ proof fn Dictionary.pivot_isolates(self, variable: Int) {
   prove every entry in @entries {
     entry.numerator_in(state) == entry.numerators[pivot].value() * value
   } by {
-    sum_of_one_term(entry, pivot, value, @width)
+    linear.sum_of_one_term(entry.numerators, state, pivot, @width)
   }
 
   prove @isolates(variable, state, small)
@@ -34,4 +26,10 @@ pub proof fn Dictionary.pivots_give_independence(self) {
   } by {
     @pivot_isolates(variable)
   }
+}
+
+pub proof fn Dictionary.pivots_are_different(self) {
+  claim linear.are_different_variables(@pivots, @width)
+
+  prove every i, entry in @entries { entry.mentions(@pivots[i]) }
 }

@@ -156,7 +156,7 @@ proof fn like_zeros_hides(model: Model, state: State, other: Model, steps: Int) 
   silent_run_hides(model, state, steps)
 }
 
-proof fn zero_translation_hides(
+pub proof fn zero_translation_hides(
   model: Model,
   rival: Model,
   translation: [Combination],
@@ -194,5 +194,24 @@ pub proof fn revealed_need_variables(model: Model, quantities: [Size]) {
       lost = linear.solution(translation, quantities, model.size())
       zero_translation_hides(model, rival, translation, lost)
     }
+  }
+}
+
+pub proof fn quantity_without_effect_is_hidden(model: Model, quantity: Int) {
+  spec alone = linear.only(model.size(), quantity, 1)
+
+  require not model.depends_on(quantity)
+
+  claim is_hidden(model, alone)
+
+  prove every steps: Steps { is_hidden_for(model, alone, steps.count) } by {
+    (run, zeros) = (whole_run(model, alone, steps.count), zero_run(steps.count))
+    whole_run_is_a_run(model, alone, steps.count)
+    prove model.produces(zeros)
+    prove every i in 0..model.size() {
+      i == quantity or run.states[0].at(i) == zeros.states[0].at(i)
+    }
+
+    like_zeros_hides(model, alone, model, steps.count)
   }
 }

@@ -165,6 +165,15 @@ pub spec fn only(width: Int, variable: Int, value: Int) -> State {
   State { values: range_list(0, width).map(i => if i == variable { value } else { 0 }) }
 }
 
+pub proof fn sum_of_one_term(numerators: [Integer], state: State, variable: Int, count: Int) {
+  require 0 <= variable < numerators.size, 0 <= count <= numerators.size
+  require every i in 0..numerators.size { i == variable or state.at(i) == 0 }
+  claim weighted_sum(numerators, state, count)
+    == if variable < count { numerators[variable].value() * state.at(variable) } else { 0 }
+
+  if count > 0 { sum_of_one_term(numerators, state, variable, count - 1) }
+}
+
 pub spec fn mix(a_times: Int, a: State, b_times: Int, b: State, width: Int) -> State {
   claim is_mix(result, a_times, a, b_times, b, width)
 

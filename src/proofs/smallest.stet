@@ -1,0 +1,47 @@
+// Why an exact reduction keeps nothing that it could lose, if the totals reveal its pivots.
+part of reduction
+
+// The dictionary translates some mix of the quantity and the pivots to zeros, so that mix is
+// hidden. If the quantity is hidden too, then so is the pivots' share, which makes that share 0.
+proof fn hidden_quantity_is_unmentioned(original: Model, reduction: Reduction, quantity: Size) {
+  require reduction.keeps_totals(original), reduction.dictionary.width == original.size()
+  require reveals(original, reduction.dictionary.pivots), quantity < original.size()
+  require is_hidden(original, linear.only(original.size(), quantity, 1))
+  claim every entry in reduction.dictionary.entries { not entry.mentions(quantity) }
+
+  Dictionary { width, entries, pivots } = reduction.dictionary
+  alone = linear.only(width, quantity, 1)
+  prove if pivots.has(quantity) { alone.is_zero_outside(pivots, width) }
+  prove not pivots.has(quantity)
+
+  reduction.dictionary.pivots_are_different()
+  mixed = linear.solution(entries, pivots + [quantity], width)
+  linear.solution_is_right(entries, pivots + [quantity], width)
+  hidden.zero_translation_hides(original, reduction.smaller, entries, mixed)
+
+  share = linear.mix(1, mixed, -mixed.at(quantity), alone, width)
+  hidden.part_is_hidden(original, mixed, 1, share, mixed.at(quantity), alone)
+  prove share.is_zero_outside(pivots, width)
+  prove every i in 0..width { share.at(i) == 0 }
+  prove every i in 0..width { i == quantity or mixed.at(i) == 0 }
+  prove mixed.at(quantity) != 0
+  prove every entry in entries { not entry.mentions(quantity) } by {
+    linear.sum_of_one_term(entry.numerators, mixed, quantity, width)
+  }
+}
+
+pub proof fn Reduction.has_nothing_spare(self, original: Model) {
+  require @keeps_totals(original), @dictionary.width == original.size()
+  require reveals(original, @dictionary.pivots), @dictionary.mentions_all_but(@irrelevant)
+  claim original.needs_variables(@dictionary.entries.size)
+  claim @lists_every_irrelevant(original)
+
+  @dictionary.pivots_are_different()
+  hidden.revealed_need_variables(original, @dictionary.pivots)
+  prove every quantity in 0..original.size() {
+    if not original.depends_on(quantity) { @irrelevant.has(quantity) }
+  } by {
+    hidden.quantity_without_effect_is_hidden(original, quantity)
+    hidden_quantity_is_unmentioned(original, self, quantity)
+  }
+}
