@@ -1,10 +1,11 @@
 // What each variable of a smaller model stands for.
 import ./linear { Combination, State, maps, only, same_value }
+import ./model { are_distinct }
 
 part proofs/dictionary
 
-// Each entry is a combination of the `width` original quantities. It has a *pivot*, a quantity that
-// no other entry mentions, and that keeps the entries independent.
+// Each entry is a combination of the `width` original quantities. It begins with its *pivot*, a
+// quantity whose coefficient is 1. No other entry mentions that one, which keeps them independent.
 pub data Dictionary { width: Size, entries: List<Combination>, pivots: List<Size> }
   where pivots.size == entries.size
     and every pivot in pivots { pivot < width }
@@ -12,6 +13,11 @@ pub data Dictionary { width: Size, entries: List<Combination>, pivots: List<Size
     and every i, entry in entries {
       every j, pivot in pivots { entry.mentions(pivot) == (i == j) }
     }
+    and every i, entry in entries {
+      entry.numerators[pivots[i]] == entry.denominator
+        and every earlier in 0..pivots[i] { not entry.mentions(earlier) }
+    }
+    and pivots.is_sorted()
 
 // `shorter` has the value of `original` in every state, once the state is translated.
 pub spec fn Dictionary.translates(self, original: Combination, shorter: Combination) -> Bool {
@@ -33,7 +39,7 @@ spec fn Dictionary.isolates(self, variable: Int, state: State, small: State) -> 
 }
 
 // Rewrites a combination of the original quantities as one of the entries. It reads the answer off
-// at the pivots, whose coefficients should be 1, and returns none unless that answer is exact.
+// at the pivots, whose coefficients are 1, and returns none unless that answer is exact.
 pub fn Dictionary.express(self, original: Combination) -> Combination? {
   require original.numerators.size == @width
   claim if result is some(found) { @translates(original, found) }
@@ -70,13 +76,44 @@ pub fn Dictionary.unmentioned(self) -> List<Size> {
   quantities
 }
 
+// A variable has a quantity's name if, and only if, it's exactly that quantity. A name that's new
+// isn't a total's.
+pub spec fn is_fair_name(
+  name: Text,
+  entry: Combination,
+  quantities: [Text],
+  totals: [Text],
+) -> Bool {
+  (every i, quantity in quantities { (name == quantity) == entry.is_just(i) })
+    and (quantities.has(name) or not totals.has(name))
+}
+
 // An entry that's just one quantity keeps its name. The others are z1, z2 and so on, without the
 // names that are taken.
 pub fn Dictionary.names(self, quantities: [Text], totals: [Text]) -> List<Text> {
+  require quantities.size == @width
+  claim result.size == @entries.size
+  claim if are_distinct(quantities) {
+    are_distinct(result)
+      and every i, name in result { is_fair_name(name, @entries[i], quantities, totals) }
+  }
+
   var names = List<Text>(), number = 1
-  for entry in @entries {
-    if entry.terms() is [only] {
-      names.push(quantities[only.variable])
+  for i, entry in @entries {
+    invariant names.size == i
+    invariant every later: Int {
+      if later >= number and names.has("z{later}") { quantities.has("z{later}") }
+    }
+
+    invariant if are_distinct(quantities) {
+      are_distinct(names)
+        and every j, name in names { is_fair_name(name, @entries[j], quantities, totals) }
+    }
+
+    pivot = @pivots[i]
+    proof @can_only_be_its_pivot(i)
+    if every other in 0..@width { other == pivot or not entry.mentions(other) } {
+      names.push(quantities[pivot])
       continue
     }
 

@@ -46,6 +46,13 @@ pub spec fn maps(sums: [Combination], input: State, output: State) -> Bool {
   }
 }
 
+// The combination is 1 times this variable, and nothing else.
+pub spec fn Combination.is_just(self, variable: Int) -> Bool {
+  every i, numerator in @numerators {
+    numerator.value() == if i == variable { @denominator.value() } else { 0 }
+  }
+}
+
 // Adds up terms in `width` variables. A variable may have several terms, or none.
 pub fn Combination.of_terms(width: Size, terms: [Term]) -> Combination {
   var denominator: Denominator = Integer.from_int(1)

@@ -18,6 +18,12 @@ pub data Model {
 // The number of variables.
 pub fn Model.size(self) -> Size { @names.size }
 
+pub spec fn are_distinct(names: [Text]) -> Bool {
+  every j in 0..names.size {
+    every i in 0..j { names[i] != names[j] }
+  }
+}
+
 // For claims, the state at each of any number of steps.
 pub spec data Run { states: List<State> }
 

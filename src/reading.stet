@@ -1,7 +1,7 @@
 // Puts a file's statements together into a model. They may come in any order.
 import ./fraction { Fraction }
 import ./linear { Combination, Term }
-import ./model { Model }
+import ./model { Model, are_distinct }
 import ./statement { NamedTerm }
 
 pub data Mistake { line: Int? = none, column: Int? = none, message: Text }
@@ -24,6 +24,8 @@ data Statements {
 }
 
 pub fn read_model(text: Str) -> Model {
+  claim if succeeds { are_distinct(result.names) }
+
   statements = read_statements(text)
   names = statements.rules.keys()
   var variables = Map<Text, Size>()

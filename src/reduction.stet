@@ -1,8 +1,8 @@
 // Builds a smaller model from a proposed dictionary, and decides whether it's exact.
-import ./dictionary { Dictionary }
+import ./dictionary { Dictionary, is_fair_name }
 import ./hidden { is_hidden, reveals }
 import ./linear { Combination, State, maps, same_value, zero_state }
-import ./model { Model, Run, same_totals, same_totals_throughout }
+import ./model { Model, Run, are_distinct, same_totals, same_totals_throughout }
 
 part proofs/reduction, proofs/smallest
 
@@ -46,6 +46,14 @@ pub spec fn Reduction.lists_every_irrelevant(self, original: Model) -> Bool {
   }
 }
 
+pub spec fn Reduction.is_named_fairly(self, original: Model) -> Bool {
+  are_distinct(@smaller.names)
+    and @smaller.size() == @dictionary.entries.size
+    and every i, name in @smaller.names {
+      is_fair_name(name, @dictionary.entries[i], original.names, original.total_names)
+    }
+}
+
 // Returns none unless the dictionary's entries are enough to work out both the watched totals and
 // their own next values.
 pub fn Reduction.of(original: Model, take dictionary: Dictionary) -> Reduction? {
@@ -53,6 +61,10 @@ pub fn Reduction.of(original: Model, take dictionary: Dictionary) -> Reduction? 
   claim if result is some(found) { found.keeps_totals(original) }
   claim if result is some(found) { found.translates_start(original) }
   claim if result is some(found) { found.ignores_safely(original) }
+  claim if result is some(found) and are_distinct(original.names) {
+    found.is_named_fairly(original)
+  }
+
   claim if result is some(found) {
     found.smaller.size() == found.dictionary.entries.size and found.dictionary.is_independent()
   }

@@ -4,7 +4,7 @@ import ./elimination
 import ./field { Field }
 import ./hidden { reveals }
 import ./lifting { Lifting }
-import ./model { Model }
+import ./model { Model, are_distinct }
 import ./reduction { Reduction }
 
 // Adds primes until the dictionary that they suggest turns out to be exact.
@@ -30,6 +30,10 @@ pub fn shrink(original: Model) -> Reduction {
 
   // No exact linear replacement has fewer variables.
   claim original.needs_variables(result.smaller.size())
+
+  // Its variables have different names. One has a quantity's name only if it's exactly that
+  // quantity, and no new name is a total's.
+  claim if are_distinct(original.names) { result.is_named_fairly(original) }
 
   var lifted = Lifting.new(original.size(), []), current = field.largest, primes_used = 0
   loop {

@@ -43,6 +43,20 @@ test "a total that's always 0 needs no variables" {
   expect entries_for(["watch t = 0"]) == ""
 }
 
+fn names_for(totals: Str) -> List<Text> {
+  shrink(read_model("next a = a\nnext b = b\nnext c = c\nnext z3 = z3\n{totals}")).smaller.names
+}
+
+test "a new name is never a total's or a quantity's, even an irrelevant one's" {
+  expect names_for("watch z1 = a + b") == ["z2"]
+  expect names_for("watch z1 = a + c\nwatch z4 = b + c") == ["z2", "z5"]
+}
+
+test "a variable keeps a name only if it's exactly that quantity" {
+  expect names_for("watch t = -2 b") == ["b"]
+  expect names_for("watch a = a + b\nwatch z3") == ["z1", "z3"]
+}
+
 // A plain version follows, which shares no code with the program. With few quantities and small
 // coefficients, terms often cancel.
 const quantity_count = 5

@@ -33,3 +33,20 @@ pub proof fn Dictionary.pivots_are_different(self) {
 
   prove every i, entry in @entries { entry.mentions(@pivots[i]) }
 }
+
+proof fn Dictionary.can_only_be_its_pivot(self, i: Int) {
+  spec entry = @entries[i]
+
+  require 0 <= i < @entries.size
+
+  claim every quantity in 0..@width {
+    if entry.is_just(quantity) { quantity == @pivots[i] }
+  }
+
+  claim every j, other in @entries {
+    if other.is_just(@pivots[i]) { j == i }
+  }
+
+  claim entry.is_just(@pivots[i])
+    == every other in 0..@width { other == @pivots[i] or not entry.mentions(other) }
+}
