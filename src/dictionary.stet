@@ -1,6 +1,7 @@
 // What each variable of a smaller model stands for.
 import ./linear { Combination, State, maps, only, same_value }
 import ./model { are_distinct }
+import ./notation { is_name }
 
 part proofs/dictionary
 
@@ -93,6 +94,10 @@ pub spec fn is_fair_name(
 pub fn Dictionary.names(self, quantities: [Text], totals: [Text]) -> List<Text> {
   require quantities.size == @width
   claim result.size == @entries.size
+  claim if every name in quantities { is_name(name) } {
+    every name in result { is_name(name) }
+  }
+
   claim if are_distinct(quantities) {
     are_distinct(result)
       and every i, name in result { is_fair_name(name, @entries[i], quantities, totals) }
@@ -100,7 +105,11 @@ pub fn Dictionary.names(self, quantities: [Text], totals: [Text]) -> List<Text> 
 
   var names = List<Text>(), number = 1
   for i, entry in @entries {
-    invariant names.size == i
+    invariant names.size == i and number > 0
+    invariant if every name in quantities { is_name(name) } {
+      every name in names { is_name(name) }
+    }
+
     invariant every later: Int {
       if later >= number and names.has("z{later}") { quantities.has("z{later}") }
     }
@@ -118,6 +127,7 @@ pub fn Dictionary.names(self, quantities: [Text], totals: [Text]) -> List<Text> 
     }
 
     while quantities.has("z{number}") or totals.has("z{number}") { number += 1 }
+    proof notation.ascii_word("z{number}")
     names.push("z{number}")
     number += 1
   }

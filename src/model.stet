@@ -1,5 +1,6 @@
 // A linear simulation. The original and its smaller replacement are both of this type.
 import ./linear { Combination, State, maps, same_value }
+import ./notation { is_name }
 
 pub data Model {
   names: List<Text>,
@@ -22,6 +23,15 @@ pub spec fn are_distinct(names: [Text]) -> Bool {
   every j in 0..names.size {
     every i in 0..j { names[i] != names[j] }
   }
+}
+
+// A file could hold this model.
+pub spec fn Model.is_writable(self) -> Bool {
+  are_distinct(@names)
+    and are_distinct(@total_names)
+    and @totals.size > 0
+    and (every name in @names { is_name(name) })
+    and every name in @total_names { is_name(name) }
 }
 
 // For claims, the state at each of any number of steps.

@@ -1,7 +1,8 @@
 // Puts a file's statements together into a model. They may come in any order.
 import ./fraction { Fraction }
 import ./linear { Combination, Term }
-import ./model { Model, are_distinct }
+import ./model { Model }
+import ./notation { is_name }
 import ./statement { NamedTerm }
 
 pub data Mistake { line: Int? = none, column: Int? = none, message: Text }
@@ -24,7 +25,7 @@ data Statements {
 }
 
 pub fn read_model(text: Str) -> Model {
-  claim if succeeds { are_distinct(result.names) }
+  claim if succeeds { result.is_writable() }
 
   statements = read_statements(text)
   names = statements.rules.keys()
@@ -46,6 +47,14 @@ pub fn read_model(text: Str) -> Model {
 }
 
 fn read_statements(text: Str) -> Statements {
+  claim if succeeds {
+    every name, _ in result.rules { is_name(name) }
+  }
+
+  claim if succeeds {
+    every name, _ in result.totals { is_name(name) }
+  }
+
   var all = Statements {}
   for index, written in text.lines() {
     line = index + 1

@@ -61,6 +61,7 @@ pub fn Reduction.of(original: Model, take dictionary: Dictionary) -> Reduction? 
   claim if result is some(found) { found.keeps_totals(original) }
   claim if result is some(found) { found.translates_start(original) }
   claim if result is some(found) { found.ignores_safely(original) }
+  claim if result is some(found) and original.is_writable() { found.smaller.is_writable() }
   claim if result is some(found) and are_distinct(original.names) {
     found.is_named_fairly(original)
   }

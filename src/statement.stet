@@ -2,8 +2,8 @@
 import big { Integer }
 import scan { Scanner }
 import system
-import unicode
 import ./fraction { Fraction }
+import ./notation { is_line_break, is_name, is_name_char, up_to_space }
 
 pub data NamedTerm { name: Text, coefficient: Fraction }
 
@@ -20,12 +20,14 @@ const max_exponent = 9999
 
 // Returns none for a line that's blank, or only a comment.
 pub fn parse(line: Str) -> Statement? {
+  claim if succeeds and result is some(:next(name, _) | :watch(name, _)) { is_name(name) }
+
   var input = scan.new(line, scan.Comments { line: "#" })
-  refuse_inner_break(input)
+  refuse_inner_break(line)
   if input.skip_to_token() is none { return none }
 
   keyword_at = input.offset()
-  statement: Statement = match input.eat_chars_while(is_name_char) {
+  statement: Statement = match read_word(edit input) {
     "next" => {
       name = read_name(edit input)
       input.expect_token("=")
@@ -39,13 +41,14 @@ pub fn parse(line: Str) -> Statement? {
   statement
 }
 
-// An editor may show what follows one of these as another line. Here it would be lost in this
-// line's comment, or become a part of its sum.
-fn is_line_break(char: Char) -> Bool {
-  char is '\r' | '\u{b}' | '\u{c}' | '\u{85}' | '\u{2028}' | '\u{2029}'
-}
+// An editor may show what follows a lone CR, or the like, as another line. Here it would be lost in
+// this line's comment, or become a part of its sum.
+fn refuse_inner_break(line: Str) {
+  claim if notation.is_one_line(line) { succeeds }
 
-fn refuse_inner_break(take input: Scanner) {
+  if not notation.has_line_break(line) { return }
+
+  var input = scan.new(line)
   _ = input.eat_chars_while(char => char.is_space())
   _ = input.eat_chars_while(char => not is_line_break(char))
   if not input.rest.is_blank() { fail input.error("a line has to end with LF or CR LF") }
@@ -169,12 +172,25 @@ fn read_exponent(edit input: Scanner) -> Int {
 }
 
 fn read_name(edit input: Scanner) -> Text {
+  claim if succeeds { is_name(result) }
+
   starts_with_digit = input.skip_to_token() is some('0'..='9')
   name_at = input.offset()
-  name = input.eat_chars_while(is_name_char)
+  name = read_word(edit input)
   if starts_with_digit or name.is_empty() { fail input.error_at(name_at, "expected a name") }
 
   name
 }
 
-fn is_name_char(char: Char) -> Bool { unicode.is_letter(char) or char is '0'..='9' | '_' }
+fn read_word(edit input: Scanner) -> Text {
+  spec word = up_to_space(old input.rest)
+
+  claim notation.is_word(result) and (old input.rest).starts_with(result)
+  claim if notation.is_word(word) {
+    result == word and input.rest == (old input.rest).bytes[word.size..]
+  }
+
+  found: Text = notation.leading_word(input.rest)
+  _ = input.eat(found)
+  found
+}
