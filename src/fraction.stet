@@ -1,10 +1,20 @@
 // Exact fractions of any size.
 import big { Integer }
+import ./notation { Ratio }
 
 pub type Denominator = Integer where not it.negative and not it.is_zero()
 
 // A fraction, which needn't be in lowest terms until it's printed.
 pub data Fraction { numerator: Integer, denominator: Denominator }
+
+pub spec fn Fraction.equals(self, ratio: Ratio) -> Bool {
+  ratio.denominator > 0
+    and @numerator.value() * ratio.denominator == ratio.numerator * @denominator.value()
+}
+
+pub spec fn Fraction.is_written_as(self, text: [u8]) -> Bool {
+  notation.is_plain(text) and notation.number_in(text) is some(ratio) and @equals(ratio)
+}
 
 pub fn Fraction.whole(n: Int) -> Fraction {
   Fraction { numerator: Integer.from_int(n), denominator: Integer.from_int(1) }
@@ -28,10 +38,16 @@ pub fn Fraction.div(self, divisor: Fraction) -> Fraction? {
 
 pub Fraction is Shown {
   fn text(self) -> Text {
+    claim @is_written_as(result)
+
     common = gcd(@numerator, @denominator)
     numerator = exact_quotient(@numerator, common)
+    proof notation.whole_number_is_written(numerator.value())
     if common == @denominator { return "{numerator}" }
-    "{numerator}/{exact_quotient(@denominator, common)}"
+
+    denominator = exact_quotient(@denominator, common)
+    proof notation.fraction_is_written(numerator.value(), denominator.value())
+    "{numerator}/{denominator}"
   }
 }
 

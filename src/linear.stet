@@ -1,6 +1,7 @@
 // Linear combinations of variables, with exact coefficients.
 import big { Integer }
 import ./fraction { Denominator, Fraction, exact_quotient, lcm }
+import ./notation { WrittenTerm }
 
 part proofs/linear
 
@@ -53,6 +54,25 @@ pub spec fn Combination.is_just(self, variable: Int) -> Bool {
   }
 }
 
+// Each variable has one term, with its coefficient, or else none and a coefficient of 0.
+pub spec fn Combination.has_terms(self, terms: [WrittenTerm], names: [Text]) -> Bool {
+  @numerators.size == names.size
+    and (every j, term in terms {
+      (any name in names { name == term.name }) and every i in 0..j { terms[i].name != term.name }
+    })
+    and every variable, name in names {
+      (every term in terms {
+        if term.name == name { @coefficient(variable).equals(term.coefficient) }
+      }) and (not @mentions(variable) or any term in terms { term.name == name })
+    }
+}
+
+pub spec fn Combination.is_written_as(self, text: [u8], names: [Text]) -> Bool {
+  opaque
+
+  notation.is_plain(text) and notation.sum_in(text) is some(terms) and @has_terms(terms, names)
+}
+
 // Adds up terms in `width` variables. A variable may have several terms, or none.
 pub fn Combination.of_terms(width: Size, terms: [Term]) -> Combination {
   var denominator: Denominator = Integer.from_int(1)
@@ -81,6 +101,16 @@ pub fn Combination.mentions(self, variable: Size) -> Bool { not @numerators[vari
 
 // Returns the terms that aren't zero, in the order of their variables.
 pub fn Combination.terms(self) -> List<Term> {
+  claim every j, term in result {
+    term.variable < @numerators.size
+      and term.coefficient == @coefficient(term.variable)
+      and every i in 0..j { result[i].variable < term.variable }
+  }
+
+  claim every variable in 0..@numerators.size {
+    not @mentions(variable) or any term in result { term.variable == variable }
+  }
+
   var terms = List<Term>()
   for variable in 0..@numerators.size {
     if @mentions(variable) {

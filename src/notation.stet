@@ -5,7 +5,7 @@
 // it gives that meaning to any such line.
 import unicode
 
-part proofs/characters
+part proofs/characters, proofs/notation
 
 pub fn is_name_char(char: Char) -> Bool { unicode.is_letter(char) or char is '0'..='9' | '_' }
 
@@ -67,3 +67,80 @@ pub spec fn is_one_line(text: [u8]) -> Bool {
 }
 
 pub spec fn up_to_space(text: [u8]) -> [u8] { text[..text.find_or_end(' ')] }
+
+// It can be part of a line, and doesn't start a comment there.
+pub spec fn is_plain(text: [u8]) -> Bool { is_one_line(text) and not text.has('#') }
+
+pub spec data Ratio { numerator: Int, denominator: Int }
+pub spec data WrittenTerm { name: List<u8>, coefficient: Ratio }
+
+pub spec fn Ratio.negated_if(self, is_negated: Bool) -> Ratio {
+  Ratio { ..self, numerator: if is_negated { -@numerator } else { @numerator } }
+}
+
+pub spec fn WrittenTerm.negated_if(self, is_negated: Bool) -> WrittenTerm {
+  WrittenTerm { ..self, coefficient: @coefficient.negated_if(is_negated) }
+}
+
+pub spec fn are_digits(word: [u8]) -> Bool {
+  word.size > 0 and every byte in word { byte is '0'..='9' }
+}
+
+// A number such as `3` or `3/4`.
+pub spec fn unsigned_in(word: [u8]) -> Ratio? {
+  slash = word.find_or_end('/')
+  if not are_digits(word[..slash]) { return none }
+
+  numerator = value_of_digits(word[..slash], 10)
+  if slash == word.size { return Ratio { numerator, denominator: 1 } }
+
+  denominator = value_of_digits(word[slash + 1..], 10)
+  if are_digits(word[slash + 1..]) and denominator > 0 {
+    Ratio { numerator, denominator }
+  } else {
+    none
+  }
+}
+
+pub spec fn without_minus(text: [u8]) -> [u8] {
+  if text.starts_with("-") { text[1..] } else { text }
+}
+
+pub spec fn number_in(word: [u8]) -> Ratio? {
+  (try unsigned_in(without_minus(word))).negated_if(word.starts_with("-"))
+}
+
+// A product such as `a` or `3/4 a` at the start of a text, and the text that follows it.
+pub spec fn product_at(text: [u8]) -> (WrittenTerm, List<u8>)? {
+  opaque
+
+  claim if result is some((_, rest)) { rest.size < text.size }
+
+  first = up_to_space(text)
+  if is_name(first) {
+    return (
+      WrittenTerm { name: first, coefficient: Ratio { numerator: 1, denominator: 1 } },
+      text[first.size..],
+    )
+  }
+
+  coefficient = try unsigned_in(first)
+  after = try text[first.size..].strip_prefix(" ")
+  name = up_to_space(after)
+  if is_name(name) { (WrittenTerm { name, coefficient }, after[name.size..]) } else { none }
+}
+
+// Products that are joined by ` + ` and ` - `. Each may have a minus of its own.
+pub spec fn terms_in(text: [u8], is_subtracted: Bool) -> List<WrittenTerm>? {
+  decreases text.size
+
+  (product, rest) = try product_at(without_minus(text))
+  term = product.negated_if(text.starts_with("-") != is_subtracted)
+  if rest.size == 0 { return [term] }
+  if not rest.starts_with(" + ") and not rest.starts_with(" - ") { return none }
+  [term] + try terms_in(rest[3..], rest[1] == '-')
+}
+
+pub spec fn sum_in(text: [u8]) -> List<WrittenTerm>? {
+  if text == "0" { [] } else { terms_in(text, false) }
+}

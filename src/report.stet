@@ -1,10 +1,14 @@
 // Writes a reduction as a model's file, with the dictionary in its comments.
 import ./fraction { Fraction }
-import ./linear { Combination }
-import ./model { Model }
+import ./linear { Combination, Term }
+import ./model { Model, are_distinct }
+import ./notation { WrittenTerm, is_name, is_plain, product_at, terms_in }
 import ./reduction { Reduction }
 
 pub fn describe(original: Model, reduction: Reduction) -> Text {
+  proved require original.is_writable(), reduction.smaller.is_writable()
+  proved require reduction.dictionary.width == original.size()
+
   smaller = reduction.smaller
   names = smaller.names
   quantities = original.size().with_noun("quantity", "quantities")
@@ -43,13 +47,54 @@ fn section(title: Str, prefix: Str, names: [Text], right_side: fn(Size) -> Text)
 }
 
 fn sum_text(sum: Combination, names: [Text]) -> Text {
+  proved require sum.numerators.size == names.size,
+    are_distinct(names),
+    every name in names { is_name(name) }
+  claim sum.is_written_as(result, names)
+
+  terms = sum.terms()
+  proof notation.ascii_is_one_line("0")
+  if terms.is_empty() { "0" } else { terms_text(terms, names) }
+}
+
+spec fn are_written_terms(written: [WrittenTerm], terms: [Term], names: [Text]) -> Bool {
+  written.size == terms.size and every i, term in terms {
+    term.variable < names.size
+      and written[i].name == names[term.variable]
+      and term.coefficient.equals(written[i].coefficient)
+  }
+}
+
+fn terms_text(terms: [Term], names: [Text]) -> Text {
+  proved require terms.size > 0, every name in names { is_name(name) }
+  claim is_plain(result)
+  claim terms_in(result, false) is some(written) and are_written_terms(written, terms, names)
+
   var text = ""
-  for i, term in sum.terms() {
-    text += sign_text(i == 0, term.coefficient.numerator.negative)
-    text += product_text(term.coefficient.abs(), names[term.variable])
+  for i, term in terms {
+    invariant is_plain(text)
+    invariant if i == 0 {
+      text == ""
+    } else {
+      terms_in(text, false) is some(written) and are_written_terms(written, terms[..i], names)
+    }
+
+    sign = sign_text(i == 0, term.coefficient.numerator.negative)
+    product = product_text(term.coefficient.abs(), names[term.variable])
+    proof {
+      notation.plain_parts_join(text, sign, product)
+      if i == 0 {
+        notation.first_term(sign, product)
+      } else {
+        notation.one_more_term(text, false, sign, product)
+      }
+    }
+
+    text += sign
+    text += product
   }
 
-  if text.is_empty() { "0" } else { text }
+  text
 }
 
 table sign_text(is_first: Bool, is_negative: Bool) -> Str {
@@ -60,6 +105,14 @@ table sign_text(is_first: Bool, is_negative: Bool) -> Str {
 }
 
 fn product_text(coefficient: Fraction, name: Str) -> Text {
+  proved require is_name(name), not coefficient.numerator.negative
+  claim is_plain(result)
+  claim product_at(result) is some((term, rest))
+    and rest.size == 0
+    and term.name == name
+    and coefficient.equals(term.coefficient)
+
   number = "{coefficient}"
+  proof notation.product_is_written(number, name)
   if number == "1" { name } else { "{number} {name}" }
 }

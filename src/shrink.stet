@@ -35,8 +35,10 @@ pub fn shrink(original: Model) -> Reduction {
   // quantity, and no new name is a total's.
   claim if are_distinct(original.names) { result.is_named_fairly(original) }
 
-  // A file can hold it.
-  claim if original.is_writable() { result.smaller.is_writable() }
+  // A file can hold it, and its dictionary.
+  claim if original.is_writable() {
+    result.smaller.is_writable() and result.dictionary.width == original.size()
+  }
 
   var lifted = Lifting.new(original.size(), []), current = field.largest, primes_used = 0
   loop {

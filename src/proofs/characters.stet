@@ -59,9 +59,9 @@ proof fn word_meets_char(text: [u8], size: Int, char: Char) {
   }
 }
 
-pub proof fn word_is_one_line(word: [u8]) {
+pub proof fn word_is_plain(word: [u8]) {
   require is_word(word)
-  claim is_one_line(word)
+  claim is_plain(word)
 }
 
 pub proof fn ascii_is_one_line(text: [u8]) {
