@@ -54,6 +54,12 @@ pub spec fn Combination.is_just(self, variable: Int) -> Bool {
   }
 }
 
+pub spec fn Combination.fraction_at(self, variable: Int) -> Fraction {
+  require 0 <= variable < @numerators.size
+
+  Fraction { numerator: @numerators[variable], denominator: @denominator }
+}
+
 // Each variable has one term, with its coefficient, or else none and a coefficient of 0.
 pub spec fn Combination.has_terms(self, terms: [WrittenTerm], names: [Text]) -> Bool {
   @numerators.size == names.size
@@ -62,8 +68,8 @@ pub spec fn Combination.has_terms(self, terms: [WrittenTerm], names: [Text]) -> 
     })
     and every variable, name in names {
       (every term in terms {
-        if term.name == name { @coefficient(variable).equals(term.coefficient) }
-      }) and (not @mentions(variable) or any term in terms { term.name == name })
+        if term.name == name { @fraction_at(variable).equals(term.coefficient) }
+      }) and (@numerators[variable].value() == 0 or any term in terms { term.name == name })
     }
 }
 

@@ -24,6 +24,20 @@ data Options {
 Options is cli.Cli { file as "FILE" }
 
 fn main() -> u8 {
+  // What's printed is the answer for the model that was read.
+  claim before io.write_stdout(output) {
+    any reading.read_model(_) returned original {
+      any shrink(given) returned reduction {
+        given == original and report.describes(output, original, reduction)
+      }
+    }
+  }
+
+  // Apart from the help, nothing else is printed, and the exit code tells of a mistake or a loss.
+  claim never uses Stdout except [io.write_stdout, cli.read, cli.report]
+  claim if reading.read_model failed _ { result == 1 }
+  claim if io.write_stdout failed _ { result == 3 }
+
   options = cli.read<Options>("shrink") catch e { return cli.report(e) }
   bytes = io.reader_or_stdin(options.file.path()).read_all() catch e { return give_up(2, "{e}") }
   text = bytes.utf8() else return give_up(1, "the model isn't UTF-8 text")

@@ -1,6 +1,6 @@
 // A linear simulation. The original and its smaller replacement are both of this type.
 import ./linear { Combination, State, maps, same_value }
-import ./notation { is_name }
+import ./notation { is_name, right_side }
 
 pub data Model {
   names: List<Text>,
@@ -32,6 +32,43 @@ pub spec fn Model.is_writable(self) -> Bool {
     and @totals.size > 0
     and (every name in @names { is_name(name) })
     and every name in @total_names { is_name(name) }
+}
+
+// Apart from remarks, the text has a line for each rule, each total and each starting value, in
+// that order, and nothing else.
+pub spec fn Model.is_written_as(self, text: [u8]) -> Bool {
+  statements = notation.statements_in(text.line_list())
+  (every line in text.line_list() { notation.is_one_line(line) })
+    and statements.size == 2 * @size() + @totals.size
+    and every position, line in statements { @has_statement(position, line) }
+}
+
+pub spec fn Model.has_statement(self, position: Int, line: [u8]) -> Bool {
+  total = position - @size()
+  start = total - @totals.size
+  if 0 <= position < @size() {
+    is_equation(line, "next", @names[position], @rules[position], @names)
+  } else if 0 <= total < @totals.size {
+    is_equation(line, "watch", @total_names[total], @totals[total], @names)
+  } else {
+    0 <= start < @size() and is_start_line(line, @names[start], @start[start])
+  }
+}
+
+pub spec fn is_equation(
+  line: [u8],
+  keyword: [u8],
+  name: Text,
+  sum: Combination,
+  names: [Text],
+) -> Bool {
+  right_side(line, keyword, name) is some(right) and sum.is_written_as(right, names)
+}
+
+pub spec fn is_start_line(line: [u8], name: Text, value: Combination) -> Bool {
+  value.numerators.size == 1
+    and right_side(line, "start", name) is some(right)
+    and value.fraction_at(0).is_written_as(right)
 }
 
 // For claims, the state at each of any number of steps.

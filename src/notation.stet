@@ -144,3 +144,14 @@ pub spec fn terms_in(text: [u8], is_subtracted: Bool) -> List<WrittenTerm>? {
 pub spec fn sum_in(text: [u8]) -> List<WrittenTerm>? {
   if text == "0" { [] } else { terms_in(text, false) }
 }
+
+// The right side of a line such as `next a = ...`, if it has this keyword and name.
+pub spec fn right_side(line: [u8], keyword: [u8], name: [u8]) -> List<u8>? {
+  line.strip_prefix(keyword + " " + name + " = ")
+}
+
+pub spec fn is_remark(line: [u8]) -> Bool { line.size == 0 or line[0] == '#' }
+
+pub spec fn statements_in(lines: [List<u8>]) -> List<List<u8>> {
+  lines.filter(line => not is_remark(line))
+}

@@ -1,49 +1,179 @@
 // Writes a reduction as a model's file, with the dictionary in its comments.
 import ./fraction { Fraction }
 import ./linear { Combination, Term }
-import ./model { Model, are_distinct }
-import ./notation { WrittenTerm, is_name, is_plain, product_at, terms_in }
+import ./model { Model, are_distinct, is_equation, is_start_line }
+import ./notation {
+  WrittenTerm, is_name, is_one_line, is_plain, product_at, statements_in, terms_in,
+}
 import ./reduction { Reduction }
+
+part proofs/report
+
+// The text is a file that holds the smaller model. Its indented comments are the dictionary's
+// entries, and then the names of the irrelevant quantities.
+pub spec fn describes(text: [u8], original: Model, reduction: Reduction) -> Bool {
+  Reduction { smaller, dictionary, irrelevant } = reduction
+  items = items_in(text.line_list())
+  smaller.is_written_as(text)
+    and dictionary.entries.size == smaller.size()
+    and items.size == smaller.size() + irrelevant.size
+    and (every i, name in smaller.names {
+      is_equation(items[i], "#  ", name, dictionary.entries[i], original.names)
+    })
+    and every i, quantity in irrelevant {
+      quantity < original.size() and items[smaller.size() + i] == "#   " + original.names[quantity]
+    }
+}
+
+spec fn items_in(lines: [List<u8>]) -> List<List<u8>> {
+  lines.filter(line => line.starts_with("#   "))
+}
 
 pub fn describe(original: Model, reduction: Reduction) -> Text {
   proved require original.is_writable(), reduction.smaller.is_writable()
   proved require reduction.dictionary.width == original.size()
+  claim describes(result, original, reduction)
 
   smaller = reduction.smaller
   names = smaller.names
-  quantities = original.size().with_noun("quantity", "quantities")
-  variables = smaller.size().with_noun("variable", "variables")
-  var text = if smaller.size() < original.size() {
-    "# Reduced from {quantities} to {variables}.\n"
-  } else {
-    "# Already as small as it can be, with {quantities}.\n"
+  entries = equations("#  ", names, reduction.dictionary.entries, original.names)
+  rules = equations("next", names, smaller.rules, names)
+  totals = equations("watch", smaller.total_names, smaller.totals, names)
+  start = start_lines(smaller)
+  irrelevant = name_lines(reduction.irrelevant, original.names)
+  lay_out(headline(original.size(), smaller.size()), entries, rules, totals, start, irrelevant)
+}
+
+fn lay_out(
+  first_line: Str,
+  entries: [Text],
+  rules: [Text],
+  totals: [Text],
+  start: [Text],
+  irrelevant: [Text],
+) -> Text {
+  proved require is_heading(first_line), all_begin("#   ", entries), all_begin("#   ", irrelevant)
+  proved require all_begin("next ", rules), all_begin("watch ", totals), all_begin("start ", start)
+  claim is_page(result, rules + totals + start, entries + irrelevant)
+
+  proof {
+    notation.ascii_is_one_line(first_line)
+    all_are_statements("next ", rules)
+    all_are_statements("watch ", totals)
+    all_are_statements("start ", start)
+    all_are_items(entries)
+    all_are_items(irrelevant)
   }
 
-  entries = reduction.dictionary.entries
-  text += section("Dictionary", "#  ", names, i => sum_text(entries[i], original.names))
-  text += section("Rules", "next", names, i => sum_text(smaller.rules[i], names))
-  text += section(
-    "Watched totals",
-    "watch",
-    smaller.total_names,
-    i => sum_text(smaller.totals[i], names),
-  )
-  text += section("Starting values", "start", names, i => "{smaller.start[i].coefficient(0)}")
-
-  if reduction.irrelevant.is_empty() { return text + "\n# No quantity is irrelevant.\n" }
-  text += "\n# Irrelevant, since they can never affect a watched total\n"
-  for quantity in reduction.irrelevant { text += "#   {original.names[quantity]}\n" }
+  var text = ""
+  add_line(edit text, first_line)
+  add_section(edit text, "# Dictionary", entries)
+  prove is_page(text, [], entries)
+  add_section(edit text, "# Rules", rules)
+  prove is_page(text, rules, entries)
+  add_section(edit text, "# Watched totals", totals)
+  prove is_page(text, rules + totals, entries)
+  add_section(edit text, "# Starting values", start)
+  prove is_page(text, rules + totals + start, entries)
+  add_section(edit text, "# Irrelevant, since they can never affect a watched total", irrelevant)
+  if irrelevant.is_empty() { add_heading(edit text, "# No quantity is irrelevant.") }
 
   text
 }
 
-// A title and an equation for each name, or nothing if there are no names.
-fn section(title: Str, prefix: Str, names: [Text], right_side: fn(Size) -> Text) -> Text {
-  if names.is_empty() { return "" }
+fn headline(quantity_count: Size, variable_count: Size) -> Text {
+  claim is_heading(result)
 
-  var text = "\n# {title}\n"
-  for i, name in names { text += "{prefix} {name} = {right_side(i)}\n" }
-  text
+  quantities = quantity_count.with_noun("quantity", "quantities")
+  variables = variable_count.with_noun("variable", "variables")
+  if variable_count < quantity_count {
+    "# Reduced from {quantities} to {variables}."
+  } else {
+    "# Already as small as it can be, with {quantities}."
+  }
+}
+
+// Adds nothing if there are no lines.
+fn add_section(edit text: Text, heading: Str, lines: [Text]) {
+  spec statements = statements_in((old text).line_list())
+  spec items = items_in((old text).line_list())
+
+  proved require has_whole_lines(text),
+    is_heading(heading),
+    every line in lines { is_one_line(line) }
+
+  claim is_page(text, statements + statements_in(lines), items + items_in(lines))
+
+  if lines.is_empty() { return }
+
+  add_heading(edit text, heading)
+  for i, line in lines {
+    invariant is_page(text, statements + statements_in(lines[..i]), items + items_in(lines[..i]))
+
+    add_line(edit text, line)
+  }
+}
+
+fn add_heading(edit text: Text, heading: Str) {
+  proved require has_whole_lines(text), is_heading(heading)
+  claim is_page(text, statements_in((old text).line_list()), items_in((old text).line_list()))
+
+  proof notation.ascii_is_one_line("")
+  proof notation.ascii_is_one_line(heading)
+  add_line(edit text, "")
+  add_line(edit text, heading)
+}
+
+fn add_line(edit text: Text, line: Str) {
+  proved require has_whole_lines(text), is_one_line(line)
+  claim has_whole_lines(text) and text.line_list() == (old text).line_list() + [line.bytes]
+
+  proof one_more_line(text, line)
+  text += line
+  text += "\n"
+}
+
+// A line for each name and its sum, which is a combination of the variables.
+fn equations(keyword: Str, names: [Text], sums: [Combination], variables: [Text]) -> List<Text> {
+  require sums.size == names.size
+  proved require is_printable_ascii(keyword), every name in names { is_name(name) }
+  proved require are_distinct(variables), every name in variables { is_name(name) }
+  proved require every sum in sums { sum.numerators.size == variables.size }
+  claim result.size == names.size and all_begin(keyword + " ", result)
+  claim every i, line in result { is_equation(line, keyword, names[i], sums[i], variables) }
+
+  List.filled_by(names.size, i => equation(keyword, names[i], sum_text(sums[i], variables)))
+}
+
+fn start_lines(model: Model) -> List<Text> {
+  proved require model.is_writable()
+  claim result.size == model.size() and all_begin("start ", result)
+  claim every i, line in result { is_start_line(line, model.names[i], model.start[i]) }
+
+  List.filled_by(
+    model.size(),
+    i => equation("start", model.names[i], "{model.start[i].coefficient(0)}"),
+  )
+}
+
+fn equation(keyword: Str, name: Str, right: Str) -> Text {
+  proved require is_printable_ascii(keyword), is_name(name), is_plain(right)
+  claim is_one_line(result) and result.starts_with(keyword + " ")
+  claim notation.right_side(result, keyword, name) == right.bytes
+
+  proof equation_is_one_line(keyword, name, right)
+  "{keyword} {name} = {right}"
+}
+
+fn name_lines(quantities: [Size], names: [Text]) -> List<Text> {
+  proved require every name in names { is_name(name) }
+  claim result.size == quantities.size and all_begin("#   ", result)
+  claim every i, quantity in quantities {
+    quantity < names.size and result[i] == "#   " + names[quantity]
+  }
+
+  prove every name in names { is_one_line("#   " + name) } by { name_ends_one_line("#   ", name) }
+  quantities.map(quantity => "#   {names[quantity]}")
 }
 
 fn sum_text(sum: Combination, names: [Text]) -> Text {
@@ -55,14 +185,6 @@ fn sum_text(sum: Combination, names: [Text]) -> Text {
   terms = sum.terms()
   proof notation.ascii_is_one_line("0")
   if terms.is_empty() { "0" } else { terms_text(terms, names) }
-}
-
-spec fn are_written_terms(written: [WrittenTerm], terms: [Term], names: [Text]) -> Bool {
-  written.size == terms.size and every i, term in terms {
-    term.variable < names.size
-      and written[i].name == names[term.variable]
-      and term.coefficient.equals(written[i].coefficient)
-  }
 }
 
 fn terms_text(terms: [Term], names: [Text]) -> Text {
