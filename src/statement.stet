@@ -1,9 +1,11 @@
 // Reads one line of a model's file.
-import big { Integer }
+import big { Integer, Nat }
 import scan { Scanner }
 import system
 import ./fraction { Fraction }
-import ./notation { is_line_break, is_name, is_name_char, up_to_space }
+import ./notation { Ratio, WrittenTerm, is_line_break, is_name, is_name_char, up_to_space }
+
+part proofs/statement
 
 pub data NamedTerm { name: Text, coefficient: Fraction }
 
@@ -13,6 +15,7 @@ pub type Statement =
   | start(name: Text, value: Fraction)
 
 const digits = ascii_set("0123456789")
+const blanks = ascii_set(" \t\n\r\u{c}")
 
 // Without a bound, a few characters could ask for a number that fills the memory. A number that's
 // written out in full can be of any size.
@@ -21,18 +24,16 @@ const max_exponent = 9999
 // Returns none for a line that's blank, or only a comment.
 pub fn parse(line: Str) -> Statement? {
   claim if succeeds and result is some(:next(name, _) | :watch(name, _)) { is_name(name) }
+  claim if is_printed(line) { succeeds and is_meaning(result, line) }
 
-  var input = scan.new(line, scan.Comments { line: "#" })
+  proof parts_of_line(line)
+  var input = scan.new(line.cut('#').0)
   refuse_inner_break(line)
-  if input.skip_to_token() is none { return none }
+  if skip_to_token(edit input) is none { return none }
 
   keyword_at = input.offset()
   statement: Statement = match read_word(edit input) {
-    "next" => {
-      name = read_name(edit input)
-      input.expect_token("=")
-      :next(name, read_sum(edit input))
-    }
+    "next" => read_next(edit input)
     "watch" => read_watch(edit input)
     "start" => read_start(edit input)
     else => fail input.error_at(keyword_at, "expected next, watch or start")
@@ -54,31 +55,61 @@ fn refuse_inner_break(line: Str) {
   if not input.rest.is_blank() { fail input.error("a line has to end with LF or CR LF") }
 }
 
+fn read_next(edit input: Scanner) -> Statement {
+  claim if named_sum_in(upcoming(old input)) is some((name, terms)) {
+    succeeds and result is :next(found, sum) and found == name and as_written(sum) == terms
+  }
+
+  name = read_name(edit input)
+  read_equals(edit input)
+  :next(name, read_sum(edit input))
+}
+
 // `watch x` is short for `watch x = x`.
 fn read_watch(edit input: Scanner) -> Statement {
+  claim if named_sum_in(upcoming(old input)) is some((name, terms)) {
+    succeeds and result is :watch(found, sum) and found == name and as_written(sum) == terms
+  }
+
   name = read_name(edit input)
-  if input.skip_to_token() is none {
+  if skip_to_token(edit input) is none {
     return :watch(name, [NamedTerm { name, coefficient: Fraction.whole(1) }])
   }
 
-  input.expect_token("=")
+  read_equals(edit input)
   :watch(name, read_sum(edit input))
 }
 
 fn read_start(edit input: Scanner) -> Statement {
+  claim if named_number_in(upcoming(old input)) is some((name, ratio)) {
+    succeeds and result is :start(found, value) and found == name and ratio_of(value) == ratio
+  }
+
   name = read_name(edit input)
-  input.expect_token("=")
+  read_equals(edit input)
   is_negative = read_minus(edit input)
   size = read_fraction(edit input)
-  if input.skip_to_token() is not none { fail input.error("expected the end of the line") }
+  if skip_to_token(edit input) is not none { fail input.error("expected the end of the line") }
 
   :start(name, if is_negative { size.neg() } else { size })
 }
 
 // Reads terms up to the end of the line.
 fn read_sum(edit input: Scanner) -> List<NamedTerm> {
+  claim if notation.sum_in(upcoming(old input)) is some(all) {
+    succeeds and as_written(result) == all
+  }
+
   var terms = List<NamedTerm>(), is_subtracted = false
   loop {
+    invariant if upcoming(old input) == "0" { upcoming(input) == "0" and terms.is_empty() }
+    invariant if notation.terms_in(upcoming(old input), false) is some(all) {
+      notation.terms_in(upcoming(input), is_subtracted) is some(later)
+        and as_written(terms) + later == all
+    }
+
+    proof parts_of_sum(upcoming(input), is_subtracted)
+
     // A term may have a sign of its own, since programs often write `a + -2 b`.
     is_negative = read_minus(edit input) != is_subtracted
     if read_term(edit input) is some(term) {
@@ -86,7 +117,7 @@ fn read_sum(edit input: Scanner) -> List<NamedTerm> {
       terms.push(NamedTerm { name: term.name, coefficient })
     }
 
-    if input.skip_to_token() is none { return terms }
+    if skip_to_token(edit input) is none { return terms }
     is_subtracted = input.eat("-")
     if not is_subtracted and not input.eat("+") {
       fail input.error("expected +, - or the end of the line")
@@ -96,11 +127,24 @@ fn read_sum(edit input: Scanner) -> List<NamedTerm> {
 
 // Reads a term such as `x`, `3/4 x`, `0.75 * x` or `3 x / 4`. Returns none for a plain 0.
 fn read_term(edit input: Scanner) -> NamedTerm? {
+  claim if upcoming(old input) == "0" { succeeds and result is none and upcoming(input) == "" }
+  claim if notation.product_at(upcoming(old input)) is some((term, rest))
+      and not is_slash_next(rest) {
+    succeeds
+      and result is some(found)
+      and found.as_written() == term
+      and upcoming(input) == unindented(rest)
+  }
+
+  proof if notation.unsigned_in(up_to_space(upcoming(input))) is not none {
+    notation.bytes_of_number(up_to_space(upcoming(input)))
+  }
+
   var factor = Fraction.whole(1)
-  if input.skip_to_token() is some('0'..='9' | '.') {
+  if skip_to_token(edit input) is some('0'..='9' | '.') {
     number_at = input.offset()
     factor = read_fraction(edit input)
-    if input.skip_to_token() is none | some('+' | '-') {
+    if skip_to_token(edit input) is none | some('+' | '-') {
       if factor.numerator.is_zero() { return none }
       fail input.error_at(
         number_at,
@@ -116,29 +160,60 @@ fn read_term(edit input: Scanner) -> NamedTerm? {
 }
 
 // Reads a sign, if there is one, and returns true if it's a minus.
-fn read_minus(edit input: Scanner) -> Bool { not input.eat_token("+") and input.eat_token("-") }
+fn read_minus(edit input: Scanner) -> Bool {
+  claim if not upcoming(old input).starts_with("+") {
+    result == upcoming(old input).starts_with("-")
+      and input.rest == notation.without_minus(upcoming(old input))
+  }
+
+  not eat_token(edit input, "+") and eat_token(edit input, "-")
+}
 
 fn read_fraction(edit input: Scanner) -> Fraction {
+  spec word = up_to_space(upcoming(old input))
+  spec rest = upcoming(old input)[word.size..]
+
+  claim if notation.unsigned_in(word) is some(ratio) and not is_slash_next(rest) {
+    succeeds and ratio_of(result) == ratio and upcoming(input) == unindented(rest)
+  }
+
+  proof parts_of_fraction(upcoming(input))
   dividend = read_decimal(edit input)
   read_divisor(edit input, dividend)
 }
 
 // Divides by the next number, if a slash comes first.
 fn read_divisor(edit input: Scanner, dividend: Fraction) -> Fraction {
-  if not input.eat_token("/") { return dividend }
+  spec text = upcoming(old input)
 
-  _ = input.skip_to_token()
+  claim if not text.starts_with("/") { succeeds and result == dividend and upcoming(input) == text }
+  claim if text.starts_with("/")
+      and whole_number_at(text[1..]) is some((divisor, rest))
+      and divisor > 0 {
+    succeeds
+      and ratio_of(result)
+        == Ratio { ..ratio_of(dividend), denominator: dividend.denominator.value() * divisor }
+      and input.rest == rest
+  }
+
+  if not eat_token(edit input, "/") { return dividend }
+
+  _ = skip_to_token(edit input)
   divisor_at = input.offset()
   dividend.div(read_decimal(edit input)) else fail input.error_at(divisor_at, "can't divide by 0")
 }
 
 // Reads a number such as `12`, `0.25` or `2.5e-3`, exactly.
 fn read_decimal(edit input: Scanner) -> Fraction {
-  _ = input.skip_to_token()
+  claim if whole_number_at(upcoming(old input)) is some((numerator, rest)) {
+    succeeds and ratio_of(result) == Ratio { numerator, denominator: 1 } and input.rest == rest
+  }
+
+  _ = skip_to_token(edit input)
   number_at = input.offset()
   whole = input.eat_while(digits)
   decimals = if input.eat(".") { input.eat_while(digits) } else { "" }
-  significand = Integer.parse_decimal("{whole}{decimals}", system.no_limit)
+  significand = Nat.parse_decimal("{whole}{decimals}", system.no_limit)?.to_integer()
     else fail input.error_at(number_at, "expected a number")
   exponent = read_exponent(edit input) - decimals.size
 
@@ -172,9 +247,14 @@ fn read_exponent(edit input: Scanner) -> Int {
 }
 
 fn read_name(edit input: Scanner) -> Text {
-  claim if succeeds { is_name(result) }
+  spec word = up_to_space(upcoming(old input))
 
-  starts_with_digit = input.skip_to_token() is some('0'..='9')
+  claim if succeeds { is_name(result) }
+  claim if is_name(word) {
+    succeeds and result == word and input.rest == upcoming(old input)[word.size..]
+  }
+
+  starts_with_digit = skip_to_token(edit input) is some('0'..='9')
   name_at = input.offset()
   name = read_word(edit input)
   if starts_with_digit or name.is_empty() { fail input.error_at(name_at, "expected a name") }
@@ -193,4 +273,23 @@ fn read_word(edit input: Scanner) -> Text {
   found: Text = notation.leading_word(input.rest)
   _ = input.eat(found)
   found
+}
+
+fn read_equals(edit input: Scanner) {
+  if not eat_token(edit input, "=") { fail input.error("expected `=`") }
+}
+
+fn eat_token(edit input: Scanner, token: Str) -> Bool {
+  _ = skip_to_token(edit input)
+  input.eat(token)
+}
+
+// A Scanner's own method also skips comments, by a private setting that a claim can't name.
+fn skip_to_token(edit input: Scanner) -> u8? {
+  claim input.rest == upcoming(old input)
+    and upcoming(input) == upcoming(old input)
+    and result == input.rest.get(0)
+
+  input.skip_while(blanks)
+  input.peek_byte()
 }
