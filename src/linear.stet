@@ -81,11 +81,16 @@ pub spec fn Combination.is_written_as(self, text: [u8], names: [Text]) -> Bool {
 
 // Adds up terms in `width` variables. A variable may have several terms, or none.
 pub fn Combination.of_terms(width: Size, terms: [Term]) -> Combination {
+  claim result.numerators.size == width
+    and holds_terms(result.numerators, result.denominator, terms)
+
   var denominator: Denominator = Integer.from_int(1)
   for term in terms { denominator = lcm(denominator, term.coefficient.denominator) }
 
   var numerators = List.filled(width, Integer.from_int(0))
-  for term in terms {
+  for i, term in terms {
+    invariant numerators.size == width and holds_terms(numerators, denominator, terms[..i])
+
     scale = exact_quotient(denominator, term.coefficient.denominator)
     edit numerator = numerators[term.variable]
     numerator = numerator.add(term.coefficient.numerator.mul(scale))
@@ -125,6 +130,14 @@ pub fn Combination.terms(self) -> List<Term> {
   }
 
   terms
+}
+
+// Both have the same coefficients, though perhaps over different denominators.
+pub spec fn are_proportional(a: Combination, b: Combination) -> Bool {
+  a.numerators.size == b.numerators.size and every i in 0..a.numerators.size {
+    a.numerators[i].value() * b.denominator.value()
+      == b.numerators[i].value() * a.denominator.value()
+  }
 }
 
 // Compares the coefficients by value, where `==` would tell 1/2 from 2/4.

@@ -34,6 +34,18 @@ pub spec fn Model.is_writable(self) -> Bool {
     and every name in @total_names { is_name(name) }
 }
 
+pub spec fn Model.equals(self, other: Model) -> Bool {
+  @names == other.names
+    and @total_names == other.total_names
+    and have_same_coefficients(@rules, other.rules)
+    and have_same_coefficients(@totals, other.totals)
+    and have_same_coefficients(@start, other.start)
+}
+
+pub spec fn have_same_coefficients(a: [Combination], b: [Combination]) -> Bool {
+  a.size == b.size and every i in 0..a.size { linear.are_proportional(a[i], b[i]) }
+}
+
 // Apart from remarks, the text has a line for each rule, each total and each starting value, in
 // that order, and nothing else.
 pub spec fn Model.is_written_as(self, text: [u8]) -> Bool {

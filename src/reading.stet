@@ -3,7 +3,9 @@ import ./fraction { Fraction }
 import ./linear { Combination, Term }
 import ./model { Model }
 import ./notation { is_name }
-import ./statement { NamedTerm }
+import ./statement { NamedTerm, Statement, as_written, ratio_of }
+
+part proofs/reading
 
 pub data Mistake { line: Int? = none, column: Int? = none, message: Text }
 
@@ -27,18 +29,17 @@ data Statements {
 pub fn read_model(text: Str) -> Model {
   claim if succeeds { result.is_writable() }
 
-  statements = read_statements(text)
-  names = statements.rules.keys()
-  var variables = Map<Text, Size>()
-  for variable, name in names { variables[name] = variable }
-
-  rules = statements.rules.map((_, sum) => resolve(variables, sum))
-  totals = statements.totals.map((_, sum) => resolve(variables, sum))
-  var start = List.filled(names.size, Combination.constant(Fraction.whole(0)))
-  for name, given in statements.start {
-    start[look_up(variables, name, given.line)] = Combination.constant(given.value)
+  // A model that was printed reads back as itself.
+  claim every printed: Model {
+    if is_file_of(text, printed) { succeeds and result.equals(printed) }
   }
 
+  statements = read_statements(text)
+  names = statements.rules.keys()
+  variables = index_of(names)
+  rules = resolve_all(variables, statements.rules)
+  totals = resolve_all(variables, statements.totals)
+  start = starting_values(variables, statements.start)
   if totals.is_empty() {
     fail Mistake { message: "nothing is watched, so add a line such as: watch total = a + b" }
   }
@@ -46,31 +47,55 @@ pub fn read_model(text: Str) -> Model {
   Model { names, rules, start, total_names: statements.totals.keys(), totals }
 }
 
+pub spec fn is_file_of(text: [u8], printed: Model) -> Bool {
+  printed.is_writable() and printed.is_written_as(text)
+}
+
 fn read_statements(text: Str) -> Statements {
-  claim if succeeds {
-    every name, _ in result.rules { is_name(name) }
+  claim if succeeds { result.have_names() }
+  claim every printed: Model {
+    if is_file_of(text, printed) {
+      succeeds and result.are_first_of(printed, 2 * printed.size() + printed.totals.size)
+    }
   }
 
-  claim if succeeds {
-    every name, _ in result.totals { is_name(name) }
-  }
-
+  proof lines_are_printed(text)
   var all = Statements {}
   for index, written in text.lines() {
+    invariant all.have_names()
+    invariant every printed: Model {
+      if is_file_of(text, printed) {
+        all.are_first_of(printed, statements_before(text.line_list(), index))
+      }
+    }
+
     line = index + 1
     parsed = statement.parse(written) catch e {
       fail Mistake { line, column: e.column, message: e.message }
     }
 
-    match parsed {
-      none => {}
-      some(:next(name, value)) => add_once(edit all.rules, "next", name, OnLine { line, value })
-      some(:watch(name, value)) => add_once(edit all.totals, "watch", name, OnLine { line, value })
-      some(:start(name, value)) => add_once(edit all.start, "start", name, OnLine { line, value })
-    }
+    proof one_more_line(text, index, parsed)
+    if take parsed is some(found) { all.add(line, found) }
   }
 
   all
+}
+
+fn Statements.add(edit self, line: Int, take added: Statement) {
+  claim if (old self).have_names() and has_name(old added) { @have_names() }
+  claim every printed: Model {
+    if printed.is_writable()
+        and (old self).are_first_of(printed, (old self).count())
+        and is_statement_of(printed, (old self).count(), old added) {
+      succeeds and @are_first_of(printed, (old self).count() + 1)
+    }
+  }
+
+  match added {
+    :next(name, value) => add_once(edit @rules, "next", name, OnLine { line, value })
+    :watch(name, value) => add_once(edit @totals, "watch", name, OnLine { line, value })
+    :start(name, value) => add_once(edit @start, "start", name, OnLine { line, value })
+  }
 }
 
 fn add_once<T>(edit seen: Map<Text, OnLine<T>>, keyword: Str, name: Str, take entry: OnLine<T>) {
@@ -82,12 +107,90 @@ fn add_once<T>(edit seen: Map<Text, OnLine<T>>, keyword: Str, name: Str, take en
   seen[name] = entry
 }
 
-fn resolve(variables: Map<Text, Size>, sum: OnLine<List<NamedTerm>>) -> Combination {
-  terms = sum.value.map(term => {
-    Term { variable: look_up(variables, term.name, sum.line), coefficient: term.coefficient }
-  })
+fn index_of(names: [Text]) -> Map<Text, Size> {
+  claim if model.are_distinct(names) { is_index(result) and result.keys() == names }
 
-  Combination.of_terms(variables.size, terms)
+  var variables = Map<Text, Size>()
+  for variable, name in names {
+    invariant if model.are_distinct(names) {
+      is_index(variables) and variables.keys() == names[..variable]
+    }
+
+    variables[name] = variable
+  }
+
+  variables
+}
+
+fn starting_values(
+  variables: Map<Text, Size>,
+  given: Map<Text, OnLine<Fraction>>,
+) -> List<Combination> {
+  claim if is_index(variables) and given.keys() == variables.keys() {
+    succeeds and result.size == given.size and are_constants(result, given, given.size)
+  }
+
+  var start = List.filled(variables.size, Combination.constant(Fraction.whole(0)))
+  for i, name in given.keys() {
+    invariant start.size == variables.size
+    invariant if is_index(variables) and given.keys() == variables.keys() {
+      are_constants(start, given, i)
+    }
+
+    start[look_up(variables, name, given[name].line)] = Combination.constant(given[name].value)
+  }
+
+  start
+}
+
+fn resolve_all(
+  variables: Map<Text, Size>,
+  sums: Map<Text, OnLine<List<NamedTerm>>>,
+) -> List<Combination> {
+  claim every printed: List<Combination> {
+    if is_index(variables)
+        and sums.size == printed.size
+        and are_sums_of(sums, printed, variables.keys()) {
+      succeeds and model.have_same_coefficients(result, printed)
+    }
+  }
+
+  var resolved = List<Combination>()
+  for i, name in sums.keys() {
+    invariant resolved.size == i
+    invariant every printed: List<Combination> {
+      if is_index(variables) and are_sums_of(sums, printed, variables.keys()) {
+        model.have_same_coefficients(resolved, printed[..i])
+      }
+    }
+
+    resolved.push(resolve(variables, sums[name]))
+  }
+
+  resolved
+}
+
+fn resolve(variables: Map<Text, Size>, sum: OnLine<List<NamedTerm>>) -> Combination {
+  claim every printed: Combination {
+    if is_index(variables) and printed.has_terms(as_written(sum.value), variables.keys()) {
+      succeeds and linear.are_proportional(result, printed)
+    }
+  }
+
+  var terms = List<Term>()
+  for i, term in sum.value {
+    invariant are_resolved(terms, sum.value[..i], variables)
+
+    prove as_written(sum.value)[i].name == term.name
+    terms.push(Term {
+      variable: look_up(variables, term.name, sum.line),
+      coefficient: term.coefficient,
+    })
+  }
+
+  found = Combination.of_terms(variables.size, terms)
+  proof terms_give_coefficients(variables, sum.value, terms, found)
+  found
 }
 
 fn look_up(variables: Map<Text, Size>, name: Str, line: Int) -> Size {

@@ -95,11 +95,18 @@ proof fn add_variable(
   }
 }
 
-spec fn are_proportional(a: Combination, b: Combination) -> Bool {
-  a.numerators.size == b.numerators.size and every i in 0..a.numerators.size {
-    a.numerators[i].value() * b.denominator.value()
-      == b.numerators[i].value() * a.denominator.value()
-  }
+// A variable with no term has a coefficient of 0, and one with a single term has that term's.
+pub spec fn holds_terms(numerators: [Integer], denominator: Integer, terms: [Term]) -> Bool {
+  (every variable, numerator in numerators {
+    numerator.value() == 0 or any term in terms { term.variable == variable }
+  })
+    and every j, term in terms {
+      term.variable < numerators.size
+        and if every i, other in terms { i == j or other.variable != term.variable } {
+          numerators[term.variable].value() * term.coefficient.denominator.value()
+            == term.coefficient.numerator.value() * denominator.value()
+        }
+    }
 }
 
 proof fn sums_are_proportional(a: Combination, b: Combination, state: State, count: Int) {

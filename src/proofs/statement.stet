@@ -131,3 +131,16 @@ proof fn parts_of_line(line: [u8]) {
     notation.ascii_word(keyword)
   }
 }
+
+pub proof fn line_splits(line: [u8], keyword: [u8], name: [u8]) {
+  require is_name(name), notation.right_side(line, keyword, name) is not none, not keyword.has('#')
+  claim notation.right_side(line, keyword, name) is some(right)
+    and line.strip_prefix(keyword + " ") is some(sides)
+    and sides_of(sides) == (name, right)
+    and line.has('#') == right.has('#')
+
+  if notation.right_side(line, keyword, name) is some(right) {
+    prove line == keyword + " " + (name + " = " + right)
+    prove up_to_space(name + " = " + right) == name
+  }
+}
