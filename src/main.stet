@@ -24,6 +24,11 @@ data Options {
 Options is cli.Cli { file as "FILE" }
 
 fn main() -> u8 {
+  // The model is read from the whole of the input.
+  claim before reading.read_model(text) {
+    any io.Reader.read_all returned bytes { bytes == text }
+  }
+
   // What's printed is the answer for the model that was read.
   claim before io.write_stdout(output) {
     any reading.read_model(_) returned original {

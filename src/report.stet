@@ -5,6 +5,7 @@ import ./model { Model, are_distinct, is_equation, is_start_line }
 import ./notation {
   WrittenTerm, is_name, is_one_line, is_plain, product_at, statements_in, terms_in,
 }
+import ./reading
 import ./reduction { Reduction }
 
 part proofs/report
@@ -33,6 +34,10 @@ pub fn describe(original: Model, reduction: Reduction) -> Text {
   proved require original.is_writable(), reduction.smaller.is_writable()
   proved require reduction.dictionary.width == original.size()
   claim describes(result, original, reduction)
+
+  // The text is of the kind that `read_model` never refuses, and reads back as the smaller model.
+  claim reading.is_file_of(result, reduction.smaller)
+  claim if reading.read_model(result) returns again { again.equals(reduction.smaller) }
 
   smaller = reduction.smaller
   names = smaller.names

@@ -24,6 +24,11 @@ test "a long number keeps every digit" {
   expect terms_of("0.{"3".repeat(6000)} a") == "{"3".repeat(6000)}/1{"0".repeat(6000)} a"
 }
 
+test "the largest exponents are exact" {
+  expect terms_of("1e9999 a") == "1{"0".repeat(9999)} a"
+  expect terms_of("1e-9999 a") == "1/1{"0".repeat(9999)} a"
+}
+
 test "totals and starting values" {
   expect parse("watch x # as it is") == parse("watch x = x")
   expect parse("start x = -2.5") is some(:start("x", value)) and "{value}" == "-5/2"

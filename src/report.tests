@@ -1,0 +1,68 @@
+import ./plain_reader { plain_model }
+import ./samples { are_same_model }
+import ./shrink { shrink }
+
+// These could be taken for a new variable, a keyword or an exponent.
+const awkward_names: List<Text> = ["z1", "z3", "next", "e1", "α"]
+
+type Awkward = Int where 0 <= it < 5
+type Sixths = Int where -7 <= it <= 7
+data Flow { into: Awkward, source: Awkward, sixths: Sixths }
+
+fn inflow(flows: [Flow], into: Int) -> Text {
+  terms = flows.filter(flow => flow.into == into)
+  "0" + terms.map(flow => " + {flow.sixths}/6 {awkward_names[flow.source]}").join("")
+}
+
+// The proofs show that our writer and reader agree. This shows that they have the README's format.
+test "the output means the smaller model to the plain reader too" (
+  rules: [Flow],
+  totals: [Flow],
+  start: [Sixths; 5],
+) {
+  var text = "watch z2 = 0\n"
+  for i, name in awkward_names {
+    text += "next {name} = {inflow(rules, i)}\nwatch {name} = {inflow(totals, i)}\n"
+    text += "start {name} = {start[i]}/6\n"
+  }
+
+  original = reading.read_model(text)
+  reduction = shrink(original)
+  expect plain_model(describe(original, reduction)) is some(printed)
+    and are_same_model(printed, reduction.smaller)
+}
+
+test "everything is in the order of the next lines, and a total keeps the name z1" {
+  original = reading.read_model("""
+    watch z1 = -2 a + 4 c - 6/4 b
+    next y = y
+    next c = -c
+    next x = a
+    next b = b
+    next a = -a
+    start a = 1
+    """)
+  expect describe(original, shrink(original)) == """
+    # Reduced from 5 quantities to 2 variables.
+
+    # Dictionary
+    #   z2 = c - 1/2 a
+    #   b = b
+
+    # Rules
+    next z2 = -z2
+    next b = b
+
+    # Watched totals
+    watch z1 = 4 z2 - 3/2 b
+
+    # Starting values
+    start z2 = -1/2
+    start b = 0
+
+    # Irrelevant, since they can never affect a watched total
+    #   y
+    #   x
+
+    """
+}
