@@ -106,9 +106,6 @@ pub fn Dictionary.names(self, quantities: [Text], totals: [Text]) -> List<Text> 
   var names = List<Text>(), number = 1
   for i, entry in @entries {
     invariant names.size == i and number > 0
-    invariant if every name in quantities { is_name(name) } {
-      every name in names { is_name(name) }
-    }
 
     invariant every later: Int {
       if later >= number and names.has("z{later}") { quantities.has("z{later}") }

@@ -80,10 +80,6 @@ fn nonzero_terms(row: [u64]) -> List<Term> {
 
   var terms = List<Term>()
   for variable, coefficient in row {
-    invariant every state: State {
-      terms_value(terms, state) == value_up_to(row, state, variable)
-    }
-
     if coefficient != 0 { terms.push(Term { variable, coefficient }) }
   }
 
@@ -97,9 +93,6 @@ fn next_value(row: [u64], rules: [List<Term>], field: Field) -> List<u64> {
 
   var next = List.filled(row.size, u64(0))
   for variable, rule in rules {
-    invariant is_row(next, row.size, field)
-    invariant is_next_value(next, row, rules, variable, field)
-
     if row[variable] == 0 { continue }
     spec before = next
     add_terms(edit next, row[variable], rule, field)
@@ -117,7 +110,6 @@ fn add_terms(edit row: [u64], times: u64, terms: [Term], field: Field) {
   factor = field.multiplier(times)
   for i, term in terms {
     invariant is_row(row, old row.size, field)
-    invariant are_terms_added(old row, row, times, terms[..i], field)
 
     spec before = row
     factor.add_product(edit row[term.variable], term.coefficient)
@@ -154,16 +146,7 @@ fn Basis.remainder(self, row: [u64], field: Field) -> List<u64> {
   }
 
   var rest = copy row
-  for i, known in @rows {
-    invariant is_row(rest, row.size, field) and every j in 0..i { rest[@pivots[j]] == 0 }
-    invariant every state: State {
-      if all_vanish(@rows, state, field) and vanishes(row, state, field) {
-        vanishes(rest, state, field)
-      }
-    }
-
-    eliminate(edit rest, @pivots[i], known, field)
-  }
+  for i, known in @rows { eliminate(edit rest, @pivots[i], known, field) }
 
   rest
 }
@@ -178,14 +161,11 @@ fn Basis.insert(edit self, pivot: Size, row: [u64], field: Field) {
   }
 
   for edit known in @rows { eliminate(edit known, pivot, row, field) }
-  spec cleared = self
-  proof clearing_keeps_form(old self, cleared, pivot, row, field)
+  proof clearing_keeps_form(old self, self, pivot, row, field)
 
   position = @pivots.count(earlier => earlier < pivot)
   @pivots.insert(position, pivot)
   @rows.insert(position, row)
-  proof inserting_keeps_form(cleared, self, position, pivot, row, field)
-  prove @rows[position] == row
 }
 
 // Makes a row 0 at a pivot, using a row that begins with a 1 there.
@@ -213,10 +193,7 @@ fn normalize(edit row: [u64], pivot: Size, field: Field) {
 
   scale = field.inverse(row[pivot])
   multiply(edit row, scale, field)
-  proof {
-    field.residue_is_unique(row[pivot], 1, (old row)[pivot] * scale)
-    sum_vanishes(row, scale, old row, 0, old row, field)
-  }
+  proof sum_vanishes(row, scale, old row, 0, old row, field)
 }
 
 fn multiply(edit row: [u64], scale: u64, field: Field) {

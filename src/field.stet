@@ -57,31 +57,22 @@ pub fn Field.residue(self, number: Integer) -> u64 {
   for i, limb in reverse limbs {
     invariant @is_residue(remainder, big.limbs_value(limbs[i..]))
 
-    division = remainder.div_wide(limb, @prime)
-    proof @one_more_limb(limbs, i, remainder, division.0, division.1)
-    remainder = division.1
+    remainder = remainder.div_wide(limb, @prime).1
   }
 
-  if not number.negative { return remainder }
-
-  negated = @sub(0, remainder)
-  proof @multiples_add(-1, big.limbs_value(limbs) - remainder, 1, 0 - remainder - negated)
-  negated
+  if number.negative { @sub(0, remainder) } else { remainder }
 }
 
 pub fn Field.sub(self, a: u64, b: u64) -> u64 {
   claim if a < @prime and b < @prime { @is_residue(result, a - b) }
 
-  proof @multiple(-1)
   if a >= b { a - b } else { a + @prime - b }
 }
 
 pub fn Field.mul(self, a: u64, b: u64) -> u64 {
   claim @is_residue(result, a * b)
 
-  division = a.mul_high(b).div_wide(a *% b, @prime)
-  proof @multiple(division.0)
-  division.1
+  a.mul_high(b).div_wide(a *% b, @prime).1
 }
 
 // This is Fermat's little theorem. The answer is checked, so no proof relies on the prime test.
@@ -125,9 +116,7 @@ pub fn Multiplier.add_product(self, edit sum: u64, residue: u64) {
   proof {
     @estimate_is_close(residue, quotient)
     low_words_are_enough(@factor, residue, quotient, prime)
-    @field.multiple(quotient)
     @field.multiple(quotient + 1)
-    @field.multiple(quotient + 2)
   }
 
   sum = reduce_once(sum + reduce_once(difference, prime), prime)

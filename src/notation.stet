@@ -40,7 +40,6 @@ pub fn leading_word(text: Str) -> Str {
     size += char.utf8_size()
   }
 
-  proof bytes_of_word(text.bytes[..size])
   text[..size]
 }
 

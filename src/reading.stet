@@ -62,7 +62,6 @@ fn read_statements(text: Str) -> Statements {
   proof lines_are_printed(text)
   var all = Statements {}
   for index, written in text.lines() {
-    invariant all.have_names()
     invariant every printed: Model {
       if is_file_of(text, printed) {
         all.are_first_of(printed, statements_before(text.line_list(), index))
@@ -132,7 +131,6 @@ fn starting_values(
 
   var start = List.filled(variables.size, Combination.constant(Fraction.whole(0)))
   for i, name in given.keys() {
-    invariant start.size == variables.size
     invariant if is_index(variables) and given.keys() == variables.keys() {
       are_constants(start, given, i)
     }
@@ -156,16 +154,7 @@ fn resolve_all(
   }
 
   var resolved = List<Combination>()
-  for i, name in sums.keys() {
-    invariant resolved.size == i
-    invariant every printed: List<Combination> {
-      if is_index(variables) and are_sums_of(sums, printed, variables.keys()) {
-        model.have_same_coefficients(resolved, printed[..i])
-      }
-    }
-
-    resolved.push(resolve(variables, sums[name]))
-  }
+  for name in sums.keys() { resolved.push(resolve(variables, sums[name])) }
 
   resolved
 }
@@ -178,10 +167,7 @@ fn resolve(variables: Map<Text, Size>, sum: OnLine<List<NamedTerm>>) -> Combinat
   }
 
   var terms = List<Term>()
-  for i, term in sum.value {
-    invariant are_resolved(terms, sum.value[..i], variables)
-
-    prove as_written(sum.value)[i].name == term.name
+  for term in sum.value {
     terms.push(Term {
       variable: look_up(variables, term.name, sum.line),
       coefficient: term.coefficient,

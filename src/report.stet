@@ -67,19 +67,14 @@ fn lay_out(
     all_are_statements("watch ", totals)
     all_are_statements("start ", start)
     all_are_items(entries)
-    all_are_items(irrelevant)
   }
 
   var text = ""
   add_line(edit text, first_line)
   add_section(edit text, "# Dictionary", entries)
-  prove is_page(text, [], entries)
   add_section(edit text, "# Rules", rules)
-  prove is_page(text, rules, entries)
   add_section(edit text, "# Watched totals", totals)
-  prove is_page(text, rules + totals, entries)
   add_section(edit text, "# Starting values", start)
-  prove is_page(text, rules + totals + start, entries)
   add_section(edit text, "# Irrelevant, since they can never affect a watched total", irrelevant)
   if irrelevant.is_empty() { add_heading(edit text, "# No quantity is irrelevant.") }
 
@@ -177,7 +172,6 @@ fn name_lines(quantities: [Size], names: [Text]) -> List<Text> {
     quantity < names.size and result[i] == "#   " + names[quantity]
   }
 
-  prove every name in names { is_one_line("#   " + name) } by { name_ends_one_line("#   ", name) }
   quantities.map(quantity => "#   {names[quantity]}")
 }
 

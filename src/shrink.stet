@@ -42,6 +42,7 @@ pub fn shrink(original: Model) -> Reduction {
 
   var lifted = Lifting.new(original.size(), []), current = field.largest, primes_used = 0
   loop {
+    // Whichever prime these pivots came from, any replacement needs a variable for each.
     invariant reveals(original, lifted.pivots)
 
     var batch = List<Field>()

@@ -27,8 +27,8 @@ pub fn parse(line: Str) -> Statement? {
   claim if is_printed(line) { succeeds and is_meaning(result, line) }
 
   proof parts_of_line(line)
-  var input = scan.new(line.cut('#').0)
   refuse_inner_break(line)
+  var input = scan.new(line.cut('#').0)
   if skip_to_token(edit input) is none { return none }
 
   keyword_at = input.offset()

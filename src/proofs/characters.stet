@@ -1,22 +1,6 @@
 // What a text's characters say about its bytes, and the other way around.
 part of notation
 
-proof fn ascii_byte_is_a_char(text: [u8], at: Int) {
-  require is_utf8(text), 0 <= at < text.size, text[at] < 128
-  claim utf8_chars(text).has(text[at])
-
-  utf8_chars_cut(text, at)
-  prove utf8_chars(text[at..])[0] == text[at]
-}
-
-proof fn chars_of_ascii(text: [u8]) {
-  require every byte in text { byte < 128 }
-  claim is_utf8(text) and utf8_chars(text).size == text.size
-  claim every i in 0..text.size { utf8_chars(text)[i] == text[i] }
-
-  if text.size > 0 { chars_of_ascii(text[1..]) }
-}
-
 pub spec fn is_word_byte(byte: u8) -> Bool { byte is 'a'..='z' | 'A'..='Z' | '0'..='9' | '_' }
 
 pub proof fn bytes_of_word(word: [u8]) {
@@ -26,16 +10,12 @@ pub proof fn bytes_of_word(word: [u8]) {
 
   claim every i in 0..word.size {
     if word[i] < 128 { is_word_byte(word[i]) }
-  } by {
-    ascii_byte_is_a_char(word, i)
   }
 }
 
 pub proof fn ascii_word(word: [u8]) {
   require every byte in word { is_word_byte(byte) }
   claim is_word(word)
-
-  chars_of_ascii(word)
 }
 
 proof fn word_meets_char(text: [u8], size: Int, char: Char) {
@@ -46,17 +26,10 @@ proof fn word_meets_char(text: [u8], size: Int, char: Char) {
   claim if is_name_char(char) { is_word(text[..end]) }
   claim if not is_name_char(char) and is_word(up_to_space(text)) { text.find_or_end(' ') == size }
 
-  prove text[..end] == text[..size] + utf8_of(Int(char))
   utf8_push(text[..size], Int(char))
-  prove char_of(Int(char)) == char
 
   word = up_to_space(text)
-  if word.size > size {
-    prove word.size >= end
-    prove word == text[..end] + word[end..]
-    utf8_chars_join(text[..end], word[end..])
-    prove utf8_chars(word)[utf8_chars(text[..size]).size] == Int(char)
-  }
+  if word.size > size { prove word == text[..end] + word[end..] }
 }
 
 pub proof fn word_is_plain(word: [u8]) {
@@ -67,22 +40,16 @@ pub proof fn word_is_plain(word: [u8]) {
 pub proof fn ascii_is_one_line(text: [u8]) {
   require every byte in text { ' ' <= byte < 128 }
   claim is_one_line(text)
-
-  chars_of_ascii(text)
 }
 
 pub proof fn joined_is_one_line(a: [u8], b: [u8]) {
   require is_one_line(a), is_one_line(b)
   claim is_one_line(a + b)
-
-  utf8_chars_join(a, b)
 }
 
 pub proof fn bytes_of_line(line: [u8]) {
   require is_one_line(line)
   claim every i in 0..line.size {
     if line[i] < 128 { line[i] != '\n' and line[i] != '\r' }
-  } by {
-    ascii_byte_is_a_char(line, i)
   }
 }

@@ -30,8 +30,6 @@ pub proof fn Dictionary.pivots_give_independence(self) {
 
 pub proof fn Dictionary.pivots_are_different(self) {
   claim linear.are_different_variables(@pivots, @width)
-
-  prove every i, entry in @entries { entry.mentions(@pivots[i]) }
 }
 
 proof fn Dictionary.can_only_be_its_pivot(self, i: Int) {

@@ -17,10 +17,7 @@ proof fn sum_vanishes(row: [u64], a_times: Int, a: [u64], b_times: Int, b: [u64]
   claim every state: State {
     if vanishes(a, state, field) and vanishes(b, state, field) { vanishes(row, state, field) }
   } by {
-    expected = a_times * value(a, state) + b_times * value(b, state)
     value_is_linear(row, a_times, a, b_times, b, field, state, row.size)
-    field.multiples_add(a_times, value(a, state), b_times, value(b, state))
-    field.multiples_add(1, expected, -1, expected - value(row, state))
   }
 }
 
@@ -79,12 +76,6 @@ proof fn multiple_eliminates(
   claim is_eliminated(before, after, pivot, pivot_row, field)
 
   sum_vanishes(after, 1, before, times, pivot_row, field)
-  field.multiples_add(1, before[pivot] + times - after[pivot], 1, 0 - before[pivot] - times)
-  prove every i in 0..after.size {
-    if pivot_row[i] == 0 { after[i] == before[i] }
-  } by {
-    field.residue_is_unique(after[i], before[i], before[i])
-  }
 }
 
 proof fn clearing_keeps_form(before: Basis, after: Basis, pivot: Int, row: [u64], field: Field) {
@@ -94,26 +85,6 @@ proof fn clearing_keeps_form(before: Basis, after: Basis, pivot: Int, row: [u64]
     is_eliminated(before.rows[i], after.rows[i], pivot, row, field)
   }
 
-  claim after.is_reduced(row.size, field)
-
-  prove every i, known in after.rows { begins_at(known, after.pivots[i]) } by {
-    prove begins_at(before.rows[i], after.pivots[i])
-    cases pivot < after.pivots[i]
-  }
-}
-
-proof fn inserting_keeps_form(
-  before: Basis,
-  after: Basis,
-  at: Int,
-  pivot: Size,
-  row: [u64],
-  field: Field,
-) {
-  require before.is_reduced(row.size, field), before.has_room_for(pivot, row, field)
-  require 0 <= at <= before.rows.size, every known in before.rows { known[pivot] == 0 }
-  require after.pivots == before.pivots[..at] + [pivot] + before.pivots[at..]
-  require after.rows == before.rows[..at] + [row] + before.rows[at..]
   claim after.is_reduced(row.size, field)
 }
 
@@ -134,8 +105,6 @@ proof fn totals_are_needed(model: Model, rows: [List<u64>], field: Field) {
     } by {
       hidden.stays_hidden(model, state)
       prove model.totals[i].numerator_in(state) == 0
-      field.cancel(model.totals[i].denominator.value(), -value(row, state))
-      field.multiples_add(-1, -value(row, state), 0, 0)
     }
   }
 }
@@ -165,9 +134,7 @@ proof fn terms_follow_rules(
   prove every state: State, next: State {
     if linear.maps(sums, state, next) { lead_to(rules, state, next, field) }
   } by {
-    prove every i, rule in rules { field.divides(next.at(i) - terms_value(rule, state)) } by {
-      field.cancel(sums[i].denominator.value(), next.at(i) - value(rows[i], state))
-    }
+    prove every i, rule in rules { field.divides(next.at(i) - terms_value(rule, state)) }
   }
 }
 
@@ -241,14 +208,10 @@ proof fn hidden_pivot_is_zero(model: Model, basis: Basis, field: Field, state: S
   claim state.at(pivot) == 0
 
   prove every i, each in basis.pivots { field.divides(state.at(each)) } by {
-    prove vanishes(basis.rows[i], state, field)
     value_of_one_term(basis.rows[i], state, each, model.size())
   }
 
   divided = State { values: state.values.map(each => each / field.prime) }
-  prove every i in 0..model.size() { state.at(i) == field.prime * divided.at(i) } by {
-    prove field.divides(state.at(i))
-  }
 
   if state.at(pivot) != 0 {
     hidden.part_is_hidden(model, state, field.prime, divided, 0, divided)
@@ -267,7 +230,6 @@ proof fn pivots_are_revealed(model: Model, basis: Basis, field: Field) {
     }
   } by {
     prove every i, pivot in basis.pivots { state.at(pivot) == 0 } by {
-      prove begins_at(basis.rows[i], pivot)
       hidden_pivot_is_zero(model, basis, field, state, pivot)
     }
   }

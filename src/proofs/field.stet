@@ -14,17 +14,11 @@ pub proof fn Field.small_multiple(self, number: Int) {
 pub proof fn Field.multiples_add(self, a_times: Int, a: Int, b_times: Int, b: Int) {
   require @divides(a), @divides(b)
   claim @divides(a_times * a + b_times * b)
-
-  prove a == a / @prime * @prime and b == b / @prime * @prime
-
-  @multiple(a_times * (a / @prime) + b_times * (b / @prime))
 }
 
 pub proof fn Field.residue_is_unique(self, a: Int, b: Int, number: Int) {
   require @is_residue(a, number), @is_residue(b, number)
   claim a == b
-
-  @multiples_add(1, number - a, -1, number - b)
 }
 
 pub spec fn Field.is_inverse(self, inverse: u64, number: Int) -> Bool {
@@ -38,22 +32,6 @@ pub spec fn Field.has_inverse(self, number: Int) -> Bool {
 pub proof fn Field.cancel(self, factor: Int, number: Int) {
   require @has_inverse(factor), @divides(factor * number)
   claim @divides(number)
-
-  prove every inverse: u64 {
-    if @is_inverse(inverse, factor) { @divides(number) }
-  } by {
-    @multiples_add(inverse, factor * number, -number, factor * inverse - 1)
-  }
-}
-
-proof fn Field.one_more_limb(self, limbs: [u64], i: Int, before: Int, quotient: Int, after: Int) {
-  require 0 <= i < limbs.size, @divides(big.limbs_value(limbs[i + 1..]) - before)
-  require quotient * @prime + after == before * (1 << 64) + limbs[i]
-  claim @divides(big.limbs_value(limbs[i..]) - after)
-
-  big.value_split_at_limb(limbs, i)
-  @multiple(quotient)
-  @multiples_add(1 << 64, big.limbs_value(limbs[i + 1..]) - before, 1, quotient * @prime)
 }
 
 proof fn Multiplier.estimate_is_close(self, residue: u64, quotient: Int) {

@@ -8,14 +8,7 @@ proof fn denominator_is_a_factor(sums: [Combination], i: Int) {
 
   claim common_denominator(sums) / factor * factor == common_denominator(sums)
 
-  earlier = common_denominator(sums[..sums.size - 1])
-  last = sums[sums.size - 1].denominator.value()
-  if i == sums.size - 1 {
-    division_is_unique(common_denominator(sums), factor, earlier, 0)
-  } else {
-    denominator_is_a_factor(sums[..sums.size - 1], i)
-    division_is_unique(common_denominator(sums), factor, earlier / factor * last, 0)
-  }
+  if i < sums.size - 1 { denominator_is_a_factor(sums[..sums.size - 1], i) }
 }
 
 pub proof fn whole_step_follows_rules(model: Model, state: State, times: Int) {
@@ -84,7 +77,6 @@ pub proof fn stays_hidden(model: Model, state: State) {
   require is_hidden(model, state)
   claim are_all_zero(model.totals, state) and is_hidden(model, whole_step(model, state))
 
-  prove is_hidden_for(model, state, Steps { count: 0 }.count)
   prove every steps: Steps { is_hidden_for(model, whole_step(model, state), steps.count) } by {
     longer = Steps { count: max(steps.count, 0) + 1 }
     prove is_hidden_for(model, state, longer.count)
@@ -123,16 +115,11 @@ proof fn silent_run_hides(model: Model, state: State, steps: Int) {
   decreases steps
   claim is_hidden_for(model, state, steps)
 
-  states = whole_run(model, state, steps).states
-  prove are_all_zero(model.totals, states[0])
   prove every total in model.totals { total.numerator_in(state) == 0 } by {
     linear.sum_of_scaled(total, unit(model, steps), state)
   }
 
-  if steps > 0 {
-    prove whole_run(model, whole_step(model, state), steps - 1).states == states[1..]
-    silent_run_hides(model, whole_step(model, state), steps - 1)
-  }
+  if steps > 0 { silent_run_hides(model, whole_step(model, state), steps - 1) }
 }
 
 spec fn zero_run(steps: Int) -> Run {
@@ -174,7 +161,6 @@ pub proof fn zero_translation_hides(
       linear.sum_of_scaled(entry, unit(model, steps.count), state)
     }
 
-    prove maps(translation, run.states[0], zero_run(steps.count).states[0])
     like_zeros_hides(model, state, rival, steps.count)
   }
 }

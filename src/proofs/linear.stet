@@ -269,7 +269,6 @@ pub proof fn solution_is_right(sums: [Combination], unknowns: [Size], width: Int
       solution_is_right(earlier, unknowns.without(used), width)
       prove not unknowns.without(used).has(unknowns[used])
       prove b.at(unknowns[used]) == 0
-      prove b.is_zero_outside(unknowns, width)
       if last.numerator_in(b) != 0 {
         prove found.at(unknowns[used]) != 0
         prove every sum in sums { sum.numerator_in(found) == 0 } by {
@@ -285,7 +284,5 @@ pub proof fn solution_is_right(sums: [Combination], unknowns: [Size], width: Int
         }
       }
     }
-  } else {
-    prove found.at(unknowns[0]) == 1
   }
 }

@@ -8,8 +8,6 @@ pub proof fn plain_parts_join(before: [u8], glue: [u8], after: [u8]) {
   claim is_plain(before + glue + after)
 
   ascii_is_one_line(glue)
-  joined_is_one_line(before, glue)
-  joined_is_one_line(before + glue, after)
 }
 
 pub proof fn whole_number_is_written(numerator: Int) {
@@ -19,7 +17,6 @@ pub proof fn whole_number_is_written(numerator: Int) {
 
   size = max(numerator, -numerator)
   decimal_back(size)
-  prove are_digits(decimal(size)) and without_minus(text) == decimal(size)
   ascii_is_one_line(text)
 }
 
@@ -33,19 +30,13 @@ pub proof fn fraction_is_written(numerator: Int, denominator: Int) {
   size = max(numerator, -numerator)
   decimal_back(size)
   decimal_back(denominator)
-  prove are_digits(decimal(size)) and are_digits(decimal(denominator))
-  prove without_minus(text) == decimal(size) + "/" + decimal(denominator)
-  prove without_minus(text).find_or_end('/') == decimal(size).size
   ascii_is_one_line(text)
 }
 
 pub proof fn bytes_of_number(word: [u8]) {
   require unsigned_in(word) is not none
   claim word.size > 0 and word[0] is '0'..='9'
-  claim every i in 0..word.size { word[i] is '0'..='9' | '/' } by {
-    slash = word.find_or_end('/')
-    prove if i > slash { word[i] == word[slash + 1..][i - slash - 1] }
-  }
+  claim every i in 0..word.size { word[i] is '0'..='9' | '/' }
 }
 
 pub proof fn product_is_written(number: [u8], name: [u8]) {
@@ -59,9 +50,6 @@ pub proof fn product_is_written(number: [u8], name: [u8]) {
   claim unsigned_in(number) is some(coefficient)
     and product_at(text) == (WrittenTerm { name, coefficient }, [])
 
-  word_is_plain(name)
-  plain_parts_join(number, " ", name)
-  bytes_of_number(number)
   prove up_to_space(name) == name and up_to_space(text) == number
 }
 
@@ -78,8 +66,6 @@ pub proof fn first_term(sign: [u8], product: [u8]) {
   require sign == "" or sign == "-", product_at(product) is some((_, rest)) and rest.size == 0
   claim product_at(product) is some((term, _))
     and terms_in(sign + product, false) == [term.negated_if(sign == "-")]
-
-  prove without_minus(sign + product) == product
 }
 
 proof fn product_ignores_tail(text: [u8], tail: [u8]) {
@@ -91,7 +77,6 @@ proof fn product_ignores_tail(text: [u8], tail: [u8]) {
   if not is_name(first) {
     after = text[first.size + 1..]
     prove (text + tail)[first.size..].strip_prefix(" ") == after + tail
-    prove up_to_space(after + tail) == up_to_space(after)
   }
 }
 

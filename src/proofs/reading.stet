@@ -68,6 +68,8 @@ proof fn statement_is_read(printed: Model, position: Int, line: [u8]) {
   }
 
   total = position - printed.size()
+
+  // The position says which keyword and name the line begins with.
   if total < 0 {
     statement.line_splits(line, "next", printed.names[position])
   } else if total < printed.totals.size {
@@ -94,7 +96,6 @@ proof fn line_is_read(text: [u8], printed: Model, index: Int) {
 
   if not notation.is_remark(lines[index]) {
     prove lines == lines[..index] + [lines[index]] + lines[index + 1..]
-    prove notation.statements_in(lines).get(position) == lines[index]
     statement_is_read(printed, position, lines[index])
   }
 }

@@ -35,8 +35,6 @@ spec fn is_page(text: [u8], statements: [List<u8>], items: [List<u8>]) -> Bool {
 proof fn all_are_statements(keyword: [u8], lines: [Text]) {
   require all_begin(keyword, lines), not notation.is_remark(keyword)
   claim statements_in(lines) == lines and items_in(lines).size == 0
-
-  prove every line in lines { line.size > 0 and line[0] == keyword[0] }
 }
 
 proof fn all_are_items(lines: [Text]) {
@@ -49,14 +47,9 @@ proof fn one_more_line(text: [u8], line: [u8]) {
   decreases text.size
   claim (text + line + "\n").line_list() == text.line_list() + [line]
 
-  whole = text + line + "\n"
   notation.bytes_of_line(line)
-  if text.size == 0 {
-    prove whole.find_or_end('\n') == line.size
-  } else {
+  if text.size > 0 {
     end = text.find_or_end('\n')
-    prove whole.find_or_end('\n') == end
-    prove whole[end + 1..] == text[end + 1..] + line + "\n"
     one_more_line(text[end + 1..], line)
   }
 }
@@ -66,8 +59,6 @@ proof fn name_ends_one_line(before: [u8], name: [u8]) {
   claim is_one_line(before + name)
 
   notation.ascii_is_one_line(before)
-  notation.word_is_plain(name)
-  notation.joined_is_one_line(before, name)
 }
 
 proof fn equation_is_one_line(keyword: [u8], name: [u8], right: [u8]) {
@@ -75,7 +66,4 @@ proof fn equation_is_one_line(keyword: [u8], name: [u8], right: [u8]) {
   claim is_one_line(keyword + " " + name + " = " + right)
 
   name_ends_one_line(keyword + " ", name)
-  notation.ascii_is_one_line(" = ")
-  notation.joined_is_one_line(keyword + " " + name, " = ")
-  notation.joined_is_one_line(keyword + " " + name + " = ", right)
 }

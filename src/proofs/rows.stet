@@ -81,8 +81,6 @@ proof fn value_of_residues(row: [u64], sum: Combination, field: Field, state: St
   if count > 0 {
     i = count - 1
     value_of_residues(row, sum, field, state, i)
-    earlier = weighted_sum(sum.numerators, state, i) - value_up_to(row, state, i)
-    field.multiples_add(1, earlier, state.at(i), sum.numerators[i].value() - row[i])
   }
 }
 
@@ -102,15 +100,11 @@ proof fn quotients_stand_for(
 
   exact = sum.denominator.value()
   field.multiples_add(scale, exact - denominator, 1, denominator * scale - 1)
-  prove field.is_inverse(scale, exact)
   prove every state: State {
     field.divides(sum.numerator_in(state) - exact * value(row, state))
   } by {
-    above = value(numerators, state)
     value_of_residues(numerators, sum, field, state, row.size)
     value_is_linear(row, scale, numerators, 0, numerators, field, state, row.size)
-    field.multiples_add(exact, scale * above - value(row, state), -above, exact * scale - 1)
-    field.multiples_add(1, sum.numerator_in(state) - above, 1, above - exact * value(row, state))
   }
 }
 
@@ -167,9 +161,6 @@ proof fn one_more_term(
     value_after_store(before, after, at, state, before.size)
     so_far = terms_value(terms[..done], state)
     prove terms_value(terms[..done + 1], state) == so_far + terms[done].coefficient * state.at(at)
-    earlier = value(first, state) + times * so_far - value(before, state)
-    last = before[at] + times * terms[done].coefficient - after[at]
-    field.multiples_add(1, earlier, state.at(at), last)
   }
 }
 
@@ -209,11 +200,5 @@ proof fn one_more_rule(
     if lead_to(rules, state, next, field) {
       field.divides(value_up_to(row, next, i + 1) - value(after, state))
     }
-  } by {
-    rule = terms_value(rules[i], state)
-    earlier = value_up_to(row, next, i) - value(before, state)
-    added = value(before, state) + row[i] * rule - value(after, state)
-    field.multiples_add(1, earlier, 1, added)
-    field.multiples_add(1, earlier + added, row[i], next.at(i) - rule)
   }
 }

@@ -11,10 +11,7 @@ proof fn hidden_quantity_is_unmentioned(original: Model, reduction: Reduction, q
 
   Dictionary { width, entries, pivots } = reduction.dictionary
   alone = linear.only(width, quantity, 1)
-  prove if pivots.has(quantity) { alone.is_zero_outside(pivots, width) }
-  prove not pivots.has(quantity)
 
-  reduction.dictionary.pivots_are_different()
   mixed = linear.solution(entries, pivots + [quantity], width)
   linear.solution_is_right(entries, pivots + [quantity], width)
   hidden.zero_translation_hides(original, reduction.smaller, entries, mixed)
@@ -24,7 +21,6 @@ proof fn hidden_quantity_is_unmentioned(original: Model, reduction: Reduction, q
   prove share.is_zero_outside(pivots, width)
   prove every i in 0..width { share.at(i) == 0 }
   prove every i in 0..width { i == quantity or mixed.at(i) == 0 }
-  prove mixed.at(quantity) != 0
   prove every entry in entries { not entry.mentions(quantity) } by {
     linear.sum_of_one_term(entry.numerators, mixed, quantity, width)
   }
@@ -36,7 +32,6 @@ pub proof fn Reduction.has_nothing_spare(self, original: Model) {
   claim original.needs_variables(@dictionary.entries.size)
   claim @lists_every_irrelevant(original)
 
-  @dictionary.pivots_are_different()
   hidden.revealed_need_variables(original, @dictionary.pivots)
   prove every quantity in 0..original.size() {
     if not original.depends_on(quantity) { @irrelevant.has(quantity) }

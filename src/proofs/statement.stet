@@ -84,15 +84,6 @@ proof fn parts_of_fraction(text: [u8]) {
           and whole_number_at(text[slash..][1..]) == (ratio.denominator, text[word.size..])
       }
   }
-
-  if notation.unsigned_in(word) is not none {
-    prove text[..slash] == word[..slash] and text.skip(0, digits) == slash
-    if slash < word.size {
-      below = word[slash + 1..]
-      prove text[slash..][1..][..below.size] == below
-      prove text[slash..][1..].skip(0, digits) == below.size
-    }
-  }
 }
 
 proof fn parts_of_sum(text: [u8], is_subtracted: Bool) {
@@ -138,9 +129,4 @@ pub proof fn line_splits(line: [u8], keyword: [u8], name: [u8]) {
     and line.strip_prefix(keyword + " ") is some(sides)
     and sides_of(sides) == (name, right)
     and line.has('#') == right.has('#')
-
-  if notation.right_side(line, keyword, name) is some(right) {
-    prove line == keyword + " " + (name + " = " + right)
-    prove up_to_space(name + " = " + right) == name
-  }
 }
