@@ -38,6 +38,9 @@ fn main() -> u8 {
     }
   }
 
+  // A model that's accepted gets one answer.
+  claim if reading.read_model returned _ { io.write_stdout.calls.size == 1 }
+
   // Apart from the help, nothing else is printed, and the exit code tells of a mistake or a loss.
   claim never uses Stdout except [io.write_stdout, cli.read, cli.report]
   claim if reading.read_model failed _ { result == 1 }
