@@ -32,19 +32,9 @@ proof fn word_meets_char(text: [u8], size: Int, char: Char) {
   if word.size > size { prove word == text[..end] + word[end..] }
 }
 
-pub proof fn word_is_plain(word: [u8]) {
-  require is_word(word)
-  claim is_plain(word)
-}
-
 pub proof fn ascii_is_one_line(text: [u8]) {
   require every byte in text { ' ' <= byte < 128 }
   claim is_one_line(text)
-}
-
-pub proof fn joined_is_one_line(a: [u8], b: [u8]) {
-  require is_one_line(a), is_one_line(b)
-  claim is_one_line(a + b)
 }
 
 pub proof fn bytes_of_line(line: [u8]) {

@@ -28,10 +28,6 @@ pub proof fn Dictionary.pivots_give_independence(self) {
   }
 }
 
-pub proof fn Dictionary.pivots_are_different(self) {
-  claim linear.are_different_variables(@pivots, @width)
-}
-
 proof fn Dictionary.can_only_be_its_pivot(self, i: Int) {
   spec entry = @entries[i]
 

@@ -16,11 +16,6 @@ pub proof fn Field.multiples_add(self, a_times: Int, a: Int, b_times: Int, b: In
   claim @divides(a_times * a + b_times * b)
 }
 
-pub proof fn Field.residue_is_unique(self, a: Int, b: Int, number: Int) {
-  require @is_residue(a, number), @is_residue(b, number)
-  claim a == b
-}
-
 pub spec fn Field.is_inverse(self, inverse: u64, number: Int) -> Bool {
   @divides(number * inverse - 1)
 }
