@@ -9,9 +9,12 @@
 1. The smaller model gives exactly my watched totals, at every step, from any starting values. Nothing is ever rounded.
 2. The starting values that it prints are mine, translated by the dictionary.
 3. No variable of the smaller model is a linear combination of the others.
-4. A quantity is called irrelevant only if it can never affect a watched total.
+4. A quantity is called irrelevant if, and only if, it can never affect a watched total.
 5. No exact linear replacement has fewer variables.
 6. A mistake in my file is refused with a message, and never read as some other model.
+7. The smaller model's variables have different names, and one has a quantity's name only if it's exactly that quantity.
+8. What's printed reads back as the smaller model.
+9. If any of the answer can't be written, the exit code is 3, even if that's because its reader stopped early, as `head` does.
 
 ## Other rules
 - Only the first mistake that's found is reported. A file that watches nothing is a mistake.
