@@ -18,7 +18,7 @@
 
 ## Other rules
 - Only the first mistake that's found is reported. A file that watches nothing is a mistake.
-- Lines end with LF or CR LF. Any other line break with text after it, such as a lone CR, is a mistake, even in a comment.
+- Lines end with LF or CR LF. Any other line break in the middle of a line, such as a lone CR, is a mistake, even in a comment.
 - A name that appears twice in one sum has its coefficients added.
 - Totals have their own names, so a total may share one with a quantity. In a sum, a name always means the quantity.
 - Each dictionary entry begins with a quantity that no other entry has, with a coefficient of 1. Entries, terms and irrelevant quantities follow the order of the `next` lines.

@@ -17,7 +17,7 @@ pub fn plain_model(text: Str) -> Model? {
   var lines = List<Line>()
   for written in text.trim_prefix("\u{feff}").split('\n') {
     breaks = ["\r", "\u{b}", "\u{c}", "\u{85}", "\u{2028}", "\u{2029}"]
-    if breaks.any(stray => written.trim().contains(stray)) { return none }
+    if breaks.any(stray => unicode.trim(written).contains(stray)) { return none }
     words = words_of(written.cut('#').0)
     if not words.is_empty() { lines.push(try line_of(words)) }
   }

@@ -41,7 +41,8 @@ test "a stray line break doesn't hide a statement in a comment, or join two line
     == "line 2, column 13: a line has to end with LF or CR LF"
 }
 
-test "a spare carriage return at either end of a line does no harm" {
+test "a spare line break at either end of a line does no harm" {
+  expect mistake_in(sample.replace("half", "hal\u{2028}")) == "accepted"
   expect read_model("next a = a\r\r\n\rwatch a # it\r") == read_model("next a = a\nwatch a")
 }
 
@@ -79,7 +80,7 @@ test "every slip of one character is refused, or read as what it now says" {
   expect mistake_in(every_form) == "accepted"
 
   chars = every_form.char_list()
-  typed = "019.eEα_+-*/=#,(− \t\r\n".char_list().map(char => "{char}") + [""]
+  typed = "019.eEα_+-*/=#,(− \t\r\n\u{b}\u{c}\u{2028}".char_list().map(char => "{char}") + [""]
   for at in 0..chars.size {
     (before, rest, after) = (text_of(chars[..at]), text_of(chars[at..]), text_of(chars[at + 1..]))
     inserted = typed.map(slip => before + slip + rest)
