@@ -87,6 +87,12 @@ fn read_start(edit input: Scanner) -> Statement {
 
   name = read_name(edit input)
   read_equals(edit input)
+
+  // Only the number is left. Without this step, the proof takes a long search.
+  prove if named_number_in(upcoming(old input)) is not none {
+    sides_of(upcoming(old input)) == (name.bytes, upcoming(input))
+  }
+
   is_negative = read_minus(edit input)
   size = read_fraction(edit input)
   if skip_to_token(edit input) is not none { fail input.error("expected the end of the line") }
