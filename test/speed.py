@@ -1,20 +1,89 @@
 #!/usr/bin/env python3
-"""Checks that the built program, $PROGRAM, doesn't take minutes to find a short answer."""
+"""Checks that the built program, $PROGRAM, doesn't take minutes to find a short answer.
+
+The models have hundreds of quantities, and their numbers are as long as a float's. They differ in
+how many terms a rule has, and in which of the numbers share a denominator.
+"""
+import functools
+import itertools
 import math
 import os
 import random
 import subprocess
+import sys
+import time
+from fractions import Fraction
+
+sys.dont_write_bytecode = True
+from models import read_report
+
+NAMES = [f"x{i}" for i in range(300)]
+MAX_SECONDS = 30
 
 rng = random.Random(1)
 
-# Each two of 300 towns trade at a rate of one over their distance, so the total never changes.
-towns = {f"x{i}": (rng.uniform(0, 9999), rng.uniform(0, 9999)) for i in range(300)}
-lines = ["watch total = " + " + ".join(towns)]
-for a in towns:
-    distances = {b: math.dist(towns[a], towns[b]) for b in towns if b != a}
-    lines.append(f"next {a} = {a}" + "".join(f" + {b}/{d} - {a}/{d}" for b, d in distances.items()))
 
-report = subprocess.check_output(
-    [os.environ["PROGRAM"], "-"], input="\n".join(lines), text=True, timeout=60
-)
-assert "\n# Rules\nnext z1 = z1\n\n" in report
+@functools.cache
+def number_for(*_key):
+    return rng.randrange(10**15, 10**16)
+
+
+RATES = {
+    "decimal rates": lambda source, target: Fraction(number_for(source, target), 10**19),
+    "a divisor for each source": lambda source, _: Fraction(10**12, number_for(source)),
+    "a divisor for each target": lambda _, target: Fraction(10**12, number_for(target)),
+    "a divisor for each flow": lambda source, target: Fraction(10**12, number_for(source, target)),
+}
+
+WEIGHTS = {
+    "a plain sum": lambda _: Fraction(1),
+    "decimal weights": lambda name: Fraction(number_for(name, "weight"), 10**15),
+    "a divisor for each weight": lambda name: Fraction(10**15, number_for(name, "weight")),
+}
+
+
+def shrink(title, lines):
+    print(title, end=": ", flush=True)
+    began = time.monotonic()
+    report = subprocess.check_output(
+        [os.environ["PROGRAM"], "-"], input="\n".join(lines), text=True, timeout=MAX_SECONDS
+    )
+    print(f"{time.monotonic() - began:.1f} s")
+    return read_report(report)
+
+
+def check_flows(target_count, rates, weights):
+    """Whatever leaves one quantity reaches another, so the weighted total never changes."""
+    weight = {name: WEIGHTS[weights](name) for name in NAMES}
+    terms = {name: [name] for name in NAMES}
+    for source in NAMES:
+        for target in rng.sample(NAMES, target_count):
+            rate = RATES[rates](source, target)
+            terms[source].append(f"{-rate} {source}")
+            terms[target].append(f"{rate * weight[source] / weight[target]} {source}")
+
+    lines = [f"next {name} = {' + '.join(terms[name])}" for name in NAMES]
+    lines.append("watch total = " + " + ".join(f"{weight[name]} {name}" for name in NAMES))
+    dictionary, rules, *_ = shrink(f"{target_count} flows each, {rates}, {weights}", lines)
+    assert dictionary == {"z1": {name: weight[name] / weight["x0"] for name in NAMES}}
+    assert rules == {"z1": {"z1": 1}}
+
+
+def check_towns():
+    """Each two towns trade at a rate of one over their distance."""
+    towns = {name: (rng.uniform(0, 9999), rng.uniform(0, 9999)) for name in NAMES}
+    lines = ["watch total = " + " + ".join(towns)]
+    for a in towns:
+        distances = {b: math.dist(towns[a], towns[b]) for b in towns if b != a}
+        trade = "".join(f" + {b}/{d} - {a}/{d}" for b, d in distances.items())
+        lines.append(f"next {a} = {a}{trade}")
+
+    _, rules, *_ = shrink("towns", lines)
+    assert rules == {"z1": {"z1": 1}}
+
+
+if __name__ == "__main__":
+    for kind in itertools.product([3, 30, len(NAMES)], RATES, WEIGHTS):
+        check_flows(*kind)
+
+    check_towns()
