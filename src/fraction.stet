@@ -12,6 +12,18 @@ pub spec fn Fraction.equals(self, ratio: Ratio) -> Bool {
     and @numerator.value() * ratio.denominator == ratio.numerator * @denominator.value()
 }
 
+pub spec fn Fraction.is_same_as(self, other: Fraction) -> Bool {
+  @equals(Ratio { numerator: other.numerator.value(), denominator: other.denominator.value() })
+}
+
+// It's `a` plus `numerator / denominator`.
+pub spec fn Fraction.is_sum_of(self, a: Fraction, numerator: Int, denominator: Int) -> Bool {
+  @equals(Ratio {
+    numerator: a.numerator.value() * denominator + numerator * a.denominator.value(),
+    denominator: a.denominator.value() * denominator,
+  })
+}
+
 pub spec fn Fraction.is_written_as(self, text: [u8]) -> Bool {
   notation.is_plain(text) and notation.number_in(text) is some(ratio) and @equals(ratio)
 }
@@ -23,6 +35,29 @@ pub fn Fraction.whole(n: Int) -> Fraction {
 pub fn Fraction.neg(self) -> Fraction { Fraction { ..self, numerator: @numerator.neg() } }
 
 pub fn Fraction.abs(self) -> Fraction { Fraction { ..self, numerator: @numerator.abs() } }
+
+pub fn Fraction.add(self, other: Fraction) -> Fraction {
+  claim result.is_sum_of(self, other.numerator.value(), other.denominator.value())
+
+  denominator = lcm(@denominator, other.denominator)
+  left = @numerator.mul(exact_quotient(denominator, @denominator))
+  right = other.numerator.mul(exact_quotient(denominator, other.denominator))
+  Fraction { numerator: left.add(right), denominator }
+}
+
+pub fn Fraction.times(self, factor: Integer) -> Fraction {
+  Fraction { ..self, numerator: @numerator.mul(factor) }
+}
+
+pub fn Fraction.in_lowest_terms(self) -> Fraction {
+  claim result.is_same_as(self)
+
+  common = gcd(@numerator, @denominator)
+  Fraction {
+    numerator: exact_quotient(@numerator, common),
+    denominator: exact_quotient(@denominator, common),
+  }
+}
 
 // Returns none if the divisor is zero.
 pub fn Fraction.div(self, divisor: Fraction) -> Fraction? {
@@ -40,12 +75,10 @@ pub Fraction is Shown {
   fn text(self) -> Text {
     claim @is_written_as(result)
 
-    common = gcd(@numerator, @denominator)
-    numerator = exact_quotient(@numerator, common)
+    Fraction { numerator, denominator } = @in_lowest_terms()
     proof notation.whole_number_is_written(numerator.value())
-    if common == @denominator { return "{numerator}" }
+    if denominator == Integer.from_int(1) { return "{numerator}" }
 
-    denominator = exact_quotient(@denominator, common)
     proof notation.fraction_is_written(numerator.value(), denominator.value())
     "{numerator}/{denominator}"
   }

@@ -2,18 +2,10 @@
 //
 // The elimination finds quantities in which nothing can hide. A replacement with fewer variables
 // would translate some mix of those to all zeros, which would make that mix hidden.
-import ./linear { Combination, State, is_mix, maps, scaled, zero_state }
+import ./linear { Combination, State, common_denominator, is_mix, maps, scaled, zero_state }
 import ./model { Model, Run, same_totals, same_totals_throughout }
 
 part proofs/hidden
-
-// The product of the sums' denominators.
-pub spec fn common_denominator(sums: [Combination]) -> Int {
-  claim result > 0
-
-  last = sums.last() else return 1
-  common_denominator(sums[..sums.size - 1]) * last.denominator.value()
-}
 
 // The next state times the rules' common denominator, which keeps its values whole.
 pub spec fn whole_step(model: Model, state: State) -> State {

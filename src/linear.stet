@@ -161,6 +161,74 @@ pub fn Combination.substitute(self, definitions: [Combination], width: Size) -> 
     if maps(definitions, input, output) { same_value(result, input, self, output) }
   }
 
+  if @have_unrelated_denominators(definitions) {
+    @substitute_by_column(definitions, width)
+  } else {
+    @substitute_by_row(definitions, width)
+  }
+}
+
+// Multiplying by a denominator of up to this many bits costs less than reducing a fraction.
+const short_bits = 1024
+
+// The definitions that this mentions have long denominators, whose common multiple is far longer.
+fn Combination.have_unrelated_denominators(self, definitions: [Combination]) -> Bool {
+  denominators = @terms().map(term => definitions[term.variable].denominator)
+  longest = denominators.map(each => each.magnitude.bit_length()).max() else 0
+  if longest <= short_bits { return false }
+
+  var common: Denominator = Integer.from_int(1)
+  for denominator in denominators {
+    common = lcm(common, denominator)
+    if common.magnitude.bit_length() > 4 * longest { return true }
+  }
+
+  false
+}
+
+// Works out each coefficient by itself, so that it needs only the denominators in its own column.
+fn Combination.substitute_by_column(self, definitions: [Combination], width: Size) -> Combination {
+  proved require @can_substitute(definitions, width)
+  claim result.numerators.size == width and @becomes(result, definitions)
+
+  terms = List.filled_by(width, column => {
+    Term { variable: column, coefficient: @substituted_coefficient(definitions, column) }
+  })
+
+  found = Combination.of_terms(width, terms)
+  prove every j in 0..width { is_coefficient(found.fraction_at(j), self, definitions, j) } by {
+    same_coefficient(terms[j].coefficient, found.fraction_at(j), self, definitions, j)
+  }
+
+  proof columns_add_up(found, self, definitions)
+  found
+}
+
+fn Combination.substituted_coefficient(self, definitions: [Combination], column: Size) -> Fraction {
+  proved require @numerators.size == definitions.size
+  proved require every definition in definitions { column < definition.numerators.size }
+  claim is_coefficient(result, self, definitions, column)
+
+  var sum = Fraction.whole(0)
+  for variable, definition in definitions {
+    invariant is_column_sum(sum, @numerators, definitions, column, variable)
+
+    if @mentions(variable) and definition.mentions(column) {
+      coefficient = definition.coefficient(column).in_lowest_terms()
+      spec before = sum
+      sum = sum.add(coefficient.times(@numerators[variable]))
+      proof one_more_row(before, sum, coefficient, @numerators, definitions, column, variable)
+    }
+  }
+
+  Fraction { ..sum, denominator: sum.denominator.mul(@denominator) }.in_lowest_terms()
+}
+
+// Adds up whole definitions, over one denominator.
+fn Combination.substitute_by_row(self, definitions: [Combination], width: Size) -> Combination {
+  proved require @can_substitute(definitions, width)
+  claim result.numerators.size == width and @becomes(result, definitions)
+
   var common: Denominator = Integer.from_int(1)
   for variable, definition in definitions {
     if @mentions(variable) { common = lcm(common, definition.denominator) }

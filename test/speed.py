@@ -82,8 +82,26 @@ def check_towns():
     assert rules == {"z1": {"z1": 1}}
 
 
+def check_regions():
+    """Every quantity drives a flow inside each region, so no region's total ever changes."""
+    regions = {f"t{i}": NAMES[i::50] for i in range(50)}
+    terms = {name: [name] for name in NAMES}
+    for driver, members in itertools.product(NAMES, regions.values()):
+        for source, target in zip(members[::2], members[1::2]):
+            flow = f"{driver}/{number_for(driver, source)}"
+            terms[source].append(f"-{flow}")
+            terms[target].append(flow)
+
+    lines = [f"next {name} = {' + '.join(terms[name])}" for name in NAMES]
+    lines += [f"watch {total} = {' + '.join(members)}" for total, members in regions.items()]
+    dictionary, rules, *_ = shrink("regions", lines)
+    assert list(dictionary.values()) == [dict.fromkeys(each, 1) for each in regions.values()]
+    assert rules == {name: {name: 1} for name in dictionary}
+
+
 if __name__ == "__main__":
     for kind in itertools.product([3, 30, len(NAMES)], RATES, WEIGHTS):
         check_flows(*kind)
 
     check_towns()
+    check_regions()

@@ -140,12 +140,12 @@ proof fn terms_follow_rules(
 
 proof fn cancel_denominators(sums: [Combination], number: Int, field: Field) {
   require every sum in sums { field.has_inverse(sum.denominator.value()) }
-  require field.divides(hidden.common_denominator(sums) * number)
+  require field.divides(linear.common_denominator(sums) * number)
   claim field.divides(number)
 
   if sums.last() is some(last) {
     earlier = sums[..sums.size - 1]
-    field.cancel(last.denominator.value(), hidden.common_denominator(earlier) * number)
+    field.cancel(last.denominator.value(), linear.common_denominator(earlier) * number)
     cancel_denominators(earlier, number, field)
   }
 }
@@ -172,7 +172,7 @@ proof fn next_value_is_needed(
   prove every state: State {
     if is_hidden(model, state) { vanishes(found, state, field) }
   } by {
-    common = hidden.common_denominator(model.rules)
+    common = linear.common_denominator(model.rules)
     next = hidden.whole_step(model, state)
     hidden.stays_hidden(model, state)
     hidden.whole_step_follows_rules(model, state, 1)

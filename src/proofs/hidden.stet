@@ -1,16 +1,6 @@
 // Steps and mixes keep a state hidden, and each revealed quantity needs a variable.
 part of hidden
 
-proof fn denominator_is_a_factor(sums: [Combination], i: Int) {
-  spec factor = sums[i].denominator.value()
-
-  require 0 <= i < sums.size
-
-  claim common_denominator(sums) / factor * factor == common_denominator(sums)
-
-  if i < sums.size - 1 { denominator_is_a_factor(sums[..sums.size - 1], i) }
-}
-
 pub proof fn whole_step_follows_rules(model: Model, state: State, times: Int) {
   spec before = scaled(times * common_denominator(model.rules), state, model.size())
   spec after = scaled(times, whole_step(model, state), model.size())
@@ -20,7 +10,7 @@ pub proof fn whole_step_follows_rules(model: Model, state: State, times: Int) {
   prove every i, rule in model.rules {
     rule.numerator_in(before) == rule.denominator.value() * after.at(i)
   } by {
-    denominator_is_a_factor(model.rules, i)
+    linear.denominator_is_a_factor(model.rules, i)
     linear.sum_of_scaled(rule, times * common_denominator(model.rules), state)
   }
 }

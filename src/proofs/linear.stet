@@ -1,6 +1,17 @@
 // Weighted sums are linear, which is why substitution keeps a combination's value.
 part of linear
 
+spec fn Combination.can_substitute(self, definitions: [Combination], width: Int) -> Bool {
+  @numerators.size == definitions.size
+    and every definition in definitions { definition.numerators.size == width }
+}
+
+spec fn Combination.becomes(self, substituted: Combination, definitions: [Combination]) -> Bool {
+  every input: State, output: State {
+    if maps(definitions, input, output) { same_value(substituted, input, self, output) }
+  }
+}
+
 spec fn is_multiple_added(
   before: [Integer],
   after: [Integer],
@@ -92,6 +103,156 @@ proof fn add_variable(
     }
   } by {
     sum_is_linear(before, after, factor, definition.numerators, input, after.size)
+  }
+}
+
+// The product of the sums' denominators.
+pub spec fn common_denominator(sums: [Combination]) -> Int {
+  claim result > 0
+
+  last = sums.last() else return 1
+  common_denominator(sums[..sums.size - 1]) * last.denominator.value()
+}
+
+pub proof fn denominator_is_a_factor(sums: [Combination], i: Int) {
+  spec factor = sums[i].denominator.value()
+
+  require 0 <= i < sums.size
+
+  claim common_denominator(sums) / factor * factor == common_denominator(sums)
+
+  if i < sums.size - 1 { denominator_is_a_factor(sums[..sums.size - 1], i) }
+}
+
+// Each definition's coefficient of one variable, times their common denominator.
+spec fn whole_column(definitions: [Combination], column: Int) -> State {
+  common = common_denominator(definitions)
+  State {
+    values: definitions.map(each => {
+      common / each.denominator.value() * (each.numerators.get(column)?.value() else 0)
+    }),
+  }
+}
+
+// The value of each definition's first `count` terms, times their common denominator.
+spec fn whole_values(definitions: [Combination], input: State, count: Int) -> State {
+  common = common_denominator(definitions)
+  State {
+    values: definitions.map(each => {
+      common / each.denominator.value() * weighted_sum(each.numerators, input, count)
+    }),
+  }
+}
+
+// `sum` adds up the first `count` numerators of `outer`, each times its coefficient in the column.
+spec fn is_column_sum(
+  sum: Fraction,
+  outer: [Integer],
+  definitions: [Combination],
+  column: Int,
+  count: Int,
+) -> Bool {
+  sum.numerator.value() * common_denominator(definitions)
+    == weighted_sum(outer, whole_column(definitions, column), count) * sum.denominator.value()
+}
+
+proof fn one_more_row(
+  before: Fraction,
+  after: Fraction,
+  coefficient: Fraction,
+  outer: [Integer],
+  definitions: [Combination],
+  column: Int,
+  row: Int,
+) {
+  spec numerator = coefficient.numerator.value()
+  spec denominator = coefficient.denominator.value()
+
+  require 0 <= row < outer.size, outer.size == definitions.size
+  require 0 <= column < definitions[row].numerators.size
+  require coefficient.is_same_as(definitions[row].fraction_at(column))
+  require after.is_sum_of(before, numerator * outer[row].value(), denominator)
+  require is_column_sum(before, outer, definitions, column, row)
+
+  claim is_column_sum(after, outer, definitions, column, row + 1)
+
+  common = common_denominator(definitions)
+  whole = whole_column(definitions, column)
+  denominator_is_a_factor(definitions, row)
+  prove whole.at(row) * definitions[row].denominator.value()
+    == definitions[row].numerators[column].value() * common
+  prove whole.at(row) * denominator == numerator * common
+  prove after.numerator.value() * common * (before.denominator.value() * denominator)
+    == (weighted_sum(outer, whole, row) + outer[row].value() * whole.at(row))
+      * after.denominator.value() * (before.denominator.value() * denominator)
+}
+
+// The column's coefficient in `outer`, once the definitions are put in.
+spec fn is_coefficient(
+  coefficient: Fraction,
+  outer: Combination,
+  definitions: [Combination],
+  column: Int,
+) -> Bool {
+  coefficient.numerator.value() * common_denominator(definitions) * outer.denominator.value()
+    == outer.numerator_in(whole_column(definitions, column)) * coefficient.denominator.value()
+}
+
+proof fn same_coefficient(
+  a: Fraction,
+  b: Fraction,
+  outer: Combination,
+  definitions: [Combination],
+  column: Int,
+) {
+  require b.is_same_as(a), is_coefficient(a, outer, definitions, column)
+  claim is_coefficient(b, outer, definitions, column)
+}
+
+proof fn first_columns_add_up(
+  found: Combination,
+  outer: Combination,
+  definitions: [Combination],
+  input: State,
+  count: Int,
+) {
+  spec width = found.numerators.size
+  spec values = whole_values(definitions, input, count)
+
+  require outer.can_substitute(definitions, width), 0 <= count <= width
+  require every j in 0..width { is_coefficient(found.fraction_at(j), outer, definitions, j) }
+
+  claim weighted_sum(found.numerators, input, count) * common_denominator(definitions)
+      * outer.denominator.value()
+    == outer.numerator_in(values) * found.denominator.value()
+
+  if count == 0 {
+    sum_of_zeros(outer.numerators, values, definitions.size)
+  } else {
+    earlier = whole_values(definitions, input, count - 1)
+    column = whole_column(definitions, count - 1)
+    first_columns_add_up(found, outer, definitions, input, count - 1)
+    sum_of_mix(outer.numerators, values, 1, earlier, input.at(count - 1), column, definitions.size)
+  }
+}
+
+proof fn columns_add_up(found: Combination, outer: Combination, definitions: [Combination]) {
+  spec width = found.numerators.size
+
+  require outer.can_substitute(definitions, width)
+  require every j in 0..width { is_coefficient(found.fraction_at(j), outer, definitions, j) }
+
+  claim every input: State, output: State {
+    if maps(definitions, input, output) { same_value(found, input, outer, output) }
+  } by {
+    values = whole_values(definitions, input, width)
+    common = common_denominator(definitions)
+    first_columns_add_up(found, outer, definitions, input, width)
+    prove every i in 0..definitions.size { values.at(i) == common * output.at(i) } by {
+      denominator_is_a_factor(definitions, i)
+    }
+
+    sum_of_mix(outer.numerators, values, common, output, 0, output, definitions.size)
   }
 }
 
