@@ -56,20 +56,31 @@ pub fn Lifting.guess(self) -> Dictionary? {
   Dictionary { width: @width, entries, pivots: @pivots }
 }
 
-// A row's fractions mostly share a denominator. So each is multiplied by the denominator so far,
-// which leaves Euclid's algorithm little to do.
+// A row's fractions mostly share a denominator, so each is first tried over the one before it,
+// which leaves Euclid's algorithm little to do. If that fails it's tried alone, since unrelated
+// denominators would need a modulus as long as all of them together.
 fn guess_row(residues: [Integer], modulus: Integer, bound: Integer) -> Combination? {
-  var terms = List<Term>(), denominator = Integer.from_int(1)
+  one = Integer.from_int(1)
+  var terms = List<Term>(), denominator = one
   for variable, residue in residues {
     if residue.is_zero() { continue }
-    scaled = guess_fraction(residue.mul(denominator), modulus, bound)
-    denominator = denominator.mul(scaled.denominator)
-    if denominator.compare(bound) > 0 { return none }
-    coefficient = Fraction { numerator: scaled.numerator, denominator }
+    var found = guess_over(denominator, residue, modulus, bound)
+    if found is none and denominator != one { found = guess_over(one, residue, modulus, bound) }
+    coefficient = try found
+    denominator = coefficient.denominator
     terms.push(Term { variable, coefficient })
   }
 
   Combination.of_terms(residues.size, terms)
+}
+
+// Looks for a fraction whose denominator is a multiple of `factor`, and is within the bound.
+fn guess_over(factor: Integer, residue: Integer, modulus: Integer, bound: Integer) -> Fraction? {
+  scaled = guess_fraction(residue.mul(factor), modulus, bound)
+  denominator = factor.mul(scaled.denominator)
+  if denominator.compare(bound) > 0 { return none }
+
+  Fraction { numerator: scaled.numerator, denominator }
 }
 
 // Runs Euclid's algorithm until the remainder is within the bound. All along, a remainder is its

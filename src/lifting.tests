@@ -19,3 +19,13 @@ test "primes are combined, and unlucky ones are left out wherever they come" {
   lifted.add(Basis { pivots: [0], rows: [[1, 109 - 60]] }, Field { prime: 109 })
   expect lifted.guess() is some(found) and found.entries == [row([1, -60])]
 }
+
+test "fractions with unrelated denominators need no larger a modulus than each one does" {
+  only = Field { prime: 1_000_003 }
+  denominators: List<u64> = [1, 691, 683, 677]
+  var lifted = Lifting.new(4, [])
+  lifted.add(Basis { pivots: [0], rows: [denominators.map(each => only.inverse(each))] }, only)
+  expect lifted.guess() is some(found)
+    and found.entries[0].terms().map(term => "{term.coefficient}")
+      == ["1", "1/691", "1/683", "1/677"]
+}
