@@ -146,9 +146,14 @@ pub fn Combination.is_same_as(self, other: Combination) -> Bool {
     every state: State { same_value(self, state, other, state) }
   }
 
+  // The denominators are often long and much alike, which leaves these factors short.
+  common = lcm(@denominator, other.denominator)
+  scale = exact_quotient(common, @denominator)
+  other_scale = exact_quotient(common, other.denominator)
+  proof scales_are_fair(self, scale.value(), other, other_scale.value())
   proof same_coefficients(self, other)
   @numerators.size == other.numerators.size and every i in 0..@numerators.size {
-    @numerators[i].mul(other.denominator) == other.numerators[i].mul(@denominator)
+    @numerators[i].mul(scale) == other.numerators[i].mul(other_scale)
   }
 }
 

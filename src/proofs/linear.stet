@@ -278,6 +278,28 @@ proof fn sums_are_proportional(a: Combination, b: Combination, state: State, cou
   if count > 0 { sums_are_proportional(a, b, state, count - 1) }
 }
 
+proof fn cross_multiply(a: Fraction, a_scale: Int, b: Fraction, b_scale: Int) {
+  require a_scale * a.denominator.value() == b_scale * b.denominator.value(), a_scale != 0
+  require a.numerator.value() * a_scale == b.numerator.value() * b_scale
+  claim a.is_same_as(b)
+}
+
+proof fn scales_are_fair(a: Combination, a_scale: Int, b: Combination, b_scale: Int) {
+  spec width = a.numerators.size
+
+  require a_scale * a.denominator.value() == b_scale * b.denominator.value(), a_scale != 0
+
+  claim if b.numerators.size == width and every i in 0..width {
+    a.numerators[i].value() * a_scale == b.numerators[i].value() * b_scale
+  } {
+    are_proportional(a, b)
+  } by {
+    prove every i in 0..width { a.fraction_at(i).is_same_as(b.fraction_at(i)) } by {
+      cross_multiply(a.fraction_at(i), a_scale, b.fraction_at(i), b_scale)
+    }
+  }
+}
+
 proof fn same_coefficients(a: Combination, b: Combination) {
   claim every state: State {
     if are_proportional(a, b) { same_value(a, state, b, state) }
