@@ -45,6 +45,11 @@ fn main() -> u8 {
   claim never uses Stdout except [io.write_stdout, cli.read, cli.report]
   claim if reading.read_model failed _ { result == 1 }
   claim if io.write_stdout failed _ { result == 3 }
+  claim if io.Reader.read_all returned _ and reading.read_model never called { result == 1 }
+
+  // Once the command line is accepted, 0 means that the whole answer was written.
+  claim cli.read called
+  claim if cli.read returned _ { (result == 0) == (io.write_stdout returned _) }
 
   options = cli.read<Options>("shrink") catch e { return cli.report(e) }
   bytes = io.reader_or_stdin(options.file.path()).read_all() catch e { return give_up(2, "{e}") }
