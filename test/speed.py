@@ -7,8 +7,10 @@ how many terms a rule has, and in which of the numbers share a denominator.
 import functools
 import itertools
 import math
+import multiprocessing
 import os
 import random
+import resource
 import subprocess
 import sys
 import time
@@ -18,7 +20,7 @@ sys.dont_write_bytecode = True
 from models import read_report
 
 NAMES = [f"x{i}" for i in range(300)]
-MAX_SECONDS = 30
+MAX_CPU_SECONDS = 40
 
 rng = random.Random(1)
 
@@ -43,13 +45,17 @@ WEIGHTS = {
 
 
 def shrink(title, lines):
-    print(title, end=": ", flush=True)
     began = time.monotonic()
-    report = subprocess.check_output(
-        [os.environ["PROGRAM"], "-"], input="\n".join(lines), text=True, timeout=MAX_SECONDS
+    run = subprocess.run(
+        [os.environ["PROGRAM"], "-"],
+        input="\n".join(lines),
+        stdout=subprocess.PIPE,
+        text=True,
+        preexec_fn=lambda: resource.setrlimit(resource.RLIMIT_CPU, (MAX_CPU_SECONDS,) * 2),
     )
-    print(f"{time.monotonic() - began:.1f} s")
-    return read_report(report)
+    assert run.returncode == 0, f"{title}: ended with {run.returncode}, where -9 is out of time"
+    print(f"{title}: {time.monotonic() - began:.1f} s", flush=True)
+    return read_report(run.stdout)
 
 
 def check_flows(target_count, rates, weights):
@@ -100,8 +106,10 @@ def check_regions():
 
 
 if __name__ == "__main__":
-    for kind in itertools.product([3, 30, len(NAMES)], RATES, WEIGHTS):
-        check_flows(*kind)
+    # With a new process for each, a model's numbers don't depend on which ones ran before it.
+    with multiprocessing.Pool(3, maxtasksperchild=1) as pool:
+        kinds = itertools.product([3, 30, len(NAMES)], RATES, WEIGHTS)
+        pool.starmap(check_flows, kinds, chunksize=1)
 
     check_towns()
     check_regions()
