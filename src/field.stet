@@ -116,7 +116,6 @@ pub fn Multiplier.add_product(self, edit sum: u64, residue: u64) {
   proof {
     @estimate_is_close(residue, quotient)
     low_words_are_enough(@factor, residue, quotient, prime)
-    @field.multiple(quotient + 1)
   }
 
   sum = reduce_once(sum + reduce_once(difference, prime), prime)

@@ -179,8 +179,6 @@ proof fn one_more_row(
   common = common_denominator(definitions)
   whole = whole_column(definitions, column)
   denominator_is_a_factor(definitions, row)
-  prove whole.at(row) * definitions[row].denominator.value()
-    == definitions[row].numerators[column].value() * common
   prove whole.at(row) * denominator == numerator * common
   prove after.numerator.value() * common * (before.denominator.value() * denominator)
     == (weighted_sum(outer, whole, row) + outer[row].value() * whole.at(row))
@@ -278,12 +276,6 @@ proof fn sums_are_proportional(a: Combination, b: Combination, state: State, cou
   if count > 0 { sums_are_proportional(a, b, state, count - 1) }
 }
 
-proof fn cross_multiply(a: Fraction, a_scale: Int, b: Fraction, b_scale: Int) {
-  require a_scale * a.denominator.value() == b_scale * b.denominator.value(), a_scale != 0
-  require a.numerator.value() * a_scale == b.numerator.value() * b_scale
-  claim a.is_same_as(b)
-}
-
 proof fn scales_are_fair(a: Combination, a_scale: Int, b: Combination, b_scale: Int) {
   spec width = a.numerators.size
 
@@ -293,10 +285,6 @@ proof fn scales_are_fair(a: Combination, a_scale: Int, b: Combination, b_scale: 
     a.numerators[i].value() * a_scale == b.numerators[i].value() * b_scale
   } {
     are_proportional(a, b)
-  } by {
-    prove every i in 0..width { a.fraction_at(i).is_same_as(b.fraction_at(i)) } by {
-      cross_multiply(a.fraction_at(i), a_scale, b.fraction_at(i), b_scale)
-    }
   }
 }
 
