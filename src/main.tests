@@ -59,6 +59,51 @@ test "a total that's always 0 leaves no variables" with scenarios {
   })
 }
 
+test "names have subscripts and marks, and are compared character for character" with scenarios {
+  input = """
+    next CO₂ = 1/2 CO₂ + x₁
+    next x₁ = x1
+    next x1 = 0
+    next पानी = पानी + CO₂
+    next x̄ = x̄
+    watch CO₂
+    watch m̄ = x₁ + x1
+    start x₁ = 2
+    """
+  with_tool(() => {
+    expect run_command("-", input: input).stdout == """
+      # Reduced from 5 quantities to 3 variables.
+
+      # Dictionary
+      #   CO₂ = CO₂
+      #   x₁ = x₁
+      #   x1 = x1
+
+      # Rules
+      next CO₂ = 1/2 CO₂ + x₁
+      next x₁ = x1
+      next x1 = 0
+
+      # Watched totals
+      watch CO₂ = CO₂
+      watch m̄ = x₁ + x1
+
+      # Starting values
+      start CO₂ = 0
+      start x₁ = 2
+      start x1 = 0
+
+      # Irrelevant, since they can never affect a watched total
+      #   पानी
+      #   x̄
+
+      """
+    expect run_command("-", input: "next \u{e9} = 0\nwatch e\u{301}").exit_code == 1
+    expect run_command("-", input: "next ₂a = ₂a\nwatch ₂a\n")
+      == CommandResult { exit_code: 1, stderr: "shrink: line 1, column 6: expected a name\n" }
+  })
+}
+
 test "failures have a message and an exit code, and print no model" with scenarios {
   with_tool(() => {
     expect run_command("-", input: "next a = a\nwatch b")

@@ -7,7 +7,23 @@ import unicode
 
 part proofs/characters, proofs/notation
 
-pub fn is_name_char(char: Char) -> Bool { unicode.is_letter(char) or char is '0'..='9' | '_' }
+pub fn is_name_char(char: Char) -> Bool {
+  unicode.is_letter(char) or char is '0'..='9' | '_' or is_attachment(char)
+}
+
+// A subscript digit or a visible combining mark, which belongs to the character before it.
+fn is_attachment(char: Char) -> Bool {
+  if char < '\u{80}' { return false }
+
+  is_mark = unicode.category(char) is :nonspacing_mark | :spacing_mark
+  char is '₀'..='₉' or (is_mark and not unicode.is_default_ignorable(char))
+}
+
+pub fn begins_with_attachment(text: Str) -> Bool {
+  claim result == is_attachment_first(text)
+
+  text.chars.first() is some(char) and is_attachment(char)
+}
 
 pub fn is_line_break(char: Char) -> Bool {
   char is '\n' | '\r' | '\u{b}' | '\u{c}' | '\u{85}' | '\u{2028}' | '\u{2029}'
@@ -25,7 +41,7 @@ pub fn has_line_break(text: Str) -> Bool {
   false
 }
 
-// Returns the letters, digits and underscores that the text begins with.
+// Returns the start of the text, up to the first character that no name can have.
 pub fn leading_word(text: Str) -> Str {
   claim text.starts_with(result) and is_word(result)
   claim if is_word(up_to_space(text)) { result == up_to_space(text) }
@@ -55,7 +71,18 @@ pub spec fn is_word(text: [u8]) -> Bool {
 }
 
 pub spec fn is_name(text: [u8]) -> Bool {
-  is_word(text) and text.size > 0 and text[0] is not '0'..='9'
+  is_word(text) and text.size > 0 and text[0] is not '0'..='9' and not is_attachment_first(text)
+}
+
+spec fn is_attachment_first(text: [u8]) -> Bool {
+  opaque
+
+  claim if text.size > 0 and text[0] < 128 { not result }
+
+  is_utf8(text)
+    and utf8_chars(text).first() is some(code)
+    and char_of(code) is some(char)
+    and is_attachment(char)
 }
 
 pub spec fn is_one_line(text: [u8]) -> Bool {

@@ -70,8 +70,16 @@ fn words_of(line: Str) -> List<Text> {
 fn shape_of(word: Str) -> Str {
   chars = word.char_list()
   if chars.first() is some('0'..='9' | '.') { return "9" }
-  is_name = chars.all(char => unicode.is_letter(char) or char is '0'..='9' | '_')
-  if is_name and word != "" { "x" } else { word }
+  [first, ..] = chars else return word
+  is_name = may_come_first(first) and chars.all(char => may_come_first(char) or may_follow(char))
+  if is_name { "x" } else { word }
+}
+
+fn may_come_first(char: Char) -> Bool { unicode.is_letter(char) or char == '_' }
+
+fn may_follow(char: Char) -> Bool {
+  if unicode.is_default_ignorable(char) { return false }
+  "0123456789₀₁₂₃₄₅₆₇₈₉".contains("{char}") or unicode.category(char).label is "Mn" | "Mc"
 }
 
 fn line_of(words: [Text]) -> Line? {

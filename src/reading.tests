@@ -80,7 +80,8 @@ test "every slip of one character is refused, or read as what it now says" {
   expect mistake_in(every_form) == "accepted"
 
   chars = every_form.char_list()
-  typed = "019.eEα_+-*/=#,(− \t\r\n\u{b}\u{c}\u{2028}".char_list().map(char => "{char}") + [""]
+  slips = "019.eEα_₁²\u{304}\u{fe0f}+-*/=#,(− \t\r\n\u{b}\u{c}\u{2028}"
+  typed = slips.char_list().map(char => "{char}") + [""]
   for at in 0..chars.size {
     (before, rest, after) = (text_of(chars[..at]), text_of(chars[at..]), text_of(chars[at + 1..]))
     inserted = typed.map(slip => before + slip + rest)

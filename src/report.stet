@@ -172,6 +172,7 @@ fn name_lines(quantities: [Size], names: [Text]) -> List<Text> {
     quantity < names.size and result[i] == "#   " + names[quantity]
   }
 
+  prove every name in names { is_one_line("#   " + name) } by { name_ends_one_line("#   ", name) }
   quantities.map(quantity => "#   {names[quantity]}")
 }
 

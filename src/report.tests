@@ -3,7 +3,7 @@ import ./samples { are_same_model }
 import ./shrink { shrink }
 
 // These could be taken for a new variable, a keyword or an exponent.
-const awkward_names: List<Text> = ["z1", "z3", "next", "e1", "α"]
+const awkward_names: List<Text> = ["z1", "z3", "next", "e1", "α\u{304}₂"]
 
 type Awkward = Int where 0 <= it < 5
 type Sixths = Int where -7 <= it <= 7

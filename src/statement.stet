@@ -263,7 +263,9 @@ fn read_name(edit input: Scanner) -> Text {
   starts_with_digit = skip_to_token(edit input) is some('0'..='9')
   name_at = input.offset()
   name = read_word(edit input)
-  if starts_with_digit or name.is_empty() { fail input.error_at(name_at, "expected a name") }
+  if starts_with_digit or name.is_empty() or notation.begins_with_attachment(name) {
+    fail input.error_at(name_at, "expected a name")
+  }
 
   name
 }

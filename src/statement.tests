@@ -20,6 +20,20 @@ test "signs, zeros and comments" {
   expect parse(each("", " \t", "# next x = y")) is none
 }
 
+test "subscript digits and visible marks can be in a name, but can't begin one" {
+  // The last three are a macron, a Hindi vowel sign that takes up space, and one that doesn't.
+  later = each("₀", "₉", "\u{304}", "\u{93e}", "\u{941}")
+  expect terms_of("2 a{later} - b{later}{later}c") == "2 a{later}, -1 b{later}{later}c"
+  expect mistake_in("next {later}a = 0") == "6: expected a name"
+  expect mistake_in("next a = 2 {later}") == "12: expected a name"
+  expect mistake_in("next a = 2{later} a") == "11: expected a space or * after the number"
+}
+
+test "superscripts, other subscripts, and invisible or enclosing marks can't be in a name" {
+  refused = each("²¹⁰⁹₊\u{20dd}\u{34f}\u{17b4}\u{180b}\u{200d}\u{fe0f}\u{e0100}".char_list())
+  expect mistake_in("next a{refused} = 0").starts_with("7: expected `=`")
+}
+
 test "a long number keeps every digit" {
   expect terms_of("0.{"3".repeat(6000)} a") == "{"3".repeat(6000)}/1{"0".repeat(6000)} a"
 }
