@@ -70,7 +70,7 @@ fn read_statements(text: Str) -> Statements {
 
     line = index + 1
     parsed = statement.parse(written) catch e {
-      fail Mistake { line, column: e.column, message: e.message }
+      fail Mistake { line, column: e.column, message: e.message + stray_code(written[e.offset..]) }
     }
 
     proof one_more_line(text, index, parsed)
@@ -78,6 +78,16 @@ fn read_statements(text: Str) -> Statements {
   }
 
   all
+}
+
+// A character that no statement may hold can be invisible, or look like one that's allowed. This
+// gives its code, if a mistake is at one, or at a word that one cuts short, as in `1e−5`.
+fn stray_code(from_mistake: Str) -> Text {
+  after_word = from_mistake[notation.leading_word(from_mistake).size..]
+  stray = after_word.chars.first() else return ""
+  if stray < '\u{80}' { return "" }
+
+  " (U+{Int(stray).hex(4).upper_ascii()} can't be part of a statement)"
 }
 
 fn Statements.add(edit self, line: Int, take added: Statement) {

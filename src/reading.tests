@@ -35,11 +35,46 @@ test "a model has to watch something" {
 }
 
 test "a stray line break doesn't hide a statement in a comment, or join two lines" {
-  stray = each("\r", "\u{b}", "\u{c}", "\u{85}", "\u{2028}", "\u{2029}")
+  (stray, code) = each(
+    ("\r", ""),
+    ("\u{b}", ""),
+    ("\u{c}", ""),
+    ("\u{85}", code_note("0085")),
+    ("\u{2028}", code_note("2028")),
+    ("\u{2029}", code_note("2029")),
+  )
   lines = each("watch a # it{stray}start a = 5", "watch ab = a{stray}- a")
   expect mistake_in("next a = a\n{lines}")
-    == "line 2, column 13: a line has to end with LF or CR LF"
+    == "line 2, column 13: a line has to end with LF or CR LF{code}"
 }
+
+fn code_note(digits: Str) -> Text { " (U+{digits} can't be part of a statement)" }
+
+test "a character outside ASCII that no statement may hold is given by its code" {
+  expect mistake_in("next a = a − b")
+    == "line 1, column 12: expected +, - or the end of the line{code_note("2212")}"
+  expect mistake_in("next x = 1/2 x²").ends_with(code_note("00B2"))
+  expect mistake_in("\u{feff}next é = é × 2").ends_with(code_note("00D7"))
+  expect mistake_in("next a = 1e−5 a").ends_with(code_note("2212"))
+}
+
+test "such a character gets its code wherever it's put in a statement" {
+  (stray, code) = each(("\u{a0}", "00A0"), ("\u{fe0f}", "FE0F"), ("\u{1f600}", "1F600"))
+  chars = each("next α₁ = -3/4 b + 2.5e1 * c / 7", "watch t", "start b = -1/3").char_list()
+  for at in 0..=chars.size {
+    line = text_of(chars[..at]) + stray + text_of(chars[at..])
+    expect mistake_in(line).ends_with(code_note(code))
+  }
+}
+
+test "a mistake at any other character gets no code" {
+  line = each("next a = a β", "next ₂a = 0", "next a = a ^ 2", "next a = a b − c", "next a = # −")
+  expect mistake_in(line).starts_with("line 1, column") and not mistake_in(line).contains("U+")
+}
+
+// With no digit after its sign, this `e` isn't an exponent, so it's the first mistake.
+expect mistake_in("start a = 2e-\u{a0}1")
+  == "line 1, column 12: expected a space or * after the number"
 
 test "a spare line break at either end of a line does no harm" {
   expect mistake_in(sample.replace("half", "hal\u{2028}")) == "accepted"
