@@ -1,24 +1,13 @@
 // What each variable of a smaller model stands for.
-import ./linear { Combination, State, maps, only, same_value }
+import ./linear { Combination, State, maps, same_value }
 import ./model { are_distinct }
 import ./notation { is_name }
 
 part proofs/dictionary
 
-// Each entry is a combination of the `width` original quantities. It begins with its *pivot*, a
-// quantity whose coefficient is 1. No other entry mentions that one, which keeps them independent.
-pub data Dictionary { width: Size, entries: List<Combination>, pivots: List<Size> }
-  where pivots.size == entries.size
-    and every pivot in pivots { pivot < width }
-    and every entry in entries { entry.numerators.size == width }
-    and every i, entry in entries {
-      every j, pivot in pivots { entry.mentions(pivot) == (i == j) }
-    }
-    and every i, entry in entries {
-      entry.numerators[pivots[i]] == entry.denominator
-        and every earlier in 0..pivots[i] { not entry.mentions(earlier) }
-    }
-    and pivots.is_sorted()
+// Each entry is a combination of the `width` original quantities.
+pub data Dictionary { width: Size, entries: List<Combination> }
+  where every entry in entries { entry.numerators.size == width }
 
 // `shorter` has the value of `original` in every state, once the state is translated.
 pub spec fn Dictionary.translates(self, original: Combination, shorter: Combination) -> Bool {
@@ -29,9 +18,13 @@ pub spec fn Dictionary.translates(self, original: Combination, shorter: Combinat
 
 // Each variable can be nonzero while all the others are 0, which no combination of them could be.
 pub spec fn Dictionary.is_independent(self) -> Bool {
-  every variable in 0..@entries.size {
-    any state: State, small: State { @isolates(variable, state, small) }
-  }
+  opaque
+
+  every variable in 0..@entries.size { @can_isolate(variable) }
+}
+
+pub spec fn Dictionary.can_isolate(self, variable: Int) -> Bool {
+  any state: State, small: State { @isolates(variable, state, small) }
 }
 
 spec fn Dictionary.isolates(self, variable: Int, state: State, small: State) -> Bool {
@@ -39,21 +32,11 @@ spec fn Dictionary.isolates(self, variable: Int, state: State, small: State) -> 
     and every other in 0..@entries.size { (small.at(other) != 0) == (other == variable) }
 }
 
-// Rewrites a combination of the original quantities as one of the entries. It reads the answer off
-// at the pivots, whose coefficients are 1, and returns none unless that answer is exact.
-pub fn Dictionary.express(self, original: Combination) -> Combination? {
-  require original.numerators.size == @width
-  claim if result is some(found) { @translates(original, found) }
+// Returns true if a combination of the entries adds up to exactly this one of the quantities.
+pub fn Dictionary.confirms(self, original: Combination, shorter: Combination) -> Bool {
+  claim if result { @translates(original, shorter) }
 
-  shorter = Combination {
-    numerators: @pivots.map(pivot => original.numerators[pivot]),
-    denominator: original.denominator,
-  }
-
-  expanded = shorter.substitute(@entries, @width)
-  if not original.is_same_as(expanded) { return none }
-
-  shorter
+  original.is_same_as(shorter.substitute(@entries, @width))
 }
 
 pub spec fn Dictionary.mentions_all_but(self, quantities: [Size]) -> Bool {
@@ -98,7 +81,7 @@ pub fn Dictionary.names(self, quantities: [Text], totals: [Text]) -> List<Text> 
     every name in result { is_name(name) }
   }
 
-  claim if are_distinct(quantities) {
+  claim if are_distinct(quantities) and @is_independent() {
     are_distinct(result)
       and every i, name in result { is_fair_name(name, @entries[i], quantities, totals) }
   }
@@ -111,15 +94,14 @@ pub fn Dictionary.names(self, quantities: [Text], totals: [Text]) -> List<Text> 
       if later >= number and names.has("z{later}") { quantities.has("z{later}") }
     }
 
-    invariant if are_distinct(quantities) {
+    invariant if are_distinct(quantities) and @is_independent() {
       are_distinct(names)
         and every j, name in names { is_fair_name(name, @entries[j], quantities, totals) }
     }
 
-    pivot = @pivots[i]
-    proof @can_only_be_its_pivot(i)
-    if every other in 0..@width { other == pivot or not entry.mentions(other) } {
-      names.push(quantities[pivot])
+    proof if @is_independent() { @has_no_twin(i) }
+    if entry.only_variable() is some(quantity) {
+      names.push(quantities[quantity])
       continue
     }
 

@@ -32,9 +32,10 @@ pub spec fn is_hidden(model: Model, state: State) -> Bool {
   every steps: Steps { is_hidden_for(model, state, steps.count) }
 }
 
-// Of the states that are 0 outside these quantities, only the one that's all zeros is hidden.
+// These are different quantities, and of the states that are 0 outside them, only the one that's
+// all zeros is hidden.
 pub spec fn reveals(model: Model, quantities: [Size]) -> Bool {
-  every state: State {
+  linear.are_different_variables(quantities, model.size()) and every state: State {
     if is_hidden(model, state) and state.is_zero_outside(quantities, model.size()) {
       every quantity in quantities { state.at(quantity) == 0 }
     }

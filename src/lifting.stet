@@ -1,6 +1,6 @@
 // Recovers a basis's fractions from its residues modulo several primes.
 import big { Integer }
-import ./dictionary { Dictionary }
+import ./echelon { Echelon }
 import ./elimination { Basis }
 import ./field { Field }
 import ./fraction { Fraction }
@@ -46,14 +46,14 @@ fn is_better(pivots: [Size], other: [Size]) -> Bool {
 
 // Returns small fractions that have these residues, if there are any. They're the true ones once
 // the modulus is large enough, and may be wrong until then.
-pub fn Lifting.guess(self) -> Dictionary? {
+pub fn Lifting.guess(self) -> Echelon? {
   claim if result is some(found) { found.pivots == @pivots }
 
   bound = @modulus.magnitude.shr(1).sqrt().to_integer()
   var entries = List<Combination>()
   for row in @rows { entries.push(try guess_row(row, @modulus, bound)) }
 
-  Dictionary { width: @width, entries, pivots: @pivots }
+  Echelon { entries, pivots: @pivots }
 }
 
 // A row's fractions mostly share a denominator, so each is first tried over the one before it,

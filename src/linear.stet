@@ -110,6 +110,16 @@ pub fn Combination.coefficient(self, variable: Size) -> Fraction {
 
 pub fn Combination.mentions(self, variable: Size) -> Bool { not @numerators[variable].is_zero() }
 
+// Returns the variable that the combination is exactly, if there is one.
+pub fn Combination.only_variable(self) -> Size? {
+  claim if result is some(variable) { variable < @numerators.size }
+  claim every variable in 0..@numerators.size { @is_just(variable) == (result == variable) }
+
+  first = try @numerators.find_where(numerator => not numerator.is_zero())
+  is_alone = every other in first + 1..@numerators.size { not @mentions(other) }
+  if is_alone and @numerators[first].compare(@denominator) == 0 { first } else { none }
+}
+
 // Returns the terms that aren't zero, in the order of their variables.
 pub fn Combination.terms(self) -> List<Term> {
   claim every j, term in result {

@@ -37,3 +37,8 @@ test "substituting by column and by row give the same sum" (outer: Sum, sums: [S
   by_column = outer.combination().substitute_by_column(definitions, 3)
   expect by_column.is_same_as(outer.combination().substitute_by_row(definitions, 3))
 }
+
+test "a combination is a variable only if it has that one alone, with a coefficient of 1" {
+  expect row([0, 3, 0], over: 3).only_variable() == 1
+  expect each(row([0, 1], over: 2), row([0, -1]), row([1, 1]), row([0, 0])).only_variable() is none
+}

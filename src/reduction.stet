@@ -54,31 +54,38 @@ pub spec fn Reduction.is_named_fairly(self, original: Model) -> Bool {
     }
 }
 
-// Returns none unless the dictionary's entries are enough to work out both the watched totals and
-// their own next values.
-pub fn Reduction.of(original: Model, take dictionary: Dictionary) -> Reduction? {
+// All that follows from checking a reduction, which doesn't show that it's the smallest.
+pub spec fn Reduction.is_exact(self, original: Model) -> Bool {
+  @keeps_totals(original)
+    and @translates_start(original)
+    and @ignores_safely(original)
+    and @smaller.size() == @dictionary.entries.size
+    and @dictionary.width == original.size()
+    and @dictionary.mentions_all_but(@irrelevant)
+    and if @dictionary.is_independent() {
+      (if are_distinct(original.names) { @is_named_fairly(original) })
+        and if original.is_writable() { @smaller.is_writable() }
+    }
+}
+
+// Takes a proposal for the smaller model's totals, and one for its rules, which can draw on the
+// next values of the dictionary's entries. Returns none unless both are exact.
+pub fn Reduction.of(
+  original: Model,
+  take dictionary: Dictionary,
+  take totals: List<Combination>,
+  propose_rules: fn([Combination]) -> List<Combination>,
+) -> Reduction? {
   require dictionary.width == original.size()
-  claim if result is some(found) { found.keeps_totals(original) }
-  claim if result is some(found) { found.translates_start(original) }
-  claim if result is some(found) { found.ignores_safely(original) }
-  claim if result is some(found) and original.is_writable() { found.smaller.is_writable() }
-  claim if result is some(found) and are_distinct(original.names) {
-    found.is_named_fairly(original)
-  }
-
   claim if result is some(found) {
-    found.smaller.size() == found.dictionary.entries.size and found.dictionary.is_independent()
+    found.is_exact(original) and found.dictionary == old dictionary
   }
 
-  claim if result is some(found) {
-    found.dictionary == old dictionary
-      and found.dictionary.width == original.size()
-      and found.dictionary.mentions_all_but(found.irrelevant)
-  }
-
-  totals = try express_all(dictionary, original.totals)
+  if not confirms_all(dictionary, original.totals, totals) { return none }
   next_values = substitute_all(dictionary.entries, original.rules, original.size())
-  rules = try express_all(dictionary, next_values)
+  rules = propose_rules(next_values)
+  if not confirms_all(dictionary, next_values, rules) { return none }
+
   smaller = Model {
     names: dictionary.names(original.names, original.total_names),
     rules,
@@ -93,7 +100,6 @@ pub fn Reduction.of(original: Model, take dictionary: Dictionary) -> Reduction? 
     totals_are_kept(original, reduction)
     start_is_translated(original, reduction)
     irrelevant_have_no_effect(original, reduction)
-    reduction.dictionary.pivots_give_independence()
   }
 
   reduction
@@ -112,11 +118,9 @@ fn substitute_all(
   substituted
 }
 
-fn express_all(dictionary: Dictionary, originals: [Combination]) -> List<Combination>? {
-  claim if result is some(all) { are_translated(dictionary, originals, all) }
+fn confirms_all(dictionary: Dictionary, originals: [Combination], shorter: [Combination]) -> Bool {
+  require shorter.size == originals.size
+  claim if result { are_translated(dictionary, originals, shorter) }
 
-  var expressed = List<Combination>()
-  for original in originals { expressed.push(try dictionary.express(original)) }
-
-  expressed
+  every i, original in originals { dictionary.confirms(original, shorter[i]) }
 }

@@ -1,3 +1,4 @@
+import ./echelon { Echelon }
 import ./reading { read_model }
 import ./samples { row }
 
@@ -12,7 +13,7 @@ const tanks = """
   """
 
 fn reduce_tanks(entries: [Combination], pivots: [Size]) -> Reduction? {
-  Reduction.of(read_model(tanks), Dictionary { width: 4, entries, pivots })
+  Echelon { entries, pivots }.reduce(read_model(tanks))
 }
 
 test "a dictionary that's enough gives the smaller model" {
@@ -39,4 +40,17 @@ test "a dictionary that's only very close is refused" {
   large = 1_000_000_000_000_000_000
   expect reduce_tanks([row([large, large + 1, 0, 0], over: large), row([0, 0, 1, 0])], [0, 2])
     is none
+}
+
+// The one entry, 2 a + 2 b, has no pivot.
+fn reduce_pair(total: Combination, rule: Combination) -> Reduction? {
+  pair = read_model("next a = b/2\nnext b = a/2\nwatch t = a + b")
+  Reduction.of(pair, Dictionary { width: 2, entries: [row([2, 2])] }, [total], _ => [rule])
+}
+
+test "a dictionary of any form is accepted, but only with the right totals and rules" {
+  half = row([1], over: 2)
+  expect reduce_pair(half, half) is some(found) and found.smaller.names == ["z1"]
+  expect reduce_pair(row([1]), half) is none
+  expect reduce_pair(half, row([1])) is none
 }

@@ -53,9 +53,9 @@ pub fn shrink(original: Model) -> Reduction {
 
     add_primes(edit lifted, original, batch)
     primes_used += batch.size
-    dictionary = lifted.guess() else continue
-    reduction = Reduction.of(original, dictionary) else continue
-    proof reduction.has_nothing_spare(original)
+    guessed = lifted.guess() else continue
+    reduction = guessed.reduce(original) else continue
+    proof reduction.has_nothing_spare(original, lifted.pivots)
     return reduction
   }
 }

@@ -1,46 +1,33 @@
-// Why entries with pivots are independent: set one pivot, and leave every other quantity at 0.
+// What makes a dictionary's entries independent, and what follows from that.
 part of dictionary
 
-proof fn Dictionary.pivot_isolates(self, variable: Int) {
+// A multiple of the state gives each entry a whole value.
+pub proof fn Dictionary.state_isolates(self, variable: Int, state: State) {
   require 0 <= variable < @entries.size
-  claim any state: State, small: State { @isolates(variable, state, small) }
+  require every i, entry in @entries { (entry.numerator_in(state) != 0) == (i == variable) }
+  claim @can_isolate(variable)
 
-  pivot = @pivots[variable]
-  value = @entries[variable].denominator.value()
-  state = only(@width, pivot, value)
-  small = only(@entries.size, variable, @entries[variable].numerators[pivot].value())
+  chosen = @entries[variable]
+  whole = linear.scaled(chosen.denominator.value(), state, @width)
+  small = linear.only(@entries.size, variable, chosen.numerator_in(state))
   prove every entry in @entries {
-    entry.numerator_in(state) == entry.numerators[pivot].value() * value
+    entry.numerator_in(whole) == chosen.denominator.value() * entry.numerator_in(state)
   } by {
-    linear.sum_of_one_term(entry.numerators, state, pivot, @width)
+    linear.sum_of_scaled(entry, chosen.denominator.value(), state)
   }
 
-  prove @isolates(variable, state, small)
+  prove @isolates(variable, whole, small)
 }
 
-pub proof fn Dictionary.pivots_give_independence(self) {
-  claim @is_independent()
-
-  prove every variable in 0..@entries.size {
-    any state: State, small: State { @isolates(variable, state, small) }
-  } by {
-    @pivot_isolates(variable)
-  }
-}
-
-proof fn Dictionary.can_only_be_its_pivot(self, i: Int) {
-  spec entry = @entries[i]
-
-  require 0 <= i < @entries.size
-
-  claim every quantity in 0..@width {
-    if entry.is_just(quantity) { quantity == @pivots[i] }
-  }
-
+// If an entry is just one quantity, no other entry is that same one.
+proof fn Dictionary.has_no_twin(self, i: Int) {
+  require 0 <= i < @entries.size, @is_independent()
   claim every j, other in @entries {
-    if other.is_just(@pivots[i]) { j == i }
+    every quantity in 0..@width {
+      if @entries[i].is_just(quantity) and other.is_just(quantity) { j == i }
+    }
+  } by {
+    prove @can_isolate(i)
+    linear.same_coefficients(@entries[i], other)
   }
-
-  claim entry.is_just(@pivots[i])
-    == every other in 0..@width { other == @pivots[i] or not entry.mentions(other) }
 }

@@ -156,7 +156,7 @@ pub proof fn zero_translation_hides(
 }
 
 pub proof fn revealed_need_variables(model: Model, quantities: [Size]) {
-  require reveals(model, quantities), linear.are_different_variables(quantities, model.size())
+  require reveals(model, quantities)
   claim model.needs_variables(quantities.size)
 
   prove every rival: Model, translation: List<Combination> {

@@ -288,7 +288,7 @@ proof fn scales_are_fair(a: Combination, a_scale: Int, b: Combination, b_scale: 
   }
 }
 
-proof fn same_coefficients(a: Combination, b: Combination) {
+pub proof fn same_coefficients(a: Combination, b: Combination) {
   claim every state: State {
     if are_proportional(a, b) { same_value(a, state, b, state) }
   } by {
