@@ -40,6 +40,48 @@ pub fn follow_totals(model: Model, field: Field) -> Basis? {
   basis
 }
 
+// Each total's values at one step after another, up to the first that's a combination of all those
+// taken.
+pub data Chains {
+  sources: List<Size> = [],        // for each value that's taken, which total it's from
+  left_out: List<List<u64>> = [],  // for each total, the value that ends it, from those taken
+}
+
+// Returns none if the prime divides one of the rules' or the totals' denominators.
+//
+// Each row has a second half, with a place for each value that's taken. In the basis, the first
+// half plus that mix of values is 0. So what's taken from a row's first half shows in its second.
+pub fn follow_ahead(model: Model, field: Field) -> Chains? {
+  size = model.size()
+  rules = try sparse_residues(model.rules, field)
+  totals = try residues(model.totals, field)
+  var basis = Basis {}, chains = Chains {}
+  for source, total in totals {
+    invariant basis.is_reduced(2 * size, field)
+
+    var row = copy total
+    loop {
+      invariant basis.is_reduced(2 * size, field) and is_row(row, size, field)
+
+      var rest = basis.remainder(copy row + List.filled(size, u64(0)), field)
+      pivot = rest[..size].find_where(residue => residue != 0) else {
+        chains.left_out.push(rest[size..])
+        break
+      }
+
+      rest[size + chains.sources.size] = field.sub(0, 1)
+      normalize(edit rest, pivot, field)
+      basis.insert(pivot, rest, field)
+      chains.sources.push(source)
+      row = next_value(row, rules, field)
+    }
+  }
+
+  for edit mix in chains.left_out { mix.truncate(chains.sources.size) }
+
+  chains
+}
+
 fn residues(sums: [Combination], field: Field) -> List<List<u64>>? {
   claim if result is some(all) {
     all.size == sums.size and every i, sum in sums { stands_for(all[i], sum, field) }

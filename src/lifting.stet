@@ -1,33 +1,31 @@
-// Recovers a basis's fractions from its residues modulo several primes.
+// Recovers rows of fractions from their residues modulo several primes.
 import big { Integer }
-import ./echelon { Echelon }
-import ./elimination { Basis }
 import ./field { Field }
 import ./fraction { Fraction }
 import ./linear { Combination, Term }
 
-// A basis modulo the product of the primes that have agreed on its pivots.
-pub type Lifting {
-  width: Size,
-  pub readonly pivots: List<Size>,
-  modulus: Integer,
-  rows: List<List<Integer>>,
+// Rows modulo the product of the primes that have agreed on their choices. There's a *choice* for
+// each variable that an elimination finds: its pivot, or the total that it's from.
+pub type Lifting { pub readonly choices: List<Size>, modulus: Integer, rows: List<List<Integer>> }
+
+pub fn Lifting.new() -> Lifting {
+  Lifting { choices: [], modulus: Integer.from_int(1), rows: [] }
 }
 
-pub fn Lifting.new(width: Size, pivots: [Size]) -> Lifting {
-  rows = List.filled(pivots.size, List.filled(width, Integer.from_int(0)))
-  Lifting { width, pivots, modulus: Integer.from_int(1), rows }
-}
+// Takes in the rows for one more prime, by the Chinese remainder theorem.
+pub fn Lifting.add(edit self, choices: [Size], rows: [List<u64>], field: Field) {
+  claim @choices == old @choices or @choices == choices
 
-// Takes in the basis for one more prime, by the Chinese remainder theorem.
-pub fn Lifting.add(edit self, basis: Basis, field: Field) {
-  claim @pivots == old @pivots or @pivots == basis.pivots
+  one = Integer.from_int(1)
+  if @modulus == one or is_better(choices, @choices) {
+    zeros = rows.map(row => List.filled(row.size, Integer.from_int(0)))
+    self = Lifting { choices, modulus: one, rows: zeros }
+  }
 
-  if is_better(basis.pivots, @pivots) { self = Lifting.new(@width, basis.pivots) }
-  if basis.pivots != @pivots { return }
+  if choices != @choices { return }
 
   scale = field.inverse(field.residue(@modulus))
-  for i, residues in basis.rows {
+  for i, residues in rows {
     for j, residue in residues {
       edit known = @rows[i][j]
       steps = field.mul(field.sub(residue, field.residue(known)), scale)
@@ -38,22 +36,20 @@ pub fn Lifting.add(edit self, basis: Basis, field: Field) {
   @modulus = @modulus.mul(field.modulus())
 }
 
-// A prime is unlucky if it divides a number that isn't 0, and so hides it. That can lose a row or
-// move a pivot later, but never the opposite.
-fn is_better(pivots: [Size], other: [Size]) -> Bool {
-  if pivots.size == other.size { pivots < other } else { pivots.size > other.size }
+// A prime is unlucky if it divides a number that isn't 0, and so hides it. That can lose a variable
+// or move a choice later, but never the opposite.
+fn is_better(choices: [Size], other: [Size]) -> Bool {
+  if choices.size == other.size { choices < other } else { choices.size > other.size }
 }
 
 // Returns small fractions that have these residues, if there are any. They're the true ones once
 // the modulus is large enough, and may be wrong until then.
-pub fn Lifting.guess(self) -> Echelon? {
-  claim if result is some(found) { found.pivots == @pivots }
-
+pub fn Lifting.guess(self) -> List<Combination>? {
   bound = @modulus.magnitude.shr(1).sqrt().to_integer()
-  var entries = List<Combination>()
-  for row in @rows { entries.push(try guess_row(row, @modulus, bound)) }
+  var guessed = List<Combination>()
+  for row in @rows { guessed.push(try guess_row(row, @modulus, bound)) }
 
-  Echelon { entries, pivots: @pivots }
+  guessed
 }
 
 // A row's fractions mostly share a denominator, so each is first tried over the one before it,

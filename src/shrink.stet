@@ -1,5 +1,6 @@
 // Finds the smallest exact replacement for a model.
 import parallel
+import ./echelon { Echelon }
 import ./elimination
 import ./field { Field }
 import ./hidden { reveals }
@@ -40,10 +41,10 @@ pub fn shrink(original: Model) -> Reduction {
     result.smaller.is_writable() and result.dictionary.width == original.size()
   }
 
-  var lifted = Lifting.new(original.size(), []), current = field.largest, primes_used = 0
+  var lifted = Lifting.new(), current = field.largest, primes_used = 0
   loop {
     // Whichever prime these pivots came from, any replacement needs a variable for each.
-    invariant reveals(original, lifted.pivots)
+    invariant reveals(original, lifted.choices)
 
     var batch = List<Field>()
     for _ in 0..batch_size(primes_used) {
@@ -53,9 +54,9 @@ pub fn shrink(original: Model) -> Reduction {
 
     add_primes(edit lifted, original, batch)
     primes_used += batch.size
-    guessed = lifted.guess() else continue
-    reduction = guessed.reduce(original) else continue
-    proof reduction.has_nothing_spare(original, lifted.pivots)
+    entries = lifted.guess() else continue
+    reduction = Echelon { entries, pivots: copy lifted.choices }.reduce(original) else continue
+    proof reduction.has_nothing_spare(original, lifted.choices)
     return reduction
   }
 }
@@ -70,13 +71,13 @@ fn batch_size(primes_used: Int) -> Int {
 const primes_at_once = 16
 
 fn add_primes(edit lifted: Lifting, original: Model, batch: [Field]) {
-  proved require reveals(original, lifted.pivots)
-  claim reveals(original, lifted.pivots)
+  proved require reveals(original, lifted.choices)
+  claim reveals(original, lifted.choices)
 
   for fields in batch.chunks(primes_at_once) {
     bases = parallel.map(fields, modulo => elimination.follow_totals(original, modulo))
     for i, found in bases {
-      if found is some(basis) { lifted.add(basis, fields[i]) }
+      if found is some(basis) { lifted.add(basis.pivots, basis.rows, fields[i]) }
     }
   }
 }
