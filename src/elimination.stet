@@ -57,11 +57,12 @@ pub fn follow_ahead(model: Model, field: Field) -> Chains? {
   totals = try residues(model.totals, field)
   var basis = Basis {}, chains = Chains {}
   for source, total in totals {
-    invariant basis.is_reduced(2 * size, field)
+    invariant basis.is_reduced(2 * size, field) and every pivot in basis.pivots { pivot < size }
 
     var row = copy total
     loop {
-      invariant basis.is_reduced(2 * size, field) and is_row(row, size, field)
+      invariant basis.is_reduced(2 * size, field) and every pivot in basis.pivots { pivot < size }
+      invariant is_row(row, size, field)
 
       var rest = basis.remainder(copy row + List.filled(size, u64(0)), field)
       pivot = rest[..size].find_where(residue => residue != 0) else {

@@ -84,7 +84,7 @@ pub Fraction is Shown {
   }
 }
 
-fn gcd(a: Integer, b: Denominator) -> Denominator { a.magnitude.gcd(b.magnitude).to_integer() }
+pub fn gcd(a: Integer, b: Denominator) -> Denominator { a.magnitude.gcd(b.magnitude).to_integer() }
 
 pub fn lcm(a: Denominator, b: Denominator) -> Denominator { a.mul(exact_quotient(b, gcd(a, b))) }
 

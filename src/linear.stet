@@ -1,6 +1,6 @@
 // Linear combinations of variables, with exact coefficients.
 import big { Integer }
-import ./fraction { Denominator, Fraction, exact_quotient, lcm }
+import ./fraction { Denominator, Fraction, exact_quotient, gcd, lcm }
 import ./notation { WrittenTerm }
 
 part proofs/linear
@@ -140,6 +140,17 @@ pub fn Combination.terms(self) -> List<Term> {
   }
 
   terms
+}
+
+// Substituting multiplies the denominators, which soon makes them far longer than they need be.
+pub fn Combination.in_lowest_terms(self) -> Combination {
+  var common: Denominator = @denominator
+  for numerator in @numerators { common = gcd(numerator, common) }
+
+  Combination {
+    numerators: @numerators.map(numerator => exact_quotient(numerator, common)),
+    denominator: exact_quotient(@denominator, common),
+  }
 }
 
 // Both have the same coefficients, though perhaps over different denominators.

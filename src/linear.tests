@@ -42,3 +42,6 @@ test "a combination is a variable only if it has that one alone, with a coeffici
   expect row([0, 3, 0], over: 3).only_variable() == 1
   expect each(row([0, 1], over: 2), row([0, -1]), row([1, 1]), row([0, 0])).only_variable() is none
 }
+
+expect row([6, 0, -9], over: 12).in_lowest_terms() == row([2, 0, -3], over: 4)
+expect row([0, 0], over: 12).in_lowest_terms() == row([0, 0])

@@ -1,4 +1,4 @@
-// shrink FILE
+// shrink [--ahead] FILE
 //
 // Exits with 1 for a mistake in the model, 2 for a wrong command line or a file that can't be read,
 // and 3 if the output was lost.
@@ -19,6 +19,7 @@ import ./shrink { shrink }
 //     start a = 10
 data Options {
   file: cli.FileOrDash,  // the model, or - for standard input
+  ahead: Bool,           // use the totals and their later values as the variables
 }
 
 Options is cli.Cli { file as "FILE" }
@@ -32,7 +33,7 @@ fn main() -> u8 {
   // What's printed is the answer for the model that was read.
   claim before io.write_stdout(output) {
     any reading.read_model(_) returned original {
-      any shrink(given) returned reduction {
+      any shrink(given, _) returned reduction {
         given == original and report.describes(output, original, reduction)
       }
     }
@@ -56,7 +57,8 @@ fn main() -> u8 {
   text = bytes.utf8() else return give_up(1, "the model isn't UTF-8 text")
   original = reading.read_model(text) catch mistake { return give_up(1, "{mistake}") }
 
-  output = report.describe(original, shrink(original))
+  reduction = shrink(original, if options.ahead { :ahead } else { :echelon })
+  output = report.describe(original, reduction)
   io.write_stdout(output) catch e { return give_up(3, "the output is incomplete: {e}") }
 
   0

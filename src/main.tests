@@ -104,6 +104,173 @@ test "names have subscripts and marks, and are compared character for character"
   })
 }
 
+test "the README's example, looking ahead" with scenarios {
+  with_tool(() => {
+    write_file("lakes.txt", lakes)
+    stdout = """
+      # Reduced from 6 quantities to 2 variables.
+
+      # Dictionary
+      #   z1 = upper + middle + lower
+      #   z2 = 1/4 east_field + 1/8 west_field + 9/10 upper + 9/10 middle + 9/10 lower
+
+      # Rules
+      next z1 = z2
+      next z2 = -27/40 z1 + 33/20 z2
+
+      # Watched totals
+      watch in_water = z1
+
+      # Starting values
+      start z1 = 7/3
+      start z2 = 609/40
+
+      # Irrelevant, since they can never affect a watched total
+      #   sediment
+
+      """
+    expect run_command("--ahead lakes.txt") == CommandResult { stdout }
+  })
+}
+
+test "looking ahead, twin regions need one region's variables" with scenarios {
+  model = """
+    next north_young = 2 north_old
+    next north_old = 1/2 north_young + 1/4 north_old
+    next south_young = 2 south_old
+    next south_old = 1/2 south_young + 1/4 south_old
+    next graves = graves + 3/4 north_old + 3/4 south_old
+    watch paid = 3 north_old + south_young + south_old
+    start north_young = 10
+    start north_old = 4
+    start south_old = 1/3
+    """
+  with_tool(() => {
+    stdout = """
+      # Reduced from 5 quantities to 2 variables.
+
+      # Dictionary
+      #   z1 = 3 north_old + south_young + south_old
+      #   z2 = 3/2 north_young + 3/4 north_old + 1/2 south_young + 9/4 south_old
+
+      # Rules
+      next z1 = z2
+      next z2 = z1 + 1/4 z2
+
+      # Watched totals
+      watch paid = z1
+
+      # Starting values
+      start z1 = 37/3
+      start z2 = 75/4
+
+      # Irrelevant, since they can never affect a watched total
+      #   graves
+
+      """
+    expect run_command("--ahead -", input: model) == CommandResult { stdout }
+  })
+}
+
+test "looking ahead, totals take turns, and a variable keeps a name only if it's unscaled"
+    with scenarios {
+  model = """
+    next a = 1/2 b
+    next b = c + d
+    next c = a - d
+    next d = d
+    next z1 = a
+    next e = 1/3 e
+    watch nothing = 0
+    watch a
+    watch twice = 2 a + b
+    watch z2 = 3 e + a
+    start b = 6
+    start d = -1
+    start e = 1/2
+    """
+  with_tool(() => {
+    stdout = """
+      # Reduced from 6 quantities to 4 variables.
+
+      # Dictionary
+      #   a = a
+      #   z3 = 1/2 b
+      #   z4 = 1/2 c + 1/2 d
+      #   z5 = a + 3 e
+
+      # Rules
+      next a = z3
+      next z3 = z4
+      next z4 = 1/2 a
+      next z5 = -1/3 a + z3 + 1/3 z5
+
+      # Watched totals
+      watch nothing = 0
+      watch a = a
+      watch twice = 2 a + 2 z3
+      watch z2 = z5
+
+      # Starting values
+      start a = 0
+      start z3 = 3
+      start z4 = -1/2
+      start z5 = 3/2
+
+      # Irrelevant, since they can never affect a watched total
+      #   z1
+
+      """
+    expect run_command("--ahead -", input: model) == CommandResult { stdout }
+  })
+}
+
+test "looking ahead applies to a model that can't be shrunk" with scenarios {
+  model = """
+    next a = a + b
+    next b = a
+    watch t = a + b
+    start a = 1
+    """
+  with_tool(() => {
+    stdout = """
+      # Already as small as it can be, with 2 quantities.
+
+      # Dictionary
+      #   z1 = a + b
+      #   z2 = 2 a + b
+
+      # Rules
+      next z1 = z2
+      next z2 = z1 + z2
+
+      # Watched totals
+      watch t = z1
+
+      # Starting values
+      start z1 = 1
+      start z2 = 2
+
+      # No quantity is irrelevant.
+
+      """
+    expect run_command("--ahead -", input: model) == CommandResult { stdout }
+  })
+}
+
+test "a pasted character is refused with its code" with scenarios {
+  with_tool(() => {
+    square = run_command("-", input: "next x = 1/2 x²\nwatch x\n")
+    expect square.exit_code == 1 and square.stdout == "" and square.stderr.contains("U+00B2")
+    expect run_command("--ahead -", input: "next a = a − b\nnext b = b\nwatch a\n")
+      == CommandResult {
+        exit_code: 1,
+        stderr: "shrink: line 1, column 12: expected +, - or the end of the line"
+          + " (U+2212 can't be part of a statement)\n",
+      }
+  })
+}
+
 test "failures have a message and an exit code, and print no model" with scenarios {
   with_tool(() => {
     expect run_command("-", input: "next a = a\nwatch b")
@@ -119,7 +286,7 @@ test "failures have a message and an exit code, and print no model" with scenari
 
 test "output that nobody is left to read is lost, and the exit code says so" with scenarios {
   with_tool(() => {
-    tool = start_command("-")
+    tool = start_command(each("-", "--ahead -"))
     tool.close_output()
     tool.type_bytes(lakes)
     tool.close_input()

@@ -1,5 +1,6 @@
 // Finds the smallest exact replacement for a model.
 import parallel
+import ./ahead
 import ./echelon { Echelon }
 import ./elimination
 import ./field { Field }
@@ -8,11 +9,11 @@ import ./lifting { Lifting }
 import ./model { Model, are_distinct }
 import ./reduction { Reduction }
 
-// Adds primes until the dictionary that they suggest turns out to be exact.
-//
-// That one is also the smallest. Combinations that are independent modulo a prime are independent
-// as fractions too, so no prime can suggest more variables than the totals really need.
-pub fn shrink(original: Model) -> Reduction {
+// What the variables stand for: combinations that each have a quantity to themselves, or the totals
+// and their later values.
+pub type Form = echelon | ahead
+
+pub fn shrink(original: Model, form: Form) -> Reduction {
   // The smaller model gives exactly the same totals at every step, from any starting values.
   claim result.keeps_totals(original)
 
@@ -41,36 +42,70 @@ pub fn shrink(original: Model) -> Reduction {
     result.smaller.is_writable() and result.dictionary.width == original.size()
   }
 
-  var lifted = Lifting.new(), current = field.largest, primes_used = 0
+  (reduction, pivots) = match form {
+    :echelon => search_echelon(original)
+    :ahead => search_ahead(original)
+  }
+
+  proof reduction.has_nothing_spare(original, pivots)
+  reduction
+}
+
+// Adds primes until the dictionary that they suggest turns out to be exact.
+//
+// That one is also the smallest. Combinations that are independent modulo a prime are independent
+// as fractions too, so no prime can find more pivots than the totals need variables.
+fn search_echelon(original: Model) -> (Reduction, List<Size>) {
+  claim result.0.is_exact(original) and result.0.is_as_small_as(original, result.1)
+
+  var lifted = Lifting.new(), primes = Primes { next: field.largest }
   loop {
     // Whichever prime these pivots came from, any replacement needs a variable for each.
     invariant reveals(original, lifted.choices)
 
-    var batch = List<Field>()
-    for _ in 0..batch_size(primes_used) {
-      batch.push(current)
-      current = current.previous()
-    }
-
-    add_primes(edit lifted, original, batch)
-    primes_used += batch.size
+    add_bases(edit lifted, original, primes.next_batch())
     entries = lifted.guess() else continue
     reduction = Echelon { entries, pivots: copy lifted.choices }.reduce(original) else continue
-    proof reduction.has_nothing_spare(original, lifted.choices)
-    return reduction
+    return (reduction, lifted.choices)
   }
 }
 
+// The entries here are worked out exactly, so the primes only have to suggest how many each total
+// gives, and the values that are left out.
+fn search_ahead(original: Model) -> (Reduction, List<Size>) {
+  claim result.0.is_exact(original) and result.0.is_as_small_as(original, result.1)
+
+  var lifted = Lifting.new(), primes = Primes { next: field.largest }
+  loop {
+    add_chains(edit lifted, original, primes.next_batch())
+    left_out = lifted.guess() else continue
+
+    // There are no rows until some prime divides none of the denominators.
+    if left_out.size != original.totals.size { continue }
+    reduction = ahead.reduce(original, lifted.choices, left_out) else continue
+    basis = elimination.follow_totals(original, primes.next) else continue
+    if basis.pivots.size == reduction.smaller.size() { return (reduction, basis.pivots) }
+  }
+}
+
+data Primes { next: Field, used: Int = 0 }
+
 // One prime is often enough. After that, batches keep several cores busy, and they grow because a
 // guess costs more as the numbers get longer.
-fn batch_size(primes_used: Int) -> Int {
-  if primes_used == 0 { 1 } else { 4 * primes_used.ceil_div(16) }
+fn Primes.next_batch(edit self) -> List<Field> {
+  size = if @used == 0 { 1 } else { 4 * @used.ceil_div(16) }
+  @used += size
+
+  var batch = List<Field>()
+  for _ in 0..size { batch.push(replace(edit @next, @next.previous())) }
+
+  batch
 }
 
 // This bounds how many bases are in memory at once.
 const primes_at_once = 16
 
-fn add_primes(edit lifted: Lifting, original: Model, batch: [Field]) {
+fn add_bases(edit lifted: Lifting, original: Model, batch: [Field]) {
   proved require reveals(original, lifted.choices)
   claim reveals(original, lifted.choices)
 
@@ -79,5 +114,11 @@ fn add_primes(edit lifted: Lifting, original: Model, batch: [Field]) {
     for i, found in bases {
       if found is some(basis) { lifted.add(basis.pivots, basis.rows, fields[i]) }
     }
+  }
+}
+
+fn add_chains(edit lifted: Lifting, original: Model, batch: [Field]) {
+  for i, found in parallel.map(batch, modulo => elimination.follow_ahead(original, modulo)) {
+    if found is some(chains) { lifted.add(chains.sources, chains.left_out, batch[i]) }
   }
 }

@@ -1,9 +1,11 @@
 import big { Integer }
+import ./linear { Combination }
 import ./reading { read_model }
+import ./samples { are_same_sums }
 
 // The dictionary's coefficients, with a semicolon between entries.
-fn entries_for(lines: [Str]) -> Text {
-  dictionary = shrink(read_model(lines.join("\n"))).dictionary
+fn entries_for(lines: [Str], form: Form = :echelon) -> Text {
+  dictionary = shrink(read_model(lines.join("\n")), form).dictionary
   rows = dictionary.entries.map(entry => {
     List.filled_by(dictionary.width, i => "{entry.coefficient(i)}").join(" ")
   })
@@ -15,7 +17,8 @@ const first_prime = field.largest.prime
 const second_prime = field.largest.previous().prime
 
 test "a quantity whose effects cancel is irrelevant" {
-  reduction = shrink(read_model("next a = a + c\nnext b = b - c\nnext c = 2 c\nwatch t = a + b"))
+  original = read_model("next a = a + c\nnext b = b - c\nnext c = 2 c\nwatch t = a + b")
+  reduction = shrink(original, each(Form.all))
   expect reduction.smaller.size() == 1 and reduction.irrelevant == [2]
 }
 
@@ -39,12 +42,34 @@ test "a prime that divides a coefficient or a denominator doesn't change it" {
 }
 
 test "a total that's always 0 needs no variables" {
-  expect entries_for(["next a = a", "watch t = 0"]) == ""
-  expect entries_for(["watch t = 0"]) == ""
+  form = each(Form.all)
+  expect entries_for(["next a = a", "watch t = 0"], form) == ""
+  expect entries_for(["watch t = 0"], form) == ""
+}
+
+test "looking ahead, a prime that ends a total early doesn't hand its variables to the next" {
+  prime = each(first_prime, second_prime)
+  expect entries_for(["next a = a + {prime} b", "next b = b", "watch a", "watch b"], :ahead)
+    == "1 0; 1 {prime}"
+  expect entries_for(["next a = a", "watch t = {prime} a", "watch a"], :ahead) == "{prime}"
+}
+
+test "looking ahead, a prime that divides a denominator or hides a variable changes nothing" {
+  prime = each(first_prime, second_prime)
+  expect entries_for(["next a = b/{prime}", "next b = a", "watch a"], :ahead) == "1 0; 0 1/{prime}"
+  expect entries_for(["next a = a", "next b = {prime + 1} b", "watch t = a + b"], :ahead)
+    == "1 1; 1 {prime + 1}"
+}
+
+test "looking ahead, a rule that needs many primes is exact" {
+  rate = "-{"7".repeat(300)}/1{"0".repeat(250)}"
+  smaller = shrink(read_model("next a = {rate} b\nnext b = a\nwatch a"), :ahead).smaller
+  expect "{smaller.rules[1].coefficient(0)}" == rate
 }
 
 fn names_for(totals: Str) -> List<Text> {
-  shrink(read_model("next a = a\nnext b = b\nnext c = c\nnext z3 = z3\n{totals}")).smaller.names
+  original = read_model("next a = a\nnext b = b\nnext c = c\nnext z3 = z3\n{totals}")
+  shrink(original, :echelon).smaller.names
 }
 
 test "a new name is never a total's or a quantity's, even an irrelevant one's" {
@@ -106,19 +131,36 @@ fn plain_rank(take rows: List<List<Integer>>) -> Int {
   rank
 }
 
-test "the size and the irrelevant quantities match a plain version" (
-  rules: [Flow],
-  totals: [Flow],
-) {
+fn model_of(rules: [Flow], totals: [Flow]) -> Model {
   var text = ""
   for i in 0..quantity_count {
     text += "next x{i} = {sum_text(rules, i)}\nwatch t{i} = {sum_text(totals, i)}\n"
   }
 
-  reduction = shrink(read_model(text))
+  read_model(text)
+}
+
+test "the size and the irrelevant quantities match a plain version" (
+  rules: [Flow],
+  totals: [Flow],
+  form: Form,
+) {
+  reduction = shrink(model_of(rules, totals), form)
   future = future_totals(rules, totals)
   expect reduction.smaller.size() == plain_rank(future)
   for i in 0..quantity_count {
     expect reduction.irrelevant.has(i) == future.all(row => row[i].is_zero())
   }
+}
+
+test "looking ahead, the entries match a plain version" (rules: [Flow], totals: [Flow]) {
+  var taken = List<Combination>()
+  for values in future_totals(rules, totals).chunks(quantity_count) {
+    for step, numerators in values {
+      if plain_rank(taken.map(sum => sum.numerators) + [numerators]) == taken.size { break }
+      taken.push(Combination { numerators, denominator: Integer.from_int(6).pow(step + 1) })
+    }
+  }
+
+  expect are_same_sums(shrink(model_of(rules, totals), :ahead).dictionary.entries, taken)
 }

@@ -80,11 +80,12 @@ def half():
     return Fraction(rng.choice([-1, 1]), 2)
 
 
-def shrink_and_compare(rules, totals, steps):
+def shrink_and_compare(rules, totals, steps, *options):
     """Runs both models side by side, and returns the smaller one's size and the irrelevant names."""
     state = {name: fraction() for name in rules}
+    command = [os.environ["PROGRAM"], *options, "-"]
     report = subprocess.check_output(
-        [os.environ["PROGRAM"], "-"], input=write_model(rules, totals, state), text=True, timeout=120
+        command, input=write_model(rules, totals, state), text=True, timeout=120
     )
     dictionary, small_rules, small_totals, small_state, irrelevant = read_report(report)
     assert rank(list(dictionary.values())) == len(small_rules)
@@ -146,8 +147,9 @@ def check_small(rules, totals):
         future += rows
         rows = [substitute(row, rules) for row in rows]
     expected = rank(future), set(rules).difference(*future)
-    found = shrink_and_compare(rules, totals, steps=2 * len(rules))
-    assert found == expected, write_model(rules, totals, {})
+    for options in [], ["--ahead"]:
+        found = shrink_and_compare(rules, totals, 2 * len(rules), *options)
+        assert found == expected, (options, write_model(rules, totals, {}))
 
 
 def check_large(title, model, expected_size=None):
