@@ -1,5 +1,6 @@
 // Arithmetic modulo a prime that fits in a machine word. Every residue is below the prime.
 import big { Integer, Nat }
+import sha256
 
 part proofs/field
 
@@ -24,6 +25,12 @@ pub fn Field.previous(self) -> Field {
   var candidate = Field { prime: @prime - 1 }
   while not candidate.is_prime() { candidate = Field { prime: candidate.prime - 1 } }
   candidate
+}
+
+// Returns a prime near the largest, which nobody can foresee as they write these bytes.
+pub fn Field.chosen_by(bytes: [u8]) -> Field {
+  hash = sha256.sha256(bytes).be64(0) else panic("a hash has 32 bytes")
+  Field { prime: largest.prime - (hash >> 8) }.previous()
 }
 
 // With these bases, the Miller-Rabin test is exact for every number of 64 bits.

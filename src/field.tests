@@ -32,3 +32,9 @@ test "arithmetic agrees with big integers" (a: Integer, b: Integer, c: Integer) 
   largest.multiplier(x).add_product(edit sum, y)
   expect sum == plain_residue(c.add(a.mul(b)))
 }
+
+test "the bytes choose a large prime" (bytes: List<u8>) {
+  chosen = Field.chosen_by(bytes)
+  expect chosen.is_prime() and chosen.prime > 1 << 61
+  expect chosen != Field.chosen_by(bytes + [0])
+}

@@ -52,6 +52,16 @@ pub fn Lifting.guess(self) -> List<Combination>? {
   guessed
 }
 
+const most_short_digits = 100
+
+// Returns true if the residues rule out fractions whose numbers all have up to 100 digits. They
+// can't until the modulus is large enough to tell any two of those fractions apart.
+pub fn Lifting.needs_long_numbers(self) -> Bool {
+  bound = Integer.from_int(10).pow(most_short_digits)
+  @modulus.compare(bound.mul(bound).mul_int(2)) > 0
+    and @rows.any(row => guess_row(row, @modulus, bound) is none)
+}
+
 // A row's fractions mostly share a denominator, so each is first tried over the one before it,
 // which leaves Euclid's algorithm little to do. If that fails it's tried alone, since unrelated
 // denominators would need a modulus as long as all of them together.

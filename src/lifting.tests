@@ -29,6 +29,27 @@ test "fractions with unrelated denominators need no larger a modulus than each o
     and found[0].terms().map(term => "{term.coefficient}") == ["1", "1/691", "1/683", "1/677"]
 }
 
+// Takes in the one row 1, numerator/denominator for this many primes.
+fn lifted_fraction(numerator: Integer, denominator: Integer, prime_count: Int) -> Lifting {
+  var lifted = Lifting.new(), current = field.largest
+  for _ in 0..prime_count {
+    residue = current.mul(current.residue(numerator), current.inverse(current.residue(denominator)))
+    lifted.add([0], [[1, residue]], current)
+    current = current.previous()
+  }
+
+  lifted
+}
+
+test "numbers of 100 digits never look long, and those of 101 do once there are enough primes" {
+  prime_count = each(0..20)
+  short = Integer.from_int(10).pow(100).add_int(-1)
+  long = short.add_int(2)
+  expect not lifted_fraction(short.neg(), short.add_int(-1), prime_count).needs_long_numbers()
+  expect lifted_fraction(long, short, prime_count).needs_long_numbers() == (prime_count >= 11)
+  expect lifted_fraction(short, long, prime_count).needs_long_numbers() == (prime_count >= 11)
+}
+
 test "there can be rows even if there are no variables" {
   var lifted = Lifting.new()
   lifted.add([], [[], []], Field { prime: 97 })

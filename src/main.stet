@@ -5,9 +5,10 @@
 import cli
 import io
 import system
+import ./field { Field }
 import ./reading
 import ./report
-import ./shrink { shrink }
+import ./shrink { Form, shrink }
 
 // Prints the smallest linear model that gives exactly the same watched totals.
 //
@@ -33,7 +34,7 @@ fn main() -> u8 {
   // What's printed is the answer for the model that was read.
   claim before io.write_stdout(output) {
     any reading.read_model(_) returned original {
-      any shrink(given, _) returned reduction {
+      any shrink(original: given) returned reduction {
         given == original and report.describes(output, original, reduction)
       }
     }
@@ -57,7 +58,12 @@ fn main() -> u8 {
   text = bytes.utf8() else return give_up(1, "the model isn't UTF-8 text")
   original = reading.read_model(text) catch mistake { return give_up(1, "{mistake}") }
 
-  reduction = shrink(original, if options.ahead { :ahead } else { :echelon })
+  // Numbers can look long modulo primes that are all unlucky, so a model can't pick its primes.
+  form: Form = if options.ahead { :ahead } else { :echelon }
+  reduction = shrink(original, form, Field.chosen_by(bytes), () => {
+    Log.line("shrink: the dictionary needs very long numbers, so --ahead may be faster and shorter")
+  })
+
   output = report.describe(original, reduction)
   io.write_stdout(output) catch e { return give_up(3, "the output is incomplete: {e}") }
 

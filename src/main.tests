@@ -1,4 +1,5 @@
 // These tests run the real main on a simulated machine.
+import big { Integer }
 import server/scenarios { CommandResult, run_command, start_command, write_file }
 
 const lakes: [u8] = embed "../examples/lakes.txt"
@@ -255,6 +256,47 @@ test "looking ahead applies to a model that can't be shrunk" with scenarios {
 
       """
     expect run_command("--ahead -", input: model) == CommandResult { stdout }
+  })
+}
+
+const hint =
+  "shrink: the dictionary needs very long numbers, so --ahead may be faster and shorter\n"
+
+fn steady(total: Str) -> Text { "next a = a\nnext b = b\nnext c = c\nwatch t = {total}" }
+
+test "long numbers in the dictionary get one hint, and then the answer" with scenarios {
+  long = "7".repeat(each(125, 1000))
+  total = each("a + {long} b", "a + b + 1/{long} c")
+  with_tool(() => {
+    usual = run_command("-", input: steady(total))
+    expect usual.exit_code == 0 and usual.stderr == hint
+    expect usual.stdout.contains("#   z1 = {total}\n")
+    expect run_command("--ahead -", input: steady(total)) == CommandResult { stdout: usual.stdout }
+  })
+}
+
+// This is 0 modulo each of the 100 largest primes that fit.
+fn multiple_of_primes() -> Integer {
+  var product = Integer.from_int(1), current = field.largest
+  for _ in 0..100 {
+    product = product.mul(current.modulus())
+    current = current.previous()
+  }
+
+  product
+}
+
+test "a dictionary with no number over 100 digits gets no hint" with scenarios {
+  (nines, unlucky) = ("9".repeat(99), multiple_of_primes())
+  model = each(
+    steady("a + {nines}9/{nines}8 b - {nines}5/{nines}7 c"),
+    steady("1e900 a + 1e900 b") + "\nstart a = 1e900",
+    "next a = 1e900 a + {unlucky} b\nnext b = b\nwatch a",
+    "next a = a\nnext b = b + {unlucky} b\nwatch t = a + 1e2000 b",
+  )
+  with_tool(() => {
+    result = run_command("-", input: model)
+    expect result.exit_code == 0 and result.stderr == ""
   })
 }
 

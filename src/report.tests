@@ -1,6 +1,6 @@
 import ./plain_reader { plain_model }
-import ./samples { are_same_model }
-import ./shrink { Form, shrink }
+import ./samples { are_same_model, shrunk }
+import ./shrink { Form }
 
 // These could be taken for a new variable, a keyword or an exponent.
 const awkward_names: List<Text> = ["z1", "z3", "next", "e1", "α\u{304}₂"]
@@ -28,7 +28,7 @@ test "the output means the smaller model to the plain reader too" (
   }
 
   original = reading.read_model(text)
-  reduction = shrink(original, form)
+  reduction = shrunk(original, form)
   expect plain_model(describe(original, reduction)) is some(printed)
     and are_same_model(printed, reduction.smaller)
 }
@@ -43,7 +43,7 @@ test "everything is in the order of the next lines, and a total keeps the name z
     next a = -a
     start a = 1
     """)
-  expect describe(original, shrink(original, :echelon)) == """
+  expect describe(original, shrunk(original, :echelon)) == """
     # Reduced from 5 quantities to 2 variables.
 
     # Dictionary

@@ -1,8 +1,11 @@
 // Values that several modules' tests share.
 import big { Integer }
+import ./field
 import ./fraction { Fraction }
 import ./linear { Combination }
 import ./model { Model }
+import ./reduction { Reduction }
+import ./shrink { Form, shrink }
 
 pub fn ratio(numerator: Int, denominator: Int) -> Fraction {
   Fraction { numerator: Integer.from_int(numerator), denominator: Integer.from_int(denominator) }
@@ -23,4 +26,9 @@ pub fn are_same_model(a: Model, b: Model) -> Bool {
   a.names == b.names
     and a.total_names == b.total_names
     and are_same_sums(a.rules + a.start + a.totals, b.rules + b.start + b.totals)
+}
+
+// This starts from the largest prime, so that a test can make the first ones unlucky.
+pub fn shrunk(original: Model, form: Form) -> Reduction {
+  shrink(original, form, field.largest, () => {})
 }

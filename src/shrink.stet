@@ -13,7 +13,10 @@ import ./reduction { Reduction }
 // and their later values.
 pub type Form = echelon | ahead
 
-pub fn shrink(original: Model, form: Form) -> Reduction {
+// The search uses the primes from `first` down, and its answer doesn't depend on which they are. If
+// it finds that an echelon form needs long numbers, it calls `on_long_numbers` once, and carries
+// on.
+pub fn shrink(original: Model, form: Form, first: Field, on_long_numbers: fn()) -> Reduction {
   // The smaller model gives exactly the same totals at every step, from any starting values.
   claim result.keeps_totals(original)
 
@@ -43,8 +46,8 @@ pub fn shrink(original: Model, form: Form) -> Reduction {
   }
 
   (reduction, pivots) = match form {
-    :echelon => search_echelon(original)
-    :ahead => search_ahead(original)
+    :echelon => search_echelon(original, first, on_long_numbers)
+    :ahead => search_ahead(original, first)
   }
 
   proof reduction.has_nothing_spare(original, pivots)
@@ -55,13 +58,18 @@ pub fn shrink(original: Model, form: Form) -> Reduction {
 //
 // That one is also the smallest. Combinations that are independent modulo a prime are independent
 // as fractions too, so no prime can find more pivots than the totals need variables.
-fn search_echelon(original: Model) -> (Reduction, List<Size>) {
+fn search_echelon(original: Model, first: Field, on_long_numbers: fn()) -> (Reduction, List<Size>) {
   claim result.0.is_exact(original) and result.0.is_as_small_as(original, result.1)
 
-  var lifted = Lifting.new(), primes = Primes { next: field.largest }
+  var lifted = Lifting.new(), primes = Primes { next: first }, is_long = false
   loop {
     // Whichever prime these pivots came from, any replacement needs a variable for each.
     invariant reveals(original, lifted.choices)
+
+    if not is_long and lifted.needs_long_numbers() {
+      is_long = true
+      on_long_numbers()
+    }
 
     add_bases(edit lifted, original, primes.next_batch())
     entries = lifted.guess() else continue
@@ -72,10 +80,10 @@ fn search_echelon(original: Model) -> (Reduction, List<Size>) {
 
 // The entries here are worked out exactly, so the primes only have to suggest how many each total
 // gives, and the values that are left out.
-fn search_ahead(original: Model) -> (Reduction, List<Size>) {
+fn search_ahead(original: Model, first: Field) -> (Reduction, List<Size>) {
   claim result.0.is_exact(original) and result.0.is_as_small_as(original, result.1)
 
-  var lifted = Lifting.new(), primes = Primes { next: field.largest }
+  var lifted = Lifting.new(), primes = Primes { next: first }
   loop {
     add_chains(edit lifted, original, primes.next_batch())
     left_out = lifted.guess() else continue

@@ -1,11 +1,11 @@
 import big { Integer }
 import ./linear { Combination }
 import ./reading { read_model }
-import ./samples { are_same_sums }
+import ./samples { are_same_sums, shrunk }
 
 // The dictionary's coefficients, with a semicolon between entries.
 fn entries_for(lines: [Str], form: Form = :echelon) -> Text {
-  dictionary = shrink(read_model(lines.join("\n")), form).dictionary
+  dictionary = shrunk(read_model(lines.join("\n")), form).dictionary
   rows = dictionary.entries.map(entry => {
     List.filled_by(dictionary.width, i => "{entry.coefficient(i)}").join(" ")
   })
@@ -18,7 +18,7 @@ const second_prime = field.largest.previous().prime
 
 test "a quantity whose effects cancel is irrelevant" {
   original = read_model("next a = a + c\nnext b = b - c\nnext c = 2 c\nwatch t = a + b")
-  reduction = shrink(original, each(Form.all))
+  reduction = shrunk(original, each(Form.all))
   expect reduction.smaller.size() == 1 and reduction.irrelevant == [2]
 }
 
@@ -63,13 +63,13 @@ test "looking ahead, a prime that divides a denominator or hides a variable chan
 
 test "looking ahead, a rule that needs many primes is exact" {
   rate = "-{"7".repeat(300)}/1{"0".repeat(250)}"
-  smaller = shrink(read_model("next a = {rate} b\nnext b = a\nwatch a"), :ahead).smaller
+  smaller = shrunk(read_model("next a = {rate} b\nnext b = a\nwatch a"), :ahead).smaller
   expect "{smaller.rules[1].coefficient(0)}" == rate
 }
 
 fn names_for(totals: Str) -> List<Text> {
   original = read_model("next a = a\nnext b = b\nnext c = c\nnext z3 = z3\n{totals}")
-  shrink(original, :echelon).smaller.names
+  shrunk(original, :echelon).smaller.names
 }
 
 test "a new name is never a total's or a quantity's, even an irrelevant one's" {
@@ -145,7 +145,7 @@ test "the size and the irrelevant quantities match a plain version" (
   totals: [Flow],
   form: Form,
 ) {
-  reduction = shrink(model_of(rules, totals), form)
+  reduction = shrunk(model_of(rules, totals), form)
   future = future_totals(rules, totals)
   expect reduction.smaller.size() == plain_rank(future)
   for i in 0..quantity_count {
@@ -162,5 +162,5 @@ test "looking ahead, the entries match a plain version" (rules: [Flow], totals: 
     }
   }
 
-  expect are_same_sums(shrink(model_of(rules, totals), :ahead).dictionary.entries, taken)
+  expect are_same_sums(shrunk(model_of(rules, totals), :ahead).dictionary.entries, taken)
 }

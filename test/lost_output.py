@@ -1,7 +1,7 @@
 #!/usr/bin/env python3
-"""Checks that the built program, $PROGRAM, exits with 3 when any of its output is lost."""
+"""Checks that the built program, $PROGRAM, exits with 3 if output is lost, but not for a hint."""
 import os
-from subprocess import PIPE, Popen
+from subprocess import PIPE, Popen, run
 
 # Its answer is longer than a pipe can hold, even one that the runtime has grown to 1 MB.
 MODEL = b"next a = a\nwatch a\nstart a = " + b"7" * 2_000_000
@@ -27,3 +27,27 @@ cut_off = start(PIPE)
 assert cut_off.stdout.readline().startswith(b"# Already as small")
 cut_off.stdout.close()
 check_lost(cut_off)
+
+
+def answer_with_hint(**streams):
+    model = b"next a = a\nnext b = b\nwatch t = a + 1e999 b"
+    return run([os.environ["PROGRAM"], "-"], input=model, stdout=PIPE, timeout=60, **streams)
+
+
+def check_hint_lost(**streams):
+    tool = answer_with_hint(**streams)
+    assert (tool.returncode, tool.stdout) == (0, hinted.stdout), (streams, tool.returncode)
+
+
+hinted = answer_with_hint(stderr=PIPE)
+assert hinted.returncode == 0 and b"--ahead" in hinted.stderr
+
+check_hint_lost(preexec_fn=lambda: os.close(2))
+
+reader, writer = os.pipe()
+os.close(reader)
+check_hint_lost(stderr=writer)
+
+if os.path.exists("/dev/full"):
+    with open("/dev/full", "wb") as full_disk:
+        check_hint_lost(stderr=full_disk)

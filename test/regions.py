@@ -2,6 +2,7 @@
 """Checks the built program, $PROGRAM, on identical regions, whose usual dictionary is huge."""
 import os
 import random
+import select
 import subprocess
 import sys
 import time
@@ -60,5 +61,21 @@ def check_ahead(title, rules, totals, values_each):
         state, small_state = evaluate(rules, state), evaluate(small_rules, small_state)
 
 
+def check_hint(title, rules, totals):
+    began = time.monotonic()
+    pipes = dict(stdin=subprocess.PIPE, stdout=subprocess.DEVNULL, stderr=subprocess.PIPE)
+    with subprocess.Popen([os.environ["PROGRAM"], "-"], text=True, **pipes) as tool:
+        try:
+            tool.stdin.write(write_model(rules, totals, {}))
+            tool.stdin.close()
+            assert select.select([tool.stderr], [], [], 5)[0], f"{title}: no hint in 5 s"
+            assert "--ahead" in tool.stderr.readline()
+            print(f"{title}: a hint after {time.monotonic() - began:.1f} s")
+        finally:
+            tool.kill()
+
+
 check_ahead("two regions", *pensions(), values_each=100)
 check_ahead("five regions", *random_weights(), values_each=80)
+check_hint("two regions", *pensions())
+check_hint("five regions", *random_weights())
