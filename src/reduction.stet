@@ -46,6 +46,15 @@ pub spec fn Reduction.lists_every_irrelevant(self, original: Model) -> Bool {
   }
 }
 
+pub spec fn Reduction.has_just_enough(self, original: Model) -> Bool {
+  @keeps_totals(original)
+    and original.needs_variables(@smaller.size())
+    and @ignores_safely(original)
+    and @lists_every_irrelevant(original)
+    and @smaller.size() == @dictionary.entries.size
+    and @dictionary.width == original.size()
+}
+
 pub spec fn Reduction.is_named_fairly(self, original: Model) -> Bool {
   are_distinct(@smaller.names)
     and @smaller.size() == @dictionary.entries.size

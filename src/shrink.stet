@@ -36,14 +36,16 @@ pub fn shrink(original: Model, form: Form, first: Field, on_long_numbers: fn()) 
   // No exact linear replacement has fewer variables.
   claim original.needs_variables(result.smaller.size())
 
+  // That's all that `answers_agree` asks of an answer.
+  claim result.has_just_enough(original)
+
   // Its variables have different names. One has a quantity's name only if it's exactly that
   // quantity, and no new name is a total's.
   claim if are_distinct(original.names) { result.is_named_fairly(original) }
 
   // A file can hold it, and its dictionary.
-  claim if original.is_writable() {
-    result.smaller.is_writable() and result.dictionary.width == original.size()
-  }
+  claim result.dictionary.width == original.size()
+  claim if original.is_writable() { result.smaller.is_writable() }
 
   (reduction, pivots) = match form {
     :echelon => search_echelon(original, first, on_long_numbers)
@@ -52,6 +54,16 @@ pub fn shrink(original: Model, form: Form, first: Field, on_long_numbers: fn()) 
 
   proof reduction.has_nothing_spare(original, pivots)
   reduction
+}
+
+// Any two answers, such as the two forms, have the same number of variables and the same irrelevant
+// quantities.
+pub proof fn answers_agree(original: Model, a: Reduction, b: Reduction) {
+  require a.has_just_enough(original), b.has_just_enough(original)
+  claim a.smaller.size() == b.smaller.size()
+  claim every quantity in 0..original.size() {
+    a.irrelevant.has(quantity) == b.irrelevant.has(quantity)
+  }
 }
 
 // Adds primes until the dictionary that they suggest turns out to be exact.
