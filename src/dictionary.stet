@@ -94,6 +94,7 @@ pub fn Dictionary.names(self, quantities: [Text], totals: [Text]) -> List<Text> 
       if later >= number and names.has("z{later}") { quantities.has("z{later}") }
     }
 
+    // Independence is what stops two entries from taking the same quantity's name.
     invariant if are_distinct(quantities) and @is_independent() {
       are_distinct(names)
         and every j, name in names { is_fair_name(name, @entries[j], quantities, totals) }

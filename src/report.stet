@@ -203,6 +203,8 @@ fn terms_text(terms: [Term], names: [Text]) -> Text {
 
     sign = sign_text(i == 0, term.coefficient.numerator.negative)
     product = product_text(term.coefficient.abs(), names[term.variable])
+
+    // The first term begins a sum, and each later one extends it.
     proof {
       notation.plain_parts_join(text, sign, product)
       if i == 0 {

@@ -51,9 +51,6 @@ proof fn variable_is_independent(
   others = entries.without(variable)
   mixed = linear.solution(others, pivots, width)
   linear.solution_is_right(others, pivots, width)
-  prove every i, entry in entries { i == variable or entry.numerator_in(mixed) == 0 } by {
-    prove i == variable or entry == others[if i < variable { i } else { i - 1 }]
-  }
 
   if entries[variable].numerator_in(mixed) == 0 {
     hidden.zero_translation_hides(original, reduction.smaller, entries, mixed)
