@@ -1,4 +1,4 @@
-// shrink [--ahead] FILE
+// shrink [--ahead] [--run N [--every K] [--digits D | --exact]] FILE
 //
 // Exits with 1 for a mistake in the model, 2 for a wrong command line or a file that can't be read,
 // and 3 if the output was lost.
@@ -6,9 +6,14 @@ import cli
 import io
 import system
 import ./field { Field }
+import ./model { Model }
 import ./reading
 import ./report
+import ./rounding { Digits }
 import ./shrink { Form, shrink }
+import ./tables { Interval, Plan, Step }
+
+const default_digits = 12
 
 // Prints the smallest linear model that gives exactly the same watched totals.
 //
@@ -21,9 +26,26 @@ import ./shrink { Form, shrink }
 data Options {
   file: cli.FileOrDash,  // the model, or - for standard input
   ahead: Bool,           // use the totals and their later values as the variables
+  run: Step?,            // print a CSV table of the totals at steps 0 to N instead
+  interval: Interval?,   // keep only every Kth step of the run, and the last
+  digits: Digits?,       // round the run's totals to D significant digits, and not 12
+  exact: Bool,           // print the run's totals as fractions
+}
+  where run is not none or (interval is none and digits is none and not exact),
+    "--every, --digits and --exact need --run",
+    digits is none or not exact, "--exact can't be used with --digits"
+
+Options is cli.Cli {
+  file as "FILE", run as "--run N", interval as "--every K", digits as "--digits D"
 }
 
-Options is cli.Cli { file as "FILE" }
+fn Options.plan(self) -> Plan? {
+  Plan {
+    last_step: try @run,
+    interval: @interval else 1,
+    precision: if @exact { :exact } else { :rounded(@digits else default_digits) },
+  }
+}
 
 fn main() -> u8 {
   // The model is read from the whole of the input.
@@ -31,43 +53,53 @@ fn main() -> u8 {
     any io.Reader.read_all returned bytes { bytes == text }
   }
 
-  // What's printed is the answer for the model that was read.
-  claim before io.write_stdout(output) {
-    any reading.read_model(_) returned original {
-      any shrink(original: given) returned reduction {
-        given == original and report.describes(output, original, reduction)
-      }
-    }
-  }
-
-  // A model that's accepted gets one answer.
-  claim if reading.read_model returned _ { io.write_stdout.calls.size == 1 }
+  // What's printed is for the model that was read, which gets one answer if it's accepted.
+  claim before print_answer(_, given, _) { reading.read_model(_) returned given }
+  claim if reading.read_model returned _ { print_answer.calls.size == 1 }
 
   // Apart from the help, nothing else is printed, and the exit code tells of a mistake or a loss.
-  claim never uses Stdout except [io.write_stdout, cli.read, cli.report]
+  claim never uses Stdout except [print_answer, cli.read, cli.report]
   claim if reading.read_model failed _ { result == 1 }
   claim if io.write_stdout failed _ { result == 3 }
   claim if io.Reader.read_all returned _ and reading.read_model never called { result == 1 }
 
   // Once the command line is accepted, 0 means that the whole answer was written.
   claim cli.read called
-  claim if cli.read returned _ { (result == 0) == (io.write_stdout returned _) }
+  claim if cli.read returned _ { (result == 0) == (print_answer returned _) }
 
   options = cli.read<Options>("shrink") catch e { return cli.report(e) }
   bytes = io.reader_or_stdin(options.file.path()).read_all() catch e { return give_up(2, "{e}") }
   text = bytes.utf8() else return give_up(1, "the model isn't UTF-8 text")
   original = reading.read_model(text) catch mistake { return give_up(1, "{mistake}") }
+  print_answer(options, original, bytes) catch e {
+    return give_up(3, "the output is incomplete: {e}")
+  }
+
+  0
+}
+
+fn print_answer(options: Options, original: Model, source: [u8]) {
+  // Without --run, what's printed is the answer for the model, whole and once.
+  claim before io.write_stdout(output) {
+    options.run is not none or any shrink(original: given) returned reduction {
+      given == original and report.describes(output, original, reduction)
+    }
+  }
+
+  claim if options.run is none { io.write_stdout.calls.size == 1 }
+  claim fails == (io.write_stdout failed _)
+  claim never uses Stdout except [io.write_stdout]
+
+  // Shrinking can take far longer than a run, which gives the same totals without it.
+  if options.plan() is some(plan) { return tables.print_run(original, plan) }
 
   // Numbers can look long modulo primes that are all unlucky, so a model can't pick its primes.
   form: Form = if options.ahead { :ahead } else { :echelon }
-  reduction = shrink(original, form, Field.chosen_by(bytes), () => {
+  reduction = shrink(original, form, Field.chosen_by(source), () => {
     Log.line("shrink: the dictionary needs very long numbers, so --ahead may be faster and shorter")
   })
 
-  output = report.describe(original, reduction)
-  io.write_stdout(output) catch e { return give_up(3, "the output is incomplete: {e}") }
-
-  0
+  io.write_stdout(report.describe(original, reduction))
 }
 
 fn give_up(exit_code: u8, message: Str) -> u8 {
