@@ -2,14 +2,15 @@
 """Checks that the built program, $PROGRAM, exits with 3 if output is lost, but not for a hint."""
 import os
 from subprocess import PIPE, Popen, run
+from threading import Timer
 
 # Its answer is longer than a pipe can hold, even one that the runtime has grown to 1 MB.
 MODEL = b"next a = a\nwatch a\nstart a = " + b"7" * 2_000_000
 
 
-def start(stdout):
-    tool = Popen([os.environ["PROGRAM"], "-"], stdin=PIPE, stdout=stdout, stderr=PIPE)
-    tool.stdin.write(MODEL)
+def start(stdout, *options, model=MODEL):
+    tool = Popen([os.environ["PROGRAM"], *options, "-"], stdin=PIPE, stdout=stdout, stderr=PIPE)
+    tool.stdin.write(model)
     tool.stdin.close()
     return tool
 
@@ -22,11 +23,28 @@ def check_lost(tool):
 if os.path.exists("/dev/full"):
     with open("/dev/full", "wb") as full_disk:
         check_lost(start(full_disk))
+        check_lost(start(full_disk, "--run=0"))
 
 cut_off = start(PIPE)
 assert cut_off.stdout.readline().startswith(b"# Already as small")
 cut_off.stdout.close()
 check_lost(cut_off)
+
+HALVING = b"next a = a/2\nwatch a\nstart a = 1"
+
+endless = start(PIPE, "--run=1000000000", model=HALVING)
+assert [endless.stdout.readline() for _ in range(3)] == [b"step,a\n", b"0,1\n", b"1,0.5\n"]
+endless.stdout.close()
+check_lost(endless)
+
+# A row doesn't wait for the next one, which is years away here.
+with start(PIPE, "--run=1000000000", "--every=1000000000", model=HALVING) as slow:
+    deadline = Timer(60, slow.kill)
+    deadline.start()
+    first_rows = [slow.stdout.readline() for _ in range(2)]
+    slow.kill()
+    deadline.cancel()
+    assert first_rows == [b"step,a\n", b"0,1\n"]
 
 
 def answer_with_hint(**streams):

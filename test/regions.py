@@ -75,7 +75,8 @@ def check_hint(title, rules, totals):
             tool.kill()
 
 
-check_ahead("two regions", *pensions(), values_each=100)
-check_ahead("five regions", *random_weights(), values_each=80)
-check_hint("two regions", *pensions())
-check_hint("five regions", *random_weights())
+if __name__ == "__main__":
+    check_ahead("two regions", *pensions(), values_each=100)
+    check_ahead("five regions", *random_weights(), values_each=80)
+    check_hint("two regions", *pensions())
+    check_hint("five regions", *random_weights())

@@ -1,0 +1,91 @@
+#!/usr/bin/env python3
+"""Checks the tables that the built program, $PROGRAM, prints, against Python's own arithmetic."""
+import decimal
+import os
+import random
+import subprocess
+import sys
+import time
+from fractions import Fraction
+
+sys.dont_write_bytecode = True
+from models import disguised_model, evaluate, fraction, half, heated_plate, random_model, write_model
+from regions import random_weights
+
+rng = random.Random(1)
+
+
+def output(options, model):
+    command = [os.environ["PROGRAM"], *options, "-"]
+    return subprocess.check_output(command, input=model.encode(), timeout=120).decode()
+
+
+def rounded(value, digits):
+    context = decimal.Context(prec=digits, rounding=decimal.ROUND_HALF_EVEN)
+    number = context.divide(value.numerator, value.denominator).normalize(context)
+    is_plain = number == 0 or decimal.Decimal("0.0001") <= number.copy_abs() < 10**digits
+    return format(number, "f" if is_plain else "e").replace("e+", "e")
+
+
+def plain_rows(rules, totals, state, last, interval=1, digits=12):
+    kept = {*range(0, last, interval), last}
+    for step in range(last + 1):
+        if step in kept:
+            values = map(Fraction, evaluate(totals, state).values())
+            yield [str(step), *(rounded(each, digits) if digits else str(each) for each in values)]
+        state = evaluate(rules, state)
+
+
+def csv(*rows):
+    return "".join(",".join(row) + "\n" for row in rows)
+
+
+def decimal_value():
+    """These often round from an exact half, or up to the next power of ten."""
+    figures = "".join(rng.choices("0599", k=rng.randint(1, 5)))
+    return Fraction(f"{rng.choice('+-')}{figures}e{rng.randint(-10, 6)}")
+
+
+def check_small(rules, totals):
+    state = {name: rng.choice([fraction, decimal_value])() for name in rules}
+    last, interval = rng.randint(0, 30), rng.randint(1, 5)
+    digits = rng.choice([None, 1, 2, 3, 12, 1000])
+    options = [f"--run={last}", f"--every={interval}", f"--digits={digits}" if digits else "--exact"]
+    expected = csv(["step", *totals], *plain_rows(rules, totals, state, last, interval, digits))
+    model = write_model(rules, totals, state)
+    assert output(options, model) == expected, (options, model)
+
+
+def check_rounding(digits):
+    rules, totals = {"a": {"a": -10}}, {f"t{i}": {"a": decimal_value()} for i in range(500)}
+    expected = csv(["step", *totals], *plain_rows(rules, totals, {"a": 1}, 3, digits=digits))
+    assert output(["--run=3", f"--digits={digits}"], write_model(rules, totals, {"a": 1})) == expected
+
+
+def timed_run(title, model):
+    began = time.monotonic()
+    table = output(["--run=1000"], model)
+    seconds = time.monotonic() - began
+    print(f"{title}: 1,000 steps in {seconds:.1f} s")
+    assert seconds < 10
+    return table
+
+
+def check_large(title, rules, totals):
+    state = {name: fraction() for name in rules}
+    model = write_model(rules, totals, state)
+    table = timed_run(title, model)
+    assert table.startswith(csv(["step", *totals], *plain_rows(rules, totals, state, 20)))
+    assert table.count("\n") == 1002
+    assert timed_run(f"{title}, ahead", output(["--ahead"], model)) == table
+
+
+for _ in range(100):
+    check_small(*random_model(rng.randint(2, 9), rng.randint(1, 2), half))
+    check_small(*disguised_model(rng.randint(4, 7), rng.randint(1, 4)))
+
+for digits in 1, 2, 3, 4, 12:
+    check_rounding(digits)
+
+check_large("plate", heated_plate(20)[0], {"probe": {"p2_7": 1}})
+check_large("five regions", *random_weights())
