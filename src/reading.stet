@@ -70,7 +70,8 @@ fn read_statements(text: Str) -> Statements {
 
     line = index + 1
     parsed = statement.parse(written) catch e {
-      fail Mistake { line, column: e.column, message: e.message + stray_code(written[e.offset..]) }
+      code = stray_code(written[e.offset..], "a statement")
+      fail Mistake { line, column: e.column, message: e.message + code }
     }
 
     proof one_more_line(text, index, parsed)
@@ -82,13 +83,15 @@ fn read_statements(text: Str) -> Statements {
 
 // A character that no statement may hold can be invisible, or look like one that's allowed. This
 // gives its code, if a mistake is at one, or at a word that one cuts short, as in `1e−5`.
-fn stray_code(from_mistake: Str) -> Text {
+pub fn stray_code(from_mistake: Str, whole: Str) -> Text {
   after_word = from_mistake[notation.leading_word(from_mistake).size..]
   stray = after_word.chars.first() else return ""
   if stray < '\u{80}' { return "" }
 
-  " (U+{Int(stray).hex(4).upper_ascii()} can't be part of a statement)"
+  " ({code_of(stray)} can't be part of {whole})"
 }
+
+pub fn code_of(char: Char) -> Text { "U+{Int(char).hex(4).upper_ascii()}" }
 
 fn Statements.add(edit self, line: Int, take added: Statement) {
   claim if (old self).have_names() and has_name(old added) { @have_names() }
@@ -116,7 +119,7 @@ fn add_once<T>(edit seen: Map<Text, OnLine<T>>, keyword: Str, name: Str, take en
   seen[name] = entry
 }
 
-fn index_of(names: [Text]) -> Map<Text, Size> {
+pub fn index_of(names: [Text]) -> Map<Text, Size> {
   claim if model.are_distinct(names) { is_index(result) and result.keys() == names }
 
   var variables = Map<Text, Size>()

@@ -1,4 +1,4 @@
-// Reads one line of a model's file.
+// Reads one line of a model's file, or one value of a table.
 import big { Integer, Nat }
 import scan { Scanner }
 import system
@@ -93,11 +93,27 @@ fn read_start(edit input: Scanner) -> Statement {
     sides_of(upcoming(old input)) == (name.bytes, upcoming(input))
   }
 
+  :start(name, read_value(edit input, "expected the end of the line"))
+}
+
+// Reads what may follow the `=` of a `start` line, but with no comment.
+pub fn parse_value(text: Str) -> Fraction {
+  claim if notation.number_in(text) is some(ratio) { succeeds and ratio_of(result) == ratio }
+
+  var input = scan.new(text)
+  read_value(edit input, "expected the end of the value")
+}
+
+fn read_value(edit input: Scanner, if_more_follows: Str) -> Fraction {
+  claim if notation.number_in(upcoming(old input)) is some(ratio) {
+    succeeds and ratio_of(result) == ratio
+  }
+
   is_negative = read_minus(edit input)
   size = read_fraction(edit input)
-  if skip_to_token(edit input) is not none { fail input.error("expected the end of the line") }
+  if skip_to_token(edit input) is not none { fail input.error(if_more_follows) }
 
-  :start(name, if is_negative { size.neg() } else { size })
+  if is_negative { size.neg() } else { size }
 }
 
 // Reads terms up to the end of the line.
