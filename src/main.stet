@@ -1,7 +1,7 @@
-// shrink [--ahead] [--run N [--every K] [--digits D | --exact]] FILE
+// shrink [--ahead] [--starts TABLE] [--run N [--every K] [--digits D | --exact]] FILE
 //
-// Exits with 1 for a mistake in the model, 2 for a wrong command line or a file that can't be read,
-// and 3 if the output was lost.
+// Exits with 1 for a mistake in the model or the table, 2 for a wrong command line or a file that
+// can't be read, and 3 if the output was lost.
 import cli
 import io
 import system
@@ -11,6 +11,7 @@ import ./reading
 import ./report
 import ./rounding { Digits }
 import ./shrink { Form, shrink }
+import ./starts { Scenario }
 import ./tables { Interval, Plan, Step }
 
 const default_digits = 12
@@ -24,16 +25,18 @@ const default_digits = 12
 //     watch total = a + b
 //     start a = 10
 data Options {
-  file: cli.FileOrDash,  // the model, or - for standard input
-  ahead: Bool,           // use the totals and their later values as the variables
-  run: Step?,            // print a CSV table of the totals at steps 0 to N instead
-  interval: Interval?,   // keep only every Kth step of the run, and the last
-  digits: Digits?,       // round the run's totals to D significant digits, and not 12
-  exact: Bool,           // print the run's totals as fractions
+  file: cli.FileOrDash,     // the model, or - for standard input
+  ahead: Bool,              // use the totals and their later values as the variables
+  run: Step?,               // print a CSV table of the totals at steps 0 to N instead
+  interval: Interval?,      // keep only every Kth step of the run, and the last
+  digits: Digits?,          // round the run's totals to D significant digits, and not 12
+  exact: Bool,              // print the run's totals as fractions
+  starts: cli.FileOrDash?,  // a CSV table of scenarios to run, or without --run, to translate
 }
   where run is not none or (interval is none and digits is none and not exact),
     "--every, --digits and --exact need --run",
-    digits is none or not exact, "--exact can't be used with --digits"
+    digits is none or not exact, "--exact can't be used with --digits",
+    not (file.text() == "-" and starts?.text() == "-"), "only one of the files can be -"
 
 Options is cli.Cli {
   file as "FILE", run as "--run N", interval as "--every K", digits as "--digits D"
@@ -53,13 +56,18 @@ fn main() -> u8 {
     any io.Reader.read_all returned bytes { bytes == text }
   }
 
-  // What's printed is for the model that was read, which gets one answer if it's accepted.
-  claim before print_answer(_, given, _) { reading.read_model(_) returned given }
-  claim if reading.read_model returned _ { print_answer.calls.size == 1 }
+  // What's printed is for the model that was read, which gets one answer if the files are accepted.
+  claim before print_answer(_, given, _, _) { reading.read_model(_) returned given }
+  claim if reading.read_model returned _ and any cli.read<Options>(_, _, _, _, _) returned asked {
+    asked.starts is none or starts.read_scenarios returned _
+  } {
+    print_answer.calls.size == 1
+  }
 
   // Apart from the help, nothing else is printed, and the exit code tells of a mistake or a loss.
   claim never uses Stdout except [print_answer, cli.read, cli.report]
   claim if reading.read_model failed _ { result == 1 }
+  claim if starts.read_scenarios failed _ { result == 1 and print_answer never called }
   claim if io.write_stdout failed _ { result == 3 }
   claim if io.Reader.read_all returned _ and reading.read_model never called { result == 1 }
 
@@ -71,27 +79,37 @@ fn main() -> u8 {
   bytes = io.reader_or_stdin(options.file.path()).read_all() catch e { return give_up(2, "{e}") }
   text = bytes.utf8() else return give_up(1, "the model isn't UTF-8 text")
   original = reading.read_model(text) catch mistake { return give_up(1, "{mistake}") }
-  print_answer(options, original, bytes) catch e {
+  var scenarios: List<Scenario>? = none
+  if options.starts is some(file) {
+    csv = io.reader_or_stdin(file.path()).read_all() catch e { return give_up(2, "{e}") }
+    scenarios = starts.read_scenarios(csv, original.names) catch mistake {
+      return give_up(1, "{file.file()?.text() else "standard input"}: {mistake}")
+    }
+  }
+
+  print_answer(options, original, bytes, scenarios) catch e {
     return give_up(3, "the output is incomplete: {e}")
   }
 
   0
 }
 
-fn print_answer(options: Options, original: Model, source: [u8]) {
-  // Without --run, what's printed is the answer for the model, whole and once.
+fn print_answer(options: Options, original: Model, source: [u8], scenarios: [Scenario]?) {
+  // Without --run or --starts, what's printed is the answer for the model, whole and once.
   claim before io.write_stdout(output) {
-    options.run is not none or any shrink(original: given) returned reduction {
-      given == original and report.describes(output, original, reduction)
-    }
+    options.run is not none
+      or scenarios is not none
+      or any shrink(original: given) returned reduction {
+        given == original and report.describes(output, original, reduction)
+      }
   }
 
-  claim if options.run is none { io.write_stdout.calls.size == 1 }
+  claim if options.run is none and scenarios is none { io.write_stdout.calls.size == 1 }
   claim fails == (io.write_stdout failed _)
   claim never uses Stdout except [io.write_stdout]
 
   // Shrinking can take far longer than a run, which gives the same totals without it.
-  if options.plan() is some(plan) { return tables.print_run(original, plan) }
+  if options.plan() is some(plan) { return tables.print_run(original, scenarios, plan) }
 
   // Numbers can look long modulo primes that are all unlucky, so a model can't pick its primes.
   form: Form = if options.ahead { :ahead } else { :echelon }
@@ -99,6 +117,7 @@ fn print_answer(options: Options, original: Model, source: [u8]) {
     Log.line("shrink: the dictionary needs very long numbers, so --ahead may be faster and shorter")
   })
 
+  if scenarios is some(all) { return tables.print_translation(original, reduction, all) }
   io.write_stdout(report.describe(original, reduction))
 }
 

@@ -27,6 +27,8 @@ const smaller_lakes = """
 
   """
 
+const weather = "scenario,east_field,lower\ndry year,10,\nflood,1e3,-7/3\n"
+
 fn with_tool(scene: fn()) { scenarios.run(main, autostart: false, scene) }
 
 test "the README's example" with scenarios {
@@ -328,7 +330,8 @@ test "failures have a message and an exit code, and print no model" with scenari
 
 test "output that nobody is left to read is lost, and the exit code says so" with scenarios {
   with_tool(() => {
-    tool = start_command(each("-", "--ahead -", "--run 1000000000 -"))
+    write_file("starts.csv", weather)
+    tool = start_command(each("-", "--ahead -", "--run 1000000000 -", "--starts starts.csv -"))
     tool.close_output()
     tool.type_bytes(lakes)
     tool.close_input()
@@ -419,5 +422,86 @@ test "options that are out of range or don't go together are refused" with scena
     write_file("lakes.txt", lakes)
     result = run_command("{options} lakes.txt")
     expect result.exit_code == 2 and result.stdout == "" and result.stderr != ""
+  })
+}
+
+test "each scenario is run in turn" with scenarios {
+  saved = "\u{feff}\"scenario\",\"lower\",\"east_field\",sediment\r\n\"dry year\",,10,5\r\n\r\n"
+    + " flood , \"-7/3\" ,1e3,\r\nas written,,,\r\n"
+  with_tool(() => {
+    write_file("lakes.txt", lakes)
+    write_file("starts.csv", saved)
+    stdout = """
+      scenario,step,in_water
+      dry year,0,2.33333333333
+      dry year,1,7.725
+      dry year,2,11.17125
+      flood,0,-2
+      flood,1,251.325
+      flood,2,416.03625
+      as written,0,2.33333333333
+      as written,1,15.225
+      as written,2,23.54625
+
+      """
+    expect run_command("--run 2 --starts starts.csv lakes.txt") == CommandResult { stdout }
+  })
+}
+
+test "without a run, scenarios are translated into either form's variables" with scenarios {
+  with_tool(() => {
+    write_file("lakes.txt", lakes)
+    write_file("starts.csv", weather)
+    expect run_command("--starts starts.csv lakes.txt")
+      == CommandResult { stdout: "scenario,z1,z2\ndry year,45/2,7/3\nflood,2025/2,-2\n" }
+    expect run_command("--ahead --starts - lakes.txt", input: weather)
+      == CommandResult { stdout: "scenario,z1,z2\ndry year,7/3,309/40\nflood,-2,10053/40\n" }
+  })
+}
+
+test "the smaller model prints the same table from the translated scenarios" with scenarios {
+  (model, csv) = each(
+    (lakes.utf8_lossy(), weather),
+    ("next a = a\nwatch t = 0", "scenario,a\nno variables,1"),
+    ("next scenario = 2 scenario\nwatch scenario", "scenario,scenario\nscenario,1"),
+    ("next a = a\nnext b = b\nwatch t = a + b\nstart a = 1", "scenario,b\n\u{feff}# cancels,-1"),
+  )
+  form = each("", "--ahead ")
+  with_tool(() => {
+    write_file("model.txt", model)
+    write_file("smaller.txt", run_command("{form}model.txt").stdout)
+    translated = run_command("{form}--starts - model.txt", input: csv).stdout
+    original = run_command("--run 9 --starts - model.txt", input: csv)
+    expect original.exit_code == 0
+    expect run_command("--run 9 --starts - smaller.txt", input: translated) == original
+  })
+}
+
+test "translating gets the hint, but only once the table is accepted" with scenarios {
+  with_tool(() => {
+    write_file("model.txt", steady("a + {"7".repeat(1000)} b"))
+    expect run_command("--starts - model.txt", input: "scenario,a\ns,1")
+      == CommandResult { stdout: "scenario,z1\ns,1\n", stderr: hint }
+    expect run_command("--starts - model.txt", input: "scenario,d\ns,1") == CommandResult {
+      exit_code: 1,
+      stderr: "shrink: standard input: line 1: d isn't a quantity\n",
+    }
+  })
+}
+
+test "a table's failures name its file, and print no row" with scenarios {
+  run = each("", "--run 2 ")
+  with_tool(() => {
+    write_file("lakes.txt", lakes)
+    write_file("starts.csv", "{weather}thaw,1,500,2\n")
+    stderr = "shrink: starts.csv: line 4: expected 3 cells, as in the heading, and not 4\n"
+    expect run_command("{run}--starts starts.csv lakes.txt")
+      == CommandResult { exit_code: 1, stderr }
+    expect run_command("{run}--starts x lakes.txt")
+      == CommandResult { exit_code: 2, stderr: "shrink: \"x\": no such file or folder\n" }
+    expect run_command("{run}--starts - -", input: smaller_lakes) == CommandResult {
+      exit_code: 2,
+      stderr: "shrink: only one of the files can be - (see --help)\n",
+    }
   })
 }
