@@ -2,6 +2,7 @@
 """Checks that the built program, $PROGRAM, exits with 3 if output is lost, but not for a hint."""
 import os
 from subprocess import PIPE, Popen, run
+from tempfile import NamedTemporaryFile
 from threading import Timer
 
 # Its answer is longer than a pipe can hold, even one that the runtime has grown to 1 MB.
@@ -36,6 +37,14 @@ endless = start(PIPE, "--run=1000000000", model=HALVING)
 assert [endless.stdout.readline() for _ in range(3)] == [b"step,a\n", b"0,1\n", b"1,0.5\n"]
 endless.stdout.close()
 check_lost(endless)
+
+with NamedTemporaryFile(buffering=0) as table:
+    table.write(b"scenario\nfirst\nsecond\n")
+    for options in [], ["--run=0", "--exact"]:
+        cut_off = start(PIPE, "--starts", table.name, *options)
+        assert cut_off.stdout.readline().startswith(b"scenario,")
+        cut_off.stdout.close()
+        check_lost(cut_off)
 
 # A row doesn't wait for the next one, which is years away here.
 with start(PIPE, "--run=1000000000", "--every=1000000000", model=HALVING) as slow:

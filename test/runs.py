@@ -5,19 +5,25 @@ import os
 import random
 import subprocess
 import sys
+import tempfile
 import time
 from fractions import Fraction
 
 sys.dont_write_bytecode = True
-from models import disguised_model, evaluate, fraction, half, heated_plate, random_model, write_model
+from models import disguised_model, evaluate, fraction, half, heated_plate, random_model
+from models import read_report, write_model
 from regions import random_weights
 
 rng = random.Random(1)
 
 
-def output(options, model):
-    command = [os.environ["PROGRAM"], *options, "-"]
-    return subprocess.check_output(command, input=model.encode(), timeout=120).decode()
+def output(options, model, table=None):
+    with tempfile.NamedTemporaryFile(buffering=0) as file:
+        if table:
+            file.write(table.encode())
+            options = [*options, "--starts", file.name]
+        command = [os.environ["PROGRAM"], *options, "-"]
+        return subprocess.check_output(command, input=model.encode(), timeout=120).decode()
 
 
 def rounded(value, digits):
@@ -46,6 +52,27 @@ def decimal_value():
     return Fraction(f"{rng.choice('+-')}{figures}e{rng.randint(-10, 6)}")
 
 
+def random_scenarios(state, count):
+    """Returns a table as a spreadsheet might save it, and each scenario's whole start."""
+    columns = rng.sample(list(state), rng.randint(0, len(state)))
+    rows, starts = [["scenario", *columns]], {}
+    for name in rng.sample([f"year {i}" for i in range(count)], count):
+        changes = {column: fraction() for column in columns if rng.random() < 0.7}
+        rows.append([name, *(changes.get(column, "") for column in columns)])
+        starts[name] = {**state, **changes}
+    wrappers = ["{}", '"{}"', " {} ", ' " {} " ']
+    lines = [",".join(rng.choice(wrappers).format(cell) for cell in row) for row in rows]
+    return rng.choice(["", "\ufeff"]) + rng.choice(["\n", "\r\n", "\n\n"]).join(lines), starts
+
+
+def check_translation(form, options, model, table, starts, expected_run):
+    smaller, translated = output(form, model), output(form, model, table)
+    dictionary = read_report(smaller)[0]
+    rows = ([name, *map(str, evaluate(dictionary, each).values())] for name, each in starts.items())
+    assert translated == csv(["scenario", *dictionary], *rows), (form, model, table)
+    assert output(options, smaller, translated) == expected_run, (form, options, model, table)
+
+
 def check_small(rules, totals):
     state = {name: rng.choice([fraction, decimal_value])() for name in rules}
     last, interval = rng.randint(0, 30), rng.randint(1, 5)
@@ -54,6 +81,15 @@ def check_small(rules, totals):
     expected = csv(["step", *totals], *plain_rows(rules, totals, state, last, interval, digits))
     model = write_model(rules, totals, state)
     assert output(options, model) == expected, (options, model)
+
+    table, starts = random_scenarios(state, rng.randint(1, 3))
+    expected = csv(["scenario", "step", *totals])
+    for name, start in starts.items():
+        rows = plain_rows(rules, totals, start, last, interval, digits)
+        expected += csv(*([name, *row] for row in rows))
+    assert output(options, model, table) == expected, (options, model, table)
+    for form in [], ["--ahead"]:
+        check_translation(form, options, model, table, starts, expected)
 
 
 def check_rounding(digits):
@@ -78,6 +114,11 @@ def check_large(title, rules, totals):
     assert table.startswith(csv(["step", *totals], *plain_rows(rules, totals, state, 20)))
     assert table.count("\n") == 1002
     assert timed_run(f"{title}, ahead", output(["--ahead"], model)) == table
+
+    scenarios, starts = random_scenarios(state, 2)
+    options = ["--run=300", "--every=7", "--exact"]
+    expected = output(options, model, scenarios)
+    check_translation(["--ahead"], options, model, scenarios, starts, expected)
 
 
 for _ in range(100):
