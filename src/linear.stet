@@ -144,6 +144,8 @@ pub fn Combination.terms(self) -> List<Term> {
 
 // Substituting multiplies the denominators, which soon makes them far longer than they need be.
 pub fn Combination.in_lowest_terms(self) -> Combination {
+  claim are_proportional(result, self)
+
   var common: Denominator = @denominator
   for numerator in @numerators { common = gcd(numerator, common) }
 

@@ -39,7 +39,11 @@ data Options {
     not (file.text() == "-" and starts?.text() == "-"), "only one of the files can be -"
 
 Options is cli.Cli {
-  file as "FILE", run as "--run N", interval as "--every K", digits as "--digits D"
+  file as "FILE",
+  run as "--run N",
+  interval as "--every K",
+  digits as "--digits D",
+  starts as "--starts TABLE"
 }
 
 fn Options.plan(self) -> Plan? {
@@ -51,13 +55,26 @@ fn Options.plan(self) -> Plan? {
 }
 
 fn main() -> u8 {
-  // The model is read from the whole of the input.
-  claim before reading.read_model(text) {
-    any io.Reader.read_all returned bytes { bytes == text }
+  // The model and the table are each read from the whole of their input.
+  claim before reading.read_model(text) { last io.Reader.read_all returned bytes and bytes == text }
+  claim before starts.read_scenarios(csv, quantities) {
+    last io.Reader.read_all returned csv
+      and any reading.read_model returned original { original.names == quantities }
   }
 
-  // What's printed is for the model that was read, which gets one answer if the files are accepted.
-  claim before print_answer(_, given, _, _) { reading.read_model(_) returned given }
+  // What's printed is for the options, the model and the scenarios that were read.
+  claim before print_answer(options, original, _, scenarios) {
+    reading.read_model returned original and any cli.read<Options>(_, _, _, _, _) returned asked {
+      asked.plan() == options.plan()
+        and if scenarios is some(given) {
+          asked.starts is not none and any starts.read_scenarios returned found { found == given }
+        } else {
+          asked.starts is none
+        }
+    }
+  }
+
+  // Files that are accepted get one answer.
   claim if reading.read_model returned _ and any cli.read<Options>(_, _, _, _, _) returned asked {
     asked.starts is none or starts.read_scenarios returned _
   } {
@@ -95,6 +112,8 @@ fn main() -> u8 {
 }
 
 fn print_answer(options: Options, original: Model, source: [u8], scenarios: [Scenario]?) {
+  proved require original.is_writable()
+
   // Without --run or --starts, what's printed is the answer for the model, whole and once.
   claim before io.write_stdout(output) {
     options.run is not none
@@ -105,6 +124,20 @@ fn print_answer(options: Options, original: Model, source: [u8], scenarios: [Sce
   }
 
   claim if options.run is none and scenarios is none { io.write_stdout.calls.size == 1 }
+
+  // With --run, what's printed is the run, and with only --starts, it's the translation.
+  claim tables.print_run.calls.size == if options.run is none { 0 } else { 1 }
+  claim before tables.print_run(given, those, plan) {
+    given == original and those == scenarios and options.plan() == plan
+  }
+
+  claim tables.print_translation.calls.size
+    == if options.run is none and scenarios is not none { 1 } else { 0 }
+  claim before tables.print_translation(given, reduction, those) {
+    given == original and scenarios == those and reduction.keeps_totals(original)
+  }
+
+  // It fails if, and only if, some of the output was lost.
   claim fails == (io.write_stdout failed _)
   claim never uses Stdout except [io.write_stdout]
 

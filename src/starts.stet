@@ -13,7 +13,22 @@ data Row { line: Int, cells: List<Text> }
 
 const spaces = ascii_set(" \t")
 
+// Each quantity has a value that the scenario gives it, or if there's none, the model's own.
+pub spec fn Scenario.gives(self, start: [Combination], model: Model) -> Bool {
+  start.size == model.size() and every quantity, value in start {
+    if any change in @changes { change.quantity == quantity } {
+      any change in @changes {
+        change.quantity == quantity and value == Combination.constant(change.value)
+      }
+    } else {
+      value == model.start[quantity]
+    }
+  }
+}
+
 pub fn Scenario.start(self, model: Model) -> List<Combination> {
+  claim @gives(result, model)
+
   var start = model.start
   for change in @changes { start[change.quantity] = Combination.constant(change.value) }
 

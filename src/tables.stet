@@ -1,11 +1,11 @@
 // Prints CSV tables, each row as soon as it's known.
 import io
 import ./fraction { Fraction }
-import ./linear { Combination }
-import ./model { Model }
+import ./linear { Combination, State }
+import ./model { Model, Run }
 import ./reduction { Reduction }
 import ./rounding { Digits }
-import ./simulation { Rules, Sum, Values }
+import ./simulation { Rules, Sum, Values, are_totals, are_values, is_translation, reaches }
 import ./starts { Scenario }
 
 pub type Step = Int where 0 <= it <= 1_000_000_000
@@ -14,6 +14,21 @@ pub type Precision = exact | rounded(Digits)
 pub data Plan { last_step: Step, interval: Interval, precision: Precision }
 
 pub fn print_run(model: Model, scenarios: [Scenario]?, plan: Plan) {
+  // Each run is of this model, from its own start or else from that of the scenario that it names.
+  claim before print_steps(given, start, prefix, followed) {
+    given == model
+      and followed == plan
+      and if scenarios is some(all) {
+        any scenario in all {
+          prefix == "{scenario.name}," and scenario.gives(start, model)
+        }
+      } else {
+        prefix == "" and start == model.start
+      }
+  }
+
+  claim if succeeds { print_steps.calls.size == (scenarios?.size else 1) }
+
   if scenarios is some(all) {
     io.write_stdout(row("scenario,step", model.total_names))
     for scenario in all {
@@ -26,28 +41,53 @@ pub fn print_run(model: Model, scenarios: [Scenario]?, plan: Plan) {
 }
 
 fn print_steps(model: Model, start: [Combination], prefix: Str, plan: Plan) {
+  // A row is for a step that the plan keeps, and is printed from that step's exact totals.
+  claim before print_row(label, found, precision) {
+    precision == plan.precision and any step in 0..=plan.last_step {
+      (step % plan.interval == 0 or step == plan.last_step)
+        and label == "{prefix}{step}"
+        and are_totals(found, model, start, step)
+    }
+  }
+
   rules = Rules.of(model.rules)
   totals = model.totals.map(total => Sum.of(total))
   var values = Values.of(start)
   for step in 0..=plan.last_step {
+    invariant every run: Run, one: State {
+      if reaches(run, model, start, step, one) { values.are(run.states[max(step - 1, 0)], one) }
+    }
+
     if step > 0 { values = rules.step(values) }
     if step % plan.interval == 0 or step == plan.last_step {
-      io.write_stdout(row("{prefix}{step}", cells(totals, values, plan.precision)))
+      print_row("{prefix}{step}", totals.map(total => total.value_in(values)), plan.precision)
     }
   }
 }
 
 // The table gives every variable a value, so the smaller model's own start never shows through.
 pub fn print_translation(original: Model, reduction: Reduction, scenarios: [Scenario]) {
+  // A row is its scenario's start, translated by the dictionary and not rounded.
+  claim before print_row(label, found, precision) {
+    precision is :exact and any scenario in scenarios, start: List<Combination> {
+      label == scenario.name
+        and scenario.gives(start, original)
+        and is_translation(found, reduction.dictionary.entries, start)
+    }
+  }
+
+  claim if succeeds { print_row.calls.size == scenarios.size }
+
   io.write_stdout(row("scenario", reduction.smaller.names))
   entries = reduction.dictionary.entries.map(entry => Sum.of(entry))
   for scenario in scenarios {
-    io.write_stdout(row(scenario.name, cells(entries, Values.of(scenario.start(original)), :exact)))
+    values = Values.of(scenario.start(original))
+    print_row(scenario.name, entries.map(entry => entry.value_in(values)), :exact)
   }
 }
 
-fn cells(sums: [Sum], values: Values, precision: Precision) -> List<Text> {
-  sums.map(sum => cell(sum.value_in(values), precision))
+fn print_row(label: Str, values: [Fraction], precision: Precision) {
+  io.write_stdout(row(label, values.map(value => cell(value, precision))))
 }
 
 fn cell(value: Fraction, precision: Precision) -> Text {
