@@ -87,17 +87,42 @@ pub fn print_translation(original: Model, reduction: Reduction, scenarios: [Scen
 }
 
 fn print_row(label: Str, values: [Fraction], precision: Precision) {
+  claim before io.write_stdout(text) {
+    any cells: List<Text> {
+      is_row(text, label, cells)
+        and cells.size == values.size
+        and every i, value in values { shows(cells[i], value, precision) }
+    }
+  }
+
+  claim io.write_stdout.calls.size == 1
+
   io.write_stdout(row(label, values.map(value => cell(value, precision))))
 }
 
+spec fn shows(text: [u8], value: Fraction, precision: Precision) -> Bool {
+  match precision {
+    :exact => value.is_written_as(text)
+    :rounded(digits) => rounding.is_rounded_text(text, value, digits)
+  }
+}
+
 fn cell(value: Fraction, precision: Precision) -> Text {
+  claim shows(result, value, precision)
+
   match precision {
     :exact => "{value}"
     :rounded(digits) => rounding.rounded_text(value, digits)
   }
 }
 
+spec fn is_row(text: [u8], label: [u8], later: [Text]) -> Bool {
+  text == label + later.flat_map(each => "," + each.bytes) + "\n"
+}
+
 fn row(label: Str, later: [Text]) -> Text {
+  claim is_row(result, label, later)
+
   var text: Text = label
   for each in later { text += ",{each}" }
 
