@@ -1,10 +1,11 @@
 // Works out a model's values from step to step, exactly.
 import big { Integer }
 import ./fraction { Denominator, Fraction, exact_quotient, lcm }
+import ./hidden
 import ./linear { Combination, State, Term, maps }
 import ./model { Model, Run }
 
-part proofs/simulation
+part proofs/agreement, proofs/simulation
 
 // Variable i has the value `numerators[i] / denominator`.
 pub data Values { numerators: List<Integer>, denominator: Denominator }
@@ -49,6 +50,48 @@ pub spec fn is_translation(
 ) -> Bool {
   every state: State, one: State {
     if maps(start, one, state) { are_values(found, entries, state, one) }
+  }
+}
+
+// A replacement that's run from a start's translation has the original's totals at every step.
+pub proof fn runs_agree(
+  original: Model,
+  start: [Combination],
+  smaller: Model,
+  small_start: [Combination],
+  entries: [Combination],
+  step: Int,
+  totals: [Fraction],
+  small_totals: [Fraction],
+) {
+  require is_start(start, original), is_start(small_start, smaller), step >= 0
+  require smaller.replaces(original, entries)
+  require is_translation(fractions_of(small_start), entries, start)
+  require are_totals(totals, original, start, step)
+  require are_totals(small_totals, smaller, small_start, step)
+  claim totals.size == small_totals.size
+    and every i, total in totals { total.is_same_as(small_totals[i]) }
+
+  // Each run is scaled to the other's unit.
+  (own, other) = (unit_for(original, start, step), unit_for(smaller, small_start, step))
+  one = State { values: [own * other] }
+  run = run_from(original, start, step, other)
+  small_run = run_from(smaller, small_start, step, own)
+  run_reaches(original, start, step, other, one)
+  run_reaches(smaller, small_start, step, own, one)
+  translation_maps(entries, run.states[0], small_start, small_run.states[0], one)
+  prove model.same_totals_throughout(original, run, smaller, small_run)
+  prove model.same_totals(original, run.states[step], smaller, small_run.states[step])
+  prove every i, total in totals { total.is_same_as(small_totals[i]) } by {
+    equal_sums_have_equal_values(
+      total,
+      original.totals[i],
+      run.states[step],
+      small_totals[i],
+      smaller.totals[i],
+      small_run.states[step],
+      one,
+    )
   }
 }
 

@@ -74,7 +74,7 @@ pub proof fn stays_hidden(model: Model, state: State) {
 }
 
 // A run that starts from a multiple of the state, which is large enough to stay whole.
-spec fn whole_run(model: Model, state: State, steps: Int) -> Run {
+pub spec fn whole_run(model: Model, state: State, steps: Int) -> Run {
   decreases steps
   claim result.states.size == max(steps, 0) + 1
   claim result.states[0] == scaled(unit(model, steps), state, model.size())
@@ -84,13 +84,13 @@ spec fn whole_run(model: Model, state: State, steps: Int) -> Run {
   Run { states: [first] + whole_run(model, whole_step(model, state), steps - 1).states }
 }
 
-spec fn unit(model: Model, steps: Int) -> Int {
+pub spec fn unit(model: Model, steps: Int) -> Int {
   claim result > 0
 
   if steps <= 0 { 1 } else { unit(model, steps - 1) * common_denominator(model.rules) }
 }
 
-proof fn whole_run_is_a_run(model: Model, state: State, steps: Int) {
+pub proof fn whole_run_is_a_run(model: Model, state: State, steps: Int) {
   decreases steps
   claim model.produces(whole_run(model, state, steps))
 
