@@ -53,7 +53,7 @@ pub fn read_scenarios(bytes: [u8], quantities: [Text]) -> List<Scenario> {
   }
 
   if scenarios.is_empty() {
-    fail Mistake { message: "there's no scenario, which takes a heading and then a row" }
+    fail Mistake { message: "expected a heading and at least one scenario" }
   }
 
   scenarios

@@ -74,7 +74,8 @@ test "a mistake in a row is refused" {
 }
 
 test "a table needs a scenario, and has to be UTF-8" {
-  expect outcome(each("", "\u{feff}", "scenario,a\n\n")).starts_with("there's no scenario")
+  expect outcome(each("", "\u{feff}", "scenario,a\n\n"))
+    == "expected a heading and at least one scenario"
   expect outcome(concat(["scenario\ns\ncaf", [u8(0xe9)], "\n"]))
     == "line 3: the table isn't UTF-8 text"
 }
