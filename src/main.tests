@@ -3,6 +3,8 @@ import big { Integer }
 import server/scenarios { CommandResult, run_command, start_command, write_file }
 
 const lakes: [u8] = embed "../examples/lakes.txt"
+const weather_file: [u8] = embed "../examples/weather.csv"
+const weather: Text = weather_file.utf8_lossy()
 
 const smaller_lakes = """
   # Reduced from 6 quantities to 2 variables.
@@ -26,8 +28,6 @@ const smaller_lakes = """
   #   sediment
 
   """
-
-const weather = "scenario,east_field,lower\ndry year,10,\nflood,1e3,-7/3\n"
 
 fn with_tool(scene: fn()) { scenarios.run(main, autostart: false, scene) }
 
@@ -456,6 +456,28 @@ test "without a run, scenarios are translated into either form's variables" with
       == CommandResult { stdout: "scenario,z1,z2\ndry year,45/2,7/3\nflood,2025/2,-2\n" }
     expect run_command("--ahead --starts - lakes.txt", input: weather)
       == CommandResult { stdout: "scenario,z1,z2\ndry year,7/3,309/40\nflood,-2,10053/40\n" }
+  })
+}
+
+test "the README's whole job" with scenarios {
+  with_tool(() => {
+    write_file("lakes.txt", lakes)
+    write_file("weather.csv", weather)
+    write_file("small.txt", run_command("lakes.txt").stdout)
+    write_file("small.csv", run_command("--starts weather.csv lakes.txt").stdout)
+    files = each("small.csv small.txt", "weather.csv lakes.txt")
+    expect run_command("--run 25 --every 10 --digits 4 --starts {files}").stdout == """
+      scenario,step,in_water
+      dry year,0,2.333
+      dry year,10,11.78
+      dry year,20,4.724
+      dry year,25,2.831
+      flood,0,-2
+      flood,10,492.7
+      flood,20,199.6
+      flood,25,119.7
+
+      """
   })
 }
 
