@@ -76,7 +76,6 @@ fn Rounded.text(self, digits: Digits) -> Text {
   sign = if @significand.negative { "-" } else { "" }
   figures = @significand.magnitude.decimal()
   first_place = @exponent + figures.size - 1
-  proof decimal_back(@significand.magnitude.value())
   if first_place < -4 or first_place >= digits {
     number = with_point(figures, 1)
     proof spelled(self, sign, number, "e" + signed_decimal(first_place), first_place)
@@ -86,7 +85,6 @@ fn Rounded.text(self, digits: Digits) -> Text {
   zeros = "0".repeat(-first_place)
   proof leading_zeros(zeros, figures)
   number = with_point(zeros + figures, zeros.size + first_place + 1)
-  proof spelled(self, sign, number, "", 0)
   "{sign}{number}"
 }
 

@@ -66,7 +66,6 @@ proof fn translation_maps(
   prove every i, entry in entries {
     entry.numerator_in(state) == entry.denominator.value() * small_state.at(i)
   } by {
-    prove is_value(small_start[i].fraction_at(0), entry, state, one)
     linear.same_whole_value(entry, state, small_start[i], one, small_state.at(i))
   }
 }

@@ -41,15 +41,6 @@ proof fn leading_zeros(zeros: [u8], figures: [u8]) {
   }
 }
 
-proof fn trailing_zeros(figures: [u8], kept: Int) {
-  require 0 <= kept <= figures.size, every i in kept..figures.size { figures[i] == '0' }
-  decreases figures.size
-  claim value_of_digits(figures[..kept], 10) * big.power(10, figures.size - kept)
-    == value_of_digits(figures, 10)
-
-  if kept < figures.size { trailing_zeros(figures[..figures.size - 1], kept) }
-}
-
 proof fn point_is_placed(figures: [u8], whole: Int, decimals: [u8]) {
   spec kept = whole + decimals.size
   spec text = if decimals.size == 0 { figures[..whole] } else { figures[..whole] + "." + decimals }
@@ -58,11 +49,6 @@ proof fn point_is_placed(figures: [u8], whole: Int, decimals: [u8]) {
   require decimals.last() != '0', every i in kept..figures.size { figures[i] == '0' }
 
   claim is_decimal(text, value_of_digits(figures, 10), whole - figures.size)
-
-  trailing_zeros(figures, kept)
-  prove text.find_or_end('.') == whole
-  prove text[min(whole + 1, text.size)..] == decimals
-  prove text[..whole] + decimals == figures[..kept]
 }
 
 proof fn spelled(rounded: Rounded, sign: [u8], number: [u8], suffix: [u8], scale: Int) {
@@ -72,10 +58,5 @@ proof fn spelled(rounded: Rounded, sign: [u8], number: [u8], suffix: [u8], scale
   claim rounded.is_written_as(sign + number + suffix)
 
   notation.whole_number_is_written(scale)
-  prove number.size > 0 and number[0] is '0'..='9'
   prove every i in 0..number.size { number[i] is '0'..='9' | '.' }
-  prove notation.without_minus(sign + number + suffix) == number + suffix
-  prove (number + suffix).find_or_end('e') == number.size
-  prove (number + suffix)[..number.size] == number and (number + suffix)[number.size..] == suffix
-  prove exponent_in(suffix) == scale
 }
