@@ -1,7 +1,7 @@
 # Notes
 
 ## Open questions
-- Should a row of nothing but commas, which a spreadsheet saves for an empty row, count as a blank line? For now it's a mistake, since its scenario's name is empty.
+- Should a variable be called after a total that has a quantity's name, as in `watch a = a + b`? That would break rule 7, since `a` would no longer mean the quantity. For now such a total is passed over, even if the quantity is irrelevant, and the variable takes the next total that fits, or else a z name.
 
 ## Rules that must always hold
 They hold both with `--ahead` and without it.
@@ -18,6 +18,7 @@ They hold both with `--ahead` and without it.
 10. Both forms of the answer have the same number of variables and the same irrelevant quantities.
 11. Every value that a run prints is the exact total, rounded once at most. Rounding never reaches a later step.
 12. The smaller model, run from the translated scenarios, prints byte for byte the table that the original prints from mine.
+13. A variable that's called after a total equals that total at every step, from any start.
 
 ## Other rules
 - "Smallest" ignores the given starting values, so a quantity isn't dropped just because it starts at 0 and stays there.
@@ -34,10 +35,12 @@ They hold both with `--ahead` and without it.
 - With `--ahead`, the variables are the first total and its values at later steps, up to but not including the first that's a linear combination of all those taken, and then the same for each other total, in the order of the `watch` lines. A total may add nothing. The entries aren't scaled, and this applies even to a model that can't be shrunk.
 - A dictionary entry's terms, and the irrelevant quantities, follow the order of the `next` lines.
 - Without `--ahead` or `--run`, one line on standard error suggests `--ahead`, as soon as the dictionary is found to need very long numbers. A dictionary with no number over 100 digits gets no such line. Failing to write it changes nothing else.
-- New variables are z1, z2 and so on, skipping any name that a quantity or a total already has.
+- A variable that's just one quantity has that quantity's name, even if a different total has that name too. Any other is called after the earliest total that has the same coefficient for every quantity, and whose name isn't a quantity's. A multiple isn't enough, and names never change the variables, their order or any number.
+- The remaining variables are z1, z2 and so on, in order, skipping any name that a quantity or a total already has. A variable that's called after a total uses up no number.
 - A quantity whose effects cancel exactly is irrelevant too, even if a watched quantity's rule mentions it.
 - A model that can't be shrunk is still printed, and that's a success.
 - In a table of scenarios, a tab around a cell's text is ignored, as a space is. Any other control character is a mistake, including a lone CR. A scenario's name may hold U+2028 and U+2029, which aren't control characters.
+- A row whose cells are all empty, once their quotes and spaces are dropped, is a blank line, however many cells it has and even before the heading. It still counts in a message's line number. A row with a value but no name is a mistake.
 - Scenarios' names are compared character for character, without the spaces around them.
 - Only a table's first heading stands for the scenario's name, so a quantity that's called `scenario` can have a column too. Likewise a total may be called `step` or `scenario`.
 - A mistake in a table's heading or value gives the code of a character outside ASCII, as one in a model does. A table that isn't UTF-8 is a mistake, and one that's read from `-` is called "standard input".
