@@ -527,3 +527,17 @@ test "a table's failures name its file, and print no row" with scenarios {
     }
   })
 }
+
+test "an empty row is skipped, but isn't a scenario and doesn't excuse a missing name"
+    with scenarios {
+  (options, csv, message) = each(
+    ("", "scenario,lower\n,\nflood,1\n,2\n", "line 4: a scenario needs a name"),
+    ("--run 1 ", "scenario,lower\n,\n", "expected a heading and at least one scenario"),
+  )
+  with_tool(() => {
+    write_file("lakes.txt", lakes)
+    write_file("starts.csv", csv)
+    expect run_command("{options}--starts starts.csv lakes.txt")
+      == CommandResult { exit_code: 1, stderr: "shrink: starts.csv: {message}\n" }
+  })
+}

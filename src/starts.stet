@@ -8,7 +8,7 @@ import ./statement
 pub data Scenario { name: Text, changes: List<Change> }
 pub data Change { quantity: Size, value: Fraction }
 
-// The cells of a line that isn't blank.
+// The cells of a line, which aren't all empty.
 data Row { line: Int, cells: List<Text> }
 
 const spaces = ascii_set(" \t")
@@ -68,8 +68,6 @@ fn decode(bytes: [u8]) -> Str {
 
 // No cell can hold a comma, a quote or a line break, so every comma ends one, even inside quotes.
 fn read_row(line: Int, written: Str) -> Row? {
-  if written.trim_chars(spaces).is_empty() { return none }
-
   var row = Row { line, cells: [] }
   for cell in written.split(',') {
     text = unquoted(cell.trim_chars(spaces)).trim_chars(spaces)
@@ -84,7 +82,7 @@ fn read_row(line: Int, written: Str) -> Row? {
     row.cells.push(text)
   }
 
-  row
+  if row.cells.all(text => text.is_empty()) { none } else { row }
 }
 
 fn unquoted(cell: Str) -> Str { cell.strip_prefix("\"")?.strip_suffix("\"") else cell }

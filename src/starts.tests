@@ -23,6 +23,13 @@ test "what spreadsheets save is accepted" {
   expect outcome(saved) == "dry  year: -7/3 2 0"
 }
 
+test "a row of empty cells is a blank line, however many it has and wherever it is" {
+  empty = each(",", ",,,,", "\"\"", "\"\", ", "\t,\" \",")
+  expect outcome("\u{feff}{empty}\r\nscenario,a\n{empty}\ns,3\n{empty}") == "s: 3 2 0"
+  expect outcome("{empty}\nscenario,a\n{empty}\n,3") == "line 4: a scenario needs a name"
+  expect outcome("scenario,a\n{empty}\n") == "expected a heading and at least one scenario"
+}
+
 test "a value is written as in a start line" {
   (written, value) = each(("1e3", "1000"), ("- 7 / 3", "-7/3"), ("+.5/2E-1", "5/2"), ("-0", "0"))
   expect outcome("scenario,a\ns,{written}") == "s: {value} 2 0"
@@ -50,7 +57,10 @@ test "a mistake in the heading is refused" {
 test "a mistake in a row is refused" {
   (row, message) = each(
     (" ,1", "a scenario needs a name"),
-    (",", "a scenario needs a name"),
+    ("\"\",0", "a scenario needs a name"),
+    (",,1", "expected 2 cells, as in the heading, and not 3"),
+    ("\",\"", "a cell's text can't have a comma or a double quote"),
+    (",\r,", "a cell's text can't have the control character U+000D"),
     ("\" s\",2", "s is already the name of the scenario on line 2"),
     ("t", "expected 2 cells, as in the heading, and not 1"),
     ("t,1,", "expected 2 cells, as in the heading, and not 3"),

@@ -9,7 +9,7 @@ from fractions import Fraction
 
 MODEL = b"next a = a\nnext b = b\nwatch a\nwatch b\nstart a = 1\nstart b = 2"
 START = {"a": 1, "b": 2}
-TABLE = '\ufeffscenario,"b", a\r\ns,-7/3," 2.5e-1"\n\n"s1" ,,10\nt,,\n'
+TABLE = '\ufeff,\nscenario,"b", a\r\ns,-7/3," 2.5e-1"\n\n"s1" ,,10\n"", ,\nt,,\n'
 DAMAGE = [*'",\n\r\t #./e-+01abs', "\0", "\f", "\x7f", "\x85", "\xa0", "\u2212", "\ufeff", "", "", ""]
 
 TEXT = r'([^,"\x00-\x1f\x7f-\x9f]*?)'
@@ -36,8 +36,9 @@ def read_value(cell):
 
 
 def plain_run(table):
-    lines = [line for line in re.split("\r?\n", table.removeprefix("\ufeff")) if line.strip(" \t")]
+    lines = re.split("\r?\n", table.removeprefix("\ufeff"))
     rows = [[need(re.fullmatch(CELL, cell))[2] for cell in line.split(",")] for line in lines]
+    rows = [row for row in rows if any(row)]
     need(len(rows) > 1 and all(len(row) == len(rows[0]) for row in rows))
     (first, *columns), names = rows[0], [row[0] for row in rows[1:]]
     need(first == "scenario" and len(START.keys() & columns) == len(columns))
