@@ -60,49 +60,80 @@ pub fn Dictionary.unmentioned(self) -> List<Size> {
   quantities
 }
 
-// A variable has a quantity's name if, and only if, it's exactly that quantity. A name that's new
-// isn't a total's.
-pub spec fn is_fair_name(
+// A variable has a quantity's name if, and only if, it's exactly that quantity. Otherwise it has a
+// total's name if, and only if, that's the first total that's just this variable and isn't named
+// like a quantity.
+pub spec fn Dictionary.is_fair_name(
+  self,
   name: Text,
-  entry: Combination,
+  variable: Int,
   quantities: [Text],
   totals: [Text],
+  sums: [Combination],
 ) -> Bool {
-  (every i, quantity in quantities { (name == quantity) == entry.is_just(i) })
-    and (quantities.has(name) or not totals.has(name))
+  0 <= variable < @entries.size
+    and sums.size == totals.size
+    and (every i, quantity in quantities { (name == quantity) == @entries[variable].is_just(i) })
+    and (quantities.has(name) or every i, total in totals {
+      (name == total)
+        == (sums[i].is_just(variable) and not quantities.has(total) and every earlier in 0..i {
+          not sums[earlier].is_just(variable) or quantities.has(totals[earlier])
+        })
+    })
 }
 
-// An entry that's just one quantity keeps its name. The others are z1, z2 and so on, without the
-// names that are taken.
-pub fn Dictionary.names(self, quantities: [Text], totals: [Text]) -> List<Text> {
-  require quantities.size == @width
+// An entry that's just one quantity keeps its name, and one that's exactly a total takes the
+// total's. The others are z1, z2 and so on, without the names that are taken.
+//
+// `sums` has each total as a combination of the entries. Since they're independent, a total can
+// equal an entry only by being just that one, which saves comparing every pair.
+pub fn Dictionary.names(
+  self,
+  quantities: [Text],
+  totals: [Text],
+  sums: [Combination],
+) -> List<Text> {
+  require quantities.size == @width, sums.size == totals.size
+  require every sum in sums { sum.numerators.size == @entries.size }
   claim result.size == @entries.size
-  claim if every name in quantities { is_name(name) } {
+  claim if (every name in quantities { is_name(name) }) and every name in totals { is_name(name) } {
     every name in result { is_name(name) }
   }
 
-  claim if are_distinct(quantities) and @is_independent() {
+  claim if are_distinct(quantities) and are_distinct(totals) and @is_independent() {
     are_distinct(result)
-      and every i, name in result { is_fair_name(name, @entries[i], quantities, totals) }
+      and every i, name in result { @is_fair_name(name, i, quantities, totals, sums) }
   }
+
+  // The variable that each total could name. A quantity's name never stands for anything else.
+  namesakes = List.filled_by(totals.size, total => {
+    if quantities.has(totals[total]) { none } else { sums[total].only_variable() }
+  })
 
   var names = List<Text>(), number = 1
   for i, entry in @entries {
     invariant names.size == i and number > 0
 
     invariant every later: Int {
-      if later >= number and names.has("z{later}") { quantities.has("z{later}") }
+      if later >= number and names.has("z{later}") {
+        quantities.has("z{later}") or totals.has("z{later}")
+      }
     }
 
     // Independence is what stops two entries from taking the same quantity's name.
-    invariant if are_distinct(quantities) and @is_independent() {
+    invariant if are_distinct(quantities) and are_distinct(totals) and @is_independent() {
       are_distinct(names)
-        and every j, name in names { is_fair_name(name, @entries[j], quantities, totals) }
+        and every j, name in names { @is_fair_name(name, j, quantities, totals, sums) }
     }
 
     proof if @is_independent() { @has_no_twin(i) }
     if entry.only_variable() is some(quantity) {
       names.push(quantities[quantity])
+      continue
+    }
+
+    if namesakes.find_where(variable => variable == i) is some(total) {
+      names.push(totals[total])
       continue
     }
 

@@ -11,18 +11,18 @@ const smaller_lakes = """
 
   # Dictionary
   #   z1 = east_field + 1/2 west_field
-  #   z2 = upper + middle + lower
+  #   in_water = upper + middle + lower
 
   # Rules
   next z1 = 3/4 z1
-  next z2 = 1/4 z1 + 9/10 z2
+  next in_water = 1/4 z1 + 9/10 in_water
 
   # Watched totals
-  watch in_water = z2
+  watch in_water = in_water
 
   # Starting values
   start z1 = 105/2
-  start z2 = 7/3
+  start in_water = 7/3
 
   # Irrelevant, since they can never affect a watched total
   #   sediment
@@ -42,7 +42,7 @@ test "the output is a model, which can't be shrunk again" with scenarios {
   with_tool(() => {
     again = run_command("-", input: smaller_lakes).stdout
     expect again.starts_with("# Already as small as it can be, with 2 quantities.\n")
-    expect again.contains("next z2 = 1/4 z1 + 9/10 z2\n")
+    expect again.contains("next in_water = 1/4 z1 + 9/10 in_water\n")
     expect again.ends_with("# No quantity is irrelevant.\n")
   })
 }
@@ -114,19 +114,19 @@ test "the README's example, looking ahead" with scenarios {
       # Reduced from 6 quantities to 2 variables.
 
       # Dictionary
-      #   z1 = upper + middle + lower
-      #   z2 = 1/4 east_field + 1/8 west_field + 9/10 upper + 9/10 middle + 9/10 lower
+      #   in_water = upper + middle + lower
+      #   z1 = 1/4 east_field + 1/8 west_field + 9/10 upper + 9/10 middle + 9/10 lower
 
       # Rules
-      next z1 = z2
-      next z2 = -27/40 z1 + 33/20 z2
+      next in_water = z1
+      next z1 = -27/40 in_water + 33/20 z1
 
       # Watched totals
-      watch in_water = z1
+      watch in_water = in_water
 
       # Starting values
-      start z1 = 7/3
-      start z2 = 609/40
+      start in_water = 7/3
+      start z1 = 609/40
 
       # Irrelevant, since they can never affect a watched total
       #   sediment
@@ -153,19 +153,19 @@ test "looking ahead, twin regions need one region's variables" with scenarios {
       # Reduced from 5 quantities to 2 variables.
 
       # Dictionary
-      #   z1 = 3 north_old + south_young + south_old
-      #   z2 = 3/2 north_young + 3/4 north_old + 1/2 south_young + 9/4 south_old
+      #   paid = 3 north_old + south_young + south_old
+      #   z1 = 3/2 north_young + 3/4 north_old + 1/2 south_young + 9/4 south_old
 
       # Rules
-      next z1 = z2
-      next z2 = z1 + 1/4 z2
+      next paid = z1
+      next z1 = paid + 1/4 z1
 
       # Watched totals
-      watch paid = z1
+      watch paid = paid
 
       # Starting values
-      start z1 = 37/3
-      start z2 = 75/4
+      start paid = 37/3
+      start z1 = 75/4
 
       # Irrelevant, since they can never affect a watched total
       #   graves
@@ -200,25 +200,25 @@ test "looking ahead, totals take turns, and a variable keeps a name only if it's
       #   a = a
       #   z3 = 1/2 b
       #   z4 = 1/2 c + 1/2 d
-      #   z5 = a + 3 e
+      #   z2 = a + 3 e
 
       # Rules
       next a = z3
       next z3 = z4
       next z4 = 1/2 a
-      next z5 = -1/3 a + z3 + 1/3 z5
+      next z2 = -1/3 a + z3 + 1/3 z2
 
       # Watched totals
       watch nothing = 0
       watch a = a
       watch twice = 2 a + 2 z3
-      watch z2 = z5
+      watch z2 = z2
 
       # Starting values
       start a = 0
       start z3 = 3
       start z4 = -1/2
-      start z5 = 3/2
+      start z2 = 3/2
 
       # Irrelevant, since they can never affect a watched total
       #   z1
@@ -240,19 +240,115 @@ test "looking ahead applies to a model that can't be shrunk" with scenarios {
       # Already as small as it can be, with 2 quantities.
 
       # Dictionary
-      #   z1 = a + b
-      #   z2 = 2 a + b
+      #   t = a + b
+      #   z1 = 2 a + b
 
       # Rules
-      next z1 = z2
-      next z2 = z1 + z2
+      next t = z1
+      next z1 = t + z1
 
       # Watched totals
-      watch t = z1
+      watch t = t
 
       # Starting values
-      start z1 = 1
-      start z2 = 2
+      start t = 1
+      start z1 = 2
+
+      # No quantity is irrelevant.
+
+      """
+    expect run_command("--ahead -", input: model) == CommandResult { stdout }
+  })
+}
+
+const pairs = """
+  next a = 1/2 a
+  next b = 1/2 b
+  next c = 1/3 c
+  next d = 1/3 d
+  next e = 2 e
+  next f = 1/5 f
+  next g = 1/5 g
+  watch double = 2 a + 2 b
+  watch wet = d/2 + c
+  watch damp = c + 0.5 d
+  watch growth = e
+  watch rest = f - g
+  start a = 1
+  start b = 2
+  start d = 3
+  start g = 4
+  """
+
+test "a variable is called after the first total that it's exactly" with scenarios {
+  with_tool(() => {
+    stdout = """
+      # Reduced from 7 quantities to 4 variables.
+
+      # Dictionary
+      #   z1 = a + b
+      #   wet = c + 1/2 d
+      #   e = e
+      #   rest = f - g
+
+      # Rules
+      next z1 = 1/2 z1
+      next wet = 1/3 wet
+      next e = 2 e
+      next rest = 1/5 rest
+
+      # Watched totals
+      watch double = 2 z1
+      watch wet = wet
+      watch damp = wet
+      watch growth = e
+      watch rest = rest
+
+      # Starting values
+      start z1 = 3
+      start wet = 3/2
+      start e = 0
+      start rest = -4
+
+      # No quantity is irrelevant.
+
+      """
+    expect run_command("-", input: pairs) == CommandResult { stdout }
+  })
+}
+
+test "looking ahead, one total's later value can be called after another" with scenarios {
+  model = """
+    next a = b
+    next b = c
+    next c = a + 2 c
+    watch now = a + b
+    watch soon = c + b
+    start a = 1
+    start c = 1/2
+    """
+  with_tool(() => {
+    stdout = """
+      # Already as small as it can be, with 3 quantities.
+
+      # Dictionary
+      #   now = a + b
+      #   soon = b + c
+      #   z1 = a + 3 c
+
+      # Rules
+      next now = soon
+      next soon = z1
+      next z1 = now + 2 z1
+
+      # Watched totals
+      watch now = now
+      watch soon = soon
+
+      # Starting values
+      start now = 1
+      start soon = 1/2
+      start z1 = 5/2
 
       # No quantity is irrelevant.
 
@@ -272,7 +368,7 @@ test "long numbers in the dictionary get one hint, and then the answer" with sce
   with_tool(() => {
     usual = run_command("-", input: steady(total))
     expect usual.exit_code == 0 and usual.stderr == hint
-    expect usual.stdout.contains("#   z1 = {total}\n")
+    expect usual.stdout.contains("#   t = {total}\n")
     expect run_command("--ahead -", input: steady(total)) == CommandResult { stdout: usual.stdout }
   })
 }
@@ -453,9 +549,32 @@ test "without a run, scenarios are translated into either form's variables" with
     write_file("lakes.txt", lakes)
     write_file("starts.csv", weather)
     expect run_command("--starts starts.csv lakes.txt")
-      == CommandResult { stdout: "scenario,z1,z2\ndry year,45/2,7/3\nflood,2025/2,-2\n" }
+      == CommandResult { stdout: "scenario,z1,in_water\ndry year,45/2,7/3\nflood,2025/2,-2\n" }
     expect run_command("--ahead --starts - lakes.txt", input: weather)
-      == CommandResult { stdout: "scenario,z1,z2\ndry year,7/3,309/40\nflood,-2,10053/40\n" }
+      == CommandResult { stdout: "scenario,in_water,z1\ndry year,7/3,309/40\nflood,-2,10053/40\n" }
+  })
+}
+
+test "a translation's heading has the totals' names, and a run can start from it" with scenarios {
+  saved = ",,\r\nscenario,c,f\r\nlow,1/2,\r\n,,\r\n\"\", \r\nhigh,10,7\r\n,,,,\r\n"
+  with_tool(() => {
+    write_file("starts.csv", saved)
+    expect run_command("--starts starts.csv -", input: pairs)
+      == CommandResult { stdout: "scenario,z1,wet,e,rest\nlow,3,2,0,-4\nhigh,3,23/2,0,3\n" }
+
+    write_file("small.csv", "scenario,z1,in_water\ndry year,45/2,7/3\n,,\nflood,2025/2,-2\n")
+    stdout = """
+      scenario,step,in_water
+      dry year,0,2.33333333333
+      dry year,1,7.725
+      dry year,2,11.17125
+      flood,0,-2
+      flood,1,251.325
+      flood,2,416.03625
+
+      """
+    expect run_command("--run 2 --starts small.csv -", input: smaller_lakes)
+      == CommandResult { stdout }
   })
 }
 
@@ -486,6 +605,8 @@ test "the smaller model prints the same table from the translated scenarios" wit
     (lakes.utf8_lossy(), weather),
     ("next a = a\nwatch t = 0", "scenario,a\nno variables,1"),
     ("next scenario = 2 scenario\nwatch scenario", "scenario,scenario\nscenario,1"),
+    ("next a = a\nnext b = 2 b\nwatch scenario = a + b", "scenario,b\nscenario,1"),
+    ("next a = a\nnext b = 2 b\nwatch a = a + b\nwatch step = a + b", "scenario,a,b\ns,1,2"),
     ("next a = a\nnext b = b\nwatch t = a + b\nstart a = 1", "scenario,b\n\u{feff}# cancels,-1"),
   )
   form = each("", "--ahead ")
@@ -503,7 +624,7 @@ test "translating gets the hint, but only once the table is accepted" with scena
   with_tool(() => {
     write_file("model.txt", steady("a + {"7".repeat(1000)} b"))
     expect run_command("--starts - model.txt", input: "scenario,a\ns,1")
-      == CommandResult { stdout: "scenario,z1\ns,1\n", stderr: hint }
+      == CommandResult { stdout: "scenario,t\ns,1\n", stderr: hint }
     expect run_command("--starts - model.txt", input: "scenario,d\ns,1") == CommandResult {
       exit_code: 1,
       stderr: "shrink: standard input: line 1: d isn't a quantity\n",

@@ -25,10 +25,14 @@ pub spec fn are_distinct(names: [Text]) -> Bool {
   }
 }
 
+// A total may still share a name with a quantity.
+pub spec fn Model.has_distinct_names(self) -> Bool {
+  are_distinct(@names) and are_distinct(@total_names)
+}
+
 // A file could hold this model.
 pub spec fn Model.is_writable(self) -> Bool {
-  are_distinct(@names)
-    and are_distinct(@total_names)
+  @has_distinct_names()
     and @totals.size > 0
     and (every name in @names { is_name(name) })
     and every name in @total_names { is_name(name) }

@@ -1,5 +1,5 @@
 // Builds a smaller model from a proposed dictionary, and decides whether it's exact.
-import ./dictionary { Dictionary, is_fair_name }
+import ./dictionary { Dictionary }
 import ./hidden { is_hidden, reveals }
 import ./linear { Combination, State, maps, same_value, zero_state }
 import ./model { Model, Run, are_distinct, same_totals, same_totals_throughout }
@@ -59,7 +59,7 @@ pub spec fn Reduction.is_named_fairly(self, original: Model) -> Bool {
   are_distinct(@smaller.names)
     and @smaller.size() == @dictionary.entries.size
     and every i, name in @smaller.names {
-      is_fair_name(name, @dictionary.entries[i], original.names, original.total_names)
+      @dictionary.is_fair_name(name, i, original.names, original.total_names, @smaller.totals)
     }
 }
 
@@ -72,7 +72,7 @@ pub spec fn Reduction.is_exact(self, original: Model) -> Bool {
     and @dictionary.width == original.size()
     and @dictionary.mentions_all_but(@irrelevant)
     and if @dictionary.is_independent() {
-      (if are_distinct(original.names) { @is_named_fairly(original) })
+      (if original.has_distinct_names() { @is_named_fairly(original) })
         and if original.is_writable() { @smaller.is_writable() }
     }
 }
@@ -96,7 +96,7 @@ pub fn Reduction.of(
   if not confirms_all(dictionary, next_values, rules) { return none }
 
   smaller = Model {
-    names: dictionary.names(original.names, original.total_names),
+    names: dictionary.names(original.names, original.total_names, totals),
     rules,
     start: substitute_all(dictionary.entries, original.start, 1),
     total_names: original.total_names,

@@ -6,7 +6,7 @@ import ./elimination
 import ./field { Field }
 import ./hidden { reveals }
 import ./lifting { Lifting }
-import ./model { Model, are_distinct }
+import ./model { Model }
 import ./reduction { Reduction }
 
 // What the variables stand for: combinations that each have a quantity to themselves, or the totals
@@ -40,8 +40,8 @@ pub fn shrink(original: Model, form: Form, first: Field, on_long_numbers: fn()) 
   claim result.has_just_enough(original)
 
   // Its variables have different names. One has a quantity's name only if it's exactly that
-  // quantity, and no new name is a total's.
-  claim if are_distinct(original.names) { result.is_named_fairly(original) }
+  // quantity, and is called after a total only if that's the first that fits.
+  claim if original.has_distinct_names() { result.is_named_fairly(original) }
 
   // A file can hold it, and its dictionary.
   claim result.dictionary.width == original.size()

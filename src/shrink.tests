@@ -67,19 +67,34 @@ test "looking ahead, a rule that needs many primes is exact" {
   expect "{smaller.rules[1].coefficient(0)}" == rate
 }
 
-fn names_for(totals: Str) -> List<Text> {
+fn names_for(totals: Str, form: Form = :echelon) -> List<Text> {
   original = read_model("next a = a\nnext b = b\nnext c = c\nnext z3 = z3\n{totals}")
-  shrunk(original, :echelon).smaller.names
+  shrunk(original, form).smaller.names
 }
 
 test "a new name is never a total's or a quantity's, even an irrelevant one's" {
-  expect names_for("watch z1 = a + b") == ["z2"]
-  expect names_for("watch z1 = a + c\nwatch z4 = b + c") == ["z2", "z5"]
+  expect names_for("watch z1 = 2 a + 2 b") == ["z2"]
+  expect names_for("watch z1 = 2 a + 2 c\nwatch z4 = -b - c") == ["z2", "z5"]
 }
 
 test "a variable keeps a name only if it's exactly that quantity" {
   expect names_for("watch t = -2 b") == ["b"]
   expect names_for("watch a = a + b\nwatch z3") == ["z1", "z3"]
+}
+
+test "a total's name goes by its coefficients, however they're written, and uses up no number" {
+  expect names_for("watch t = b/4 + 2/2 a + 0.25 b + c - c", each(Form.all)) == ["t"]
+  expect names_for("watch z1 = a + b", each(Form.all)) == ["z1"]
+  expect names_for("watch z4 = b + c\nwatch z1 = a + c") == ["z1", "z4"]
+  expect names_for("watch t = a + c\nwatch u = 2 b + 2 c") == ["t", "z1"]
+  expect names_for("watch near = a + b\nwatch nearer = a + b + 1e-99 c") == ["near", "c"]
+}
+
+test "a total that has a quantity's name is passed over, even if the quantity is irrelevant" {
+  (taken, form) = (each("a", "c"), each(Form.all))
+  expect names_for("watch {taken} = a + b", form) == ["z1"]
+  expect names_for("watch {taken} = a + b\nwatch u = a + b\nwatch t = a + b", form) == ["u"]
+  expect names_for("watch {taken} = b", form) == ["b"]
 }
 
 // A plain version follows, which shares no code with the program. With few quantities and small

@@ -71,8 +71,9 @@ def check_flows(target_count, rates, weights):
     lines = [f"next {name} = {' + '.join(terms[name])}" for name in NAMES]
     lines.append("watch total = " + " + ".join(f"{weight[name]} {name}" for name in NAMES))
     dictionary, rules, *_ = shrink(f"{target_count} flows each, {rates}, {weights}", lines)
-    assert dictionary == {"z1": {name: weight[name] / weight["x0"] for name in NAMES}}
-    assert rules == {"z1": {"z1": 1}}
+    variable = "total" if weight["x0"] == 1 else "z1"
+    assert dictionary == {variable: {name: weight[name] / weight["x0"] for name in NAMES}}
+    assert rules == {variable: {variable: 1}}
 
 
 def check_towns():
@@ -85,7 +86,7 @@ def check_towns():
         lines.append(f"next {a} = {a}{trade}")
 
     _, rules, *_ = shrink("towns", lines)
-    assert rules == {"z1": {"z1": 1}}
+    assert rules == {"total": {"total": 1}}
 
 
 def check_regions():
