@@ -3,6 +3,7 @@
 
 The arithmetic here is Python's own. A sum is a dict from names to coefficients that aren't 0.
 """
+import itertools
 import os
 import random
 import subprocess
@@ -80,6 +81,14 @@ def half():
     return Fraction(rng.choice([-1, 1]), 2)
 
 
+def plain_names(entries, quantities, totals):
+    unused = (f"z{n}" for n in itertools.count(1) if f"z{n}" not in {*quantities, *totals})
+    known = {name: {name: 1} for name in quantities}
+    known |= {name: add_up(row.items()) for name, row in totals.items() if name not in quantities}
+    fits = ([name for name, row in known.items() if row == entry] for entry in entries)
+    return [names[0] if names else next(unused) for names in fits]
+
+
 def shrink_and_compare(rules, totals, steps, *options):
     """Runs both models side by side, and returns the smaller one's size and the irrelevant names."""
     state = {name: fraction() for name in rules}
@@ -89,6 +98,7 @@ def shrink_and_compare(rules, totals, steps, *options):
     )
     dictionary, small_rules, small_totals, small_state, irrelevant = read_report(report)
     assert rank(list(dictionary.values())) == len(small_rules)
+    assert list(dictionary) == plain_names(dictionary.values(), rules, totals), report
 
     state.update({name: 1000 for name in irrelevant})
     for _ in range(steps):
@@ -122,6 +132,17 @@ def disguised_model(size, core_size):
         {name: substitute(substitute(row, rules), mixed) for name, row in unmixed.items()},
         {name: substitute(row, mixed) for name, row in totals.items()},
     )
+
+
+def related_totals(rules, totals):
+    """Totals that are copies, multiples and next values of others, with names that may be taken."""
+    rows = list(totals.values())
+    for _ in range(4):
+        row = rng.choice(rows)
+        scale = rng.choice([1, -1, 1 / Fraction(row[min(row)] if row else 1)])
+        rows.append(rng.choice([substitute({0: scale}, [row]), substitute(row, rules)]))
+    names = ["x0", "x1", "z1", "z2", "z4", "t", "u", "scenario", "next", "e1"]
+    return rules, dict(zip(rng.sample(names, len(rows)), rng.sample(rows, len(rows))))
 
 
 def heated_plate(side):
@@ -169,3 +190,6 @@ if __name__ == "__main__":
     check_large("disguised", disguised_model(600, 20), 20)
     check_large("dense", random_model(300, 300), 300)
     check_large("sparse", random_model(500, 3))
+
+    for _ in range(200):
+        check_small(*related_totals(*disguised_model(rng.randint(4, 7), rng.randint(1, 4))))
