@@ -4,7 +4,7 @@ import ./hidden { is_hidden, reveals }
 import ./linear { Combination, State, maps, same_value, zero_state }
 import ./model { Model, Run, are_distinct, same_totals, same_totals_throughout }
 
-part proofs/reduction, proofs/smallest
+part proofs/naming, proofs/reduction, proofs/smallest
 
 pub data Reduction { smaller: Model, dictionary: Dictionary, irrelevant: List<Size> }
 
@@ -61,6 +61,30 @@ pub spec fn Reduction.is_named_fairly(self, original: Model) -> Bool {
     and every i, name in @smaller.names {
       @dictionary.is_fair_name(name, i, original.names, original.total_names, @smaller.totals)
     }
+}
+
+// From any start, a variable that's called after a total equals that total at every step.
+pub spec fn Reduction.follows_named_totals(self, original: Model) -> Bool {
+  every run: Run, small_run: Run {
+    if original.produces(run)
+        and @smaller.produces(small_run)
+        and maps(@dictionary.entries, run.states[0], small_run.states[0]) {
+      every step in 0..min(run.states.size, small_run.states.size) {
+        @has_named_totals(original, run.states[step], small_run.states[step])
+      }
+    }
+  }
+}
+
+// A name that a total shares with a quantity means the quantity.
+spec fn Reduction.has_named_totals(self, original: Model, state: State, small: State) -> Bool {
+  every variable, name in @smaller.names {
+    every i, total in original.totals {
+      if name == original.total_names[i] and not original.names.has(name) {
+        total.numerator_in(state) == total.denominator.value() * small.at(variable)
+      }
+    }
+  }
 }
 
 // All that follows from checking a reduction, which doesn't show that it's the smallest.

@@ -43,6 +43,9 @@ pub fn shrink(original: Model, form: Form, first: Field, on_long_numbers: fn()) 
   // quantity, and is called after a total only if that's the first that fits.
   claim if original.has_distinct_names() { result.is_named_fairly(original) }
 
+  // A variable that's called after a total equals that total at every step, from any start.
+  claim if original.has_distinct_names() { result.follows_named_totals(original) }
+
   // A file can hold it, and its dictionary.
   claim result.dictionary.width == original.size()
   claim if original.is_writable() { result.smaller.is_writable() }
@@ -53,6 +56,7 @@ pub fn shrink(original: Model, form: Form, first: Field, on_long_numbers: fn()) 
   }
 
   proof reduction.has_nothing_spare(original, pivots)
+  proof if original.has_distinct_names() { reduction.named_totals_are_followed(original) }
   reduction
 }
 

@@ -345,11 +345,21 @@ pub spec fn only(width: Int, variable: Int, value: Int) -> State {
 
 pub proof fn sum_of_one_term(numerators: [Integer], state: State, variable: Int, count: Int) {
   require 0 <= variable < numerators.size, 0 <= count <= numerators.size
-  require every i in 0..numerators.size { i == variable or state.at(i) == 0 }
+  require every i in 0..numerators.size {
+    i == variable or state.at(i) == 0 or numerators[i].value() == 0
+  }
+
   claim weighted_sum(numerators, state, count)
     == if variable < count { numerators[variable].value() * state.at(variable) } else { 0 }
 
   if count > 0 { sum_of_one_term(numerators, state, variable, count - 1) }
+}
+
+pub proof fn value_of_variable(sum: Combination, variable: Int, state: State) {
+  require sum.is_just(variable), 0 <= variable < sum.numerators.size
+  claim sum.numerator_in(state) == sum.denominator.value() * state.at(variable)
+
+  sum_of_one_term(sum.numerators, state, variable, sum.numerators.size)
 }
 
 pub spec fn mix(a_times: Int, a: State, b_times: Int, b: State, width: Int) -> State {
