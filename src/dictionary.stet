@@ -27,7 +27,7 @@ pub spec fn Dictionary.can_isolate(self, variable: Int) -> Bool {
   any state: State, small: State { @isolates(variable, state, small) }
 }
 
-spec fn Dictionary.isolates(self, variable: Int, state: State, small: State) -> Bool {
+pub spec fn Dictionary.isolates(self, variable: Int, state: State, small: State) -> Bool {
   maps(@entries, state, small)
     and every other in 0..@entries.size { (small.at(other) != 0) == (other == variable) }
 }

@@ -1,7 +1,7 @@
 // Builds a smaller model from a proposed dictionary, and decides whether it's exact.
 import ./dictionary { Dictionary }
 import ./hidden { is_hidden, reveals }
-import ./linear { Combination, State, maps, same_value, zero_state }
+import ./linear { Combination, State, are_proportional, maps, same_value, zero_state }
 import ./model { Model, Run, are_distinct, same_totals, same_totals_throughout }
 
 part proofs/naming, proofs/reduction, proofs/smallest
@@ -82,6 +82,19 @@ spec fn Reduction.has_named_totals(self, original: Model, state: State, small: S
     every i, total in original.totals {
       if name == original.total_names[i] and not original.names.has(name) {
         total.numerator_in(state) == total.denominator.value() * small.at(variable)
+      }
+    }
+  }
+}
+
+// An entry that has a total's coefficients is called after it, an earlier total or a quantity,
+// unless the total's name is a quantity's.
+pub spec fn Reduction.names_every_total(self, original: Model) -> Bool {
+  @smaller.size() == @dictionary.entries.size and every variable, name in @smaller.names {
+    every i, total in original.totals {
+      if are_proportional(total, @dictionary.entries[variable])
+          and not original.names.has(original.total_names[i]) {
+        original.names.has(name) or any first in 0..=i { name == original.total_names[first] }
       }
     }
   }

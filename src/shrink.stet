@@ -46,6 +46,9 @@ pub fn shrink(original: Model, form: Form, first: Field, on_long_numbers: fn()) 
   // A variable that's called after a total equals that total at every step, from any start.
   claim if original.has_distinct_names() { result.follows_named_totals(original) }
 
+  // No total is overlooked in naming a variable, however its sum was written.
+  claim if original.has_distinct_names() { result.names_every_total(original) }
+
   // A file can hold it, and its dictionary.
   claim result.dictionary.width == original.size()
   claim if original.is_writable() { result.smaller.is_writable() }
@@ -56,7 +59,11 @@ pub fn shrink(original: Model, form: Form, first: Field, on_long_numbers: fn()) 
   }
 
   proof reduction.has_nothing_spare(original, pivots)
-  proof if original.has_distinct_names() { reduction.named_totals_are_followed(original) }
+  proof if original.has_distinct_names() {
+    reduction.named_totals_are_followed(original)
+    reduction.no_total_is_missed(original)
+  }
+
   reduction
 }
 

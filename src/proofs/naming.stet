@@ -47,3 +47,88 @@ pub proof fn Reduction.named_totals_are_followed(self, original: Model) {
     }
   }
 }
+
+// In a state where only `other` isn't 0, the total has the value of `variable`. That gives away its
+// coefficient for `other`.
+proof fn isolated_coefficient(
+  original: Model,
+  reduction: Reduction,
+  total: Int,
+  variable: Int,
+  other: Int,
+  state: State,
+  small: State,
+) {
+  spec entries = reduction.dictionary.entries
+  spec sum = reduction.smaller.totals[total]
+
+  require reduction.keeps_totals(original), reduction.smaller.size() == entries.size
+  require 0 <= total < min(original.totals.size, reduction.smaller.totals.size)
+  require 0 <= variable < entries.size, 0 <= other < entries.size
+  require are_proportional(original.totals[total], entries[variable])
+  require reduction.dictionary.isolates(other, state, small)
+
+  claim sum.numerators[other].value() == if other == variable { sum.denominator.value() } else { 0 }
+
+  (run, small_run) = (Run { states: [state] }, Run { states: [small] })
+  prove original.produces(run) and reduction.smaller.produces(small_run)
+  prove same_totals_throughout(original, run, reduction.smaller, small_run)
+  prove same_totals(original, state, reduction.smaller, small)
+  linear.same_coefficients(original.totals[total], entries[variable])
+  linear.same_whole_value(
+    original.totals[total],
+    state,
+    entries[variable],
+    state,
+    small.at(variable),
+  )
+  linear.same_whole_value(sum, small, original.totals[total], state, small.at(variable))
+  linear.sum_of_one_term(sum.numerators, small, other, entries.size)
+}
+
+proof fn matching_total_is_variable(
+  original: Model,
+  reduction: Reduction,
+  total: Int,
+  variable: Int,
+) {
+  spec entries = reduction.dictionary.entries
+  spec sum = reduction.smaller.totals[total]
+
+  require reduction.keeps_totals(original), reduction.smaller.size() == entries.size
+  require reduction.dictionary.is_independent()
+  require 0 <= total < min(original.totals.size, reduction.smaller.totals.size)
+  require 0 <= variable < entries.size
+  require are_proportional(original.totals[total], entries[variable])
+
+  claim sum.is_just(variable)
+
+  prove every other, numerator in sum.numerators {
+    numerator.value() == if other == variable { sum.denominator.value() } else { 0 }
+  } by {
+    prove reduction.dictionary.can_isolate(other)
+    prove every state: State, small: State {
+      if reduction.dictionary.isolates(other, state, small) {
+        numerator.value() == if other == variable { sum.denominator.value() } else { 0 }
+      }
+    } by {
+      isolated_coefficient(original, reduction, total, variable, other, state, small)
+    }
+  }
+}
+
+pub proof fn Reduction.no_total_is_missed(self, original: Model) {
+  require @keeps_totals(original), @is_named_fairly(original), @dictionary.is_independent()
+  claim @names_every_total(original)
+
+  prove every variable, name in @smaller.names {
+    every i, total in original.totals {
+      if are_proportional(total, @dictionary.entries[variable])
+          and not original.names.has(original.total_names[i]) {
+        original.names.has(name) or any first in 0..=i { name == original.total_names[first] }
+      }
+    }
+  } by {
+    matching_total_is_variable(original, self, i, variable)
+  }
+}
