@@ -20,7 +20,6 @@ proof fn named_total_is_variable(
       }
     }
   } by {
-    prove smaller.totals[i].is_just(variable)
     linear.value_of_variable(smaller.totals[i], variable, small)
     linear.same_whole_value(total, state, smaller.totals[i], small, small.at(variable))
   }
@@ -39,7 +38,6 @@ pub proof fn Reduction.named_totals_are_followed(self, original: Model) {
       }
     }
   } by {
-    prove same_totals_throughout(original, run, @smaller, small_run)
     prove every step in 0..min(run.states.size, small_run.states.size) {
       @has_named_totals(original, run.states[step], small_run.states[step])
     } by {
@@ -71,9 +69,7 @@ proof fn isolated_coefficient(
   claim sum.numerators[other].value() == if other == variable { sum.denominator.value() } else { 0 }
 
   (run, small_run) = (Run { states: [state] }, Run { states: [small] })
-  prove original.produces(run) and reduction.smaller.produces(small_run)
   prove same_totals_throughout(original, run, reduction.smaller, small_run)
-  prove same_totals(original, state, reduction.smaller, small)
   linear.same_coefficients(original.totals[total], entries[variable])
   linear.same_whole_value(
     original.totals[total],
@@ -106,6 +102,7 @@ proof fn matching_total_is_variable(
   prove every other, numerator in sum.numerators {
     numerator.value() == if other == variable { sum.denominator.value() } else { 0 }
   } by {
+    // There is such a state, because the entries are independent.
     prove reduction.dictionary.can_isolate(other)
     prove every state: State, small: State {
       if reduction.dictionary.isolates(other, state, small) {
