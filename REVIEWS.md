@@ -69,3 +69,62 @@ README.md or NOTES.md allows each of these, but they could hurt a user.
 
 The other named gaps were as described: 10,000 rules of one term needed 4 GB, and with
 `watch a = a + b`, the variable `a` is the quantity and not the total (NOTES.md's open question).
+
+## 2027-01-08, of 2a8efe2
+This is a second review of the same code, which looked where the first didn't. One more bug was
+found, and it's also about time. No wrong answer was found for input that's used as README.md says.
+
+### What was tried
+- The last ticket's promises, against a build of 38b2e69, on 1,500 small models with clashing names,
+  in both forms. Only names changed, and the runs printed the same bytes.
+- 40,000 damaged copies of the lakes and their table, with invisible, control and look-alike
+  characters. None caused a panic. Each was refused in one line, or ran the same when it was shrunk.
+- Times for about 25 models such as a student might have, many with a float's digits: age groups of
+  two sexes, Markov chains, genetic drift, rivers, stars and decays. Also for 100,000 totals, a number
+  of a million digits, a million scenarios, and a translated table of 58 MB that was read back.
+- About 35 command lines, with repeated options, odd numbers and file names that aren't UTF-8.
+- Signals while it reads or shrinks, a terminal as input, pipes that don't block, a single core, a
+  standard error that's closed or full when `--ahead` is suggested, and files that are joined.
+
+### Bug: a short run of separate decays takes minutes, if each is divided by its own lifetime
+
+    python3 -c "
+    for i in range(300):
+        print(f'next x{i} = x{i} - x{i}/{(i+5)**.5}\nstart x{i} = 1\nwatch x{i}')" > tmp/decays.txt
+
+    tmp/main --run 200 tmp/decays.txt
+
+Each of 300 quantities decays by itself, with a rule like `next x0 = x0 - x0/2.23606797749979`.
+
+**The right answer** is 201 rows, in a few seconds. README.md warns that a run slows as its exact
+values get longer, but no value here has a numerator or a denominator of over 3,400 digits. Written
+with decimal rates, as in `next x0 = 0.5527864045000421 x0`, the model has values that are about as
+long, and the program runs it in 0.3 seconds. A plain loop over Python's fractions gives the same
+60,300 values in 9 seconds. The model can't be shrunk, so that's no way out.
+
+**What it did:** it printed the right rows, but took **257 seconds**, and 282 on a second try.
+
+| Change to that input | Time |
+|-|-|
+| `--run 100` | 60 s |
+| Only 100 quantities, and `--run 1000` | stopped after 280 s, near step 880 |
+| Whole lifetimes, from 5 to 304, and `--run 1000` | 54 s |
+| One total of all 300 as the only `watch` line, and `--run 200 --every 200` | 277 s |
+
+Unlike the first review's bug, this needs no `--starts`, and the time goes into the steps. It's close
+to that review's third question, but here the length of the values doesn't explain the wait.
+
+### For the owner to decide
+Nothing rules these out, but they could hurt a user. The first review's questions are still open.
+
+1. **Should `--starts` be refused if it's given twice?** Today `--starts a.csv --starts b.csv` prints
+   only b.csv's scenarios, with no warning and exit code 0.
+2. **Should a translated table that's been cut short be refused?** Take the last 3 bytes off the
+   lakes' translation, so that it ends with `flood,2025/2,`. The smaller model then runs the flood
+   from its own `in_water`, and prints 2.33333333333 for step 0, and not -2, with exit code 0.
+3. **Is it acceptable that the smaller model can run far more slowly than the original?** Two sexes of
+   100 age groups, with a float's digits in their rates and one total of everyone, shrink from 200
+   quantities to 150. `--run 1000` took 2 seconds for the original, 60 for the smaller model, and 16
+   for the one from `--ahead`. README.md gives times only for models where that doesn't happen.
+4. **Should a run be quick if its values never change?** With all of the first review's 300 towns
+   starting at 1000, every value stays at 1000, but `--run 100` took 97 seconds.
