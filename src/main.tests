@@ -620,6 +620,20 @@ test "the smaller model prints the same table from the translated scenarios" wit
   })
 }
 
+test "a table that's translated in one form is refused by the other form's model" with scenarios {
+  (translated, shrunk, unknown) = each(("--ahead ", "", "y1"), ("", "--ahead ", "z1"))
+  with_tool(() => {
+    write_file("lakes.txt", lakes)
+    write_file("small.txt", run_command("{shrunk}lakes.txt").stdout)
+    write_file("small.csv", run_command("{translated}--starts - lakes.txt", input: weather).stdout)
+    expect run_command("--run 10 --every 10 --digits 4 --starts small.csv small.txt")
+      == CommandResult {
+        exit_code: 1,
+        stderr: "shrink: small.csv: line 1: {unknown} isn't a quantity\n",
+      }
+  })
+}
+
 test "translating gets the hint, but only once the table is accepted" with scenarios {
   with_tool(() => {
     write_file("model.txt", steady("a + {"7".repeat(1000)} b"))
