@@ -141,7 +141,7 @@ def related_totals(rules, totals):
         row = rng.choice(rows)
         scale = rng.choice([1, -1, 1 / Fraction(row[min(row)] if row else 1)])
         rows.append(rng.choice([substitute({0: scale}, [row]), substitute(row, rules)]))
-    names = ["x0", "x1", "z1", "z2", "z4", "t", "u", "scenario", "next", "e1"]
+    names = ["x0", "x1", "y1", "y3", "z1", "z2", "z4", "t", "u", "scenario", "next", "e1"]
     return rules, dict(zip(rng.sample(names, len(rows)), rng.sample(rows, len(rows))))
 
 

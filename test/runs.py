@@ -1,6 +1,7 @@
 #!/usr/bin/env python3
 """Checks the tables that the built program, $PROGRAM, prints, against Python's own arithmetic."""
 import decimal
+import itertools
 import os
 import random
 import subprocess
@@ -11,19 +12,21 @@ from fractions import Fraction
 
 sys.dont_write_bytecode = True
 from models import disguised_model, evaluate, fraction, half, heated_plate, random_model
-from models import read_report, write_model
+from models import read_report, related_totals, write_model
 from regions import random_weights
 
 rng = random.Random(1)
 
 
-def output(options, model, table=None):
+def output(options, model, table=None, exit_code=0):
     with tempfile.NamedTemporaryFile(buffering=0) as file:
         if table:
             file.write(table.encode())
             options = [*options, "--starts", file.name]
         command = [os.environ["PROGRAM"], *options, "-"]
-        return subprocess.check_output(command, input=model.encode(), timeout=120).decode()
+        run = subprocess.run(command, input=model.encode(), capture_output=True, timeout=120)
+        assert run.returncode == exit_code, (options, run.returncode, run.stderr)
+        return run.stdout.decode()
 
 
 def rounded(value, digits):
@@ -73,6 +76,16 @@ def check_translation(form, options, model, table, starts, expected_run):
     assert output(options, smaller, translated) == expected_run, (form, options, model, table)
 
 
+def check_mixed_forms(options, model, table, expected_run):
+    """A translation that's run on the other form is refused, or else gives the right totals."""
+    for translated, shrunk in itertools.permutations([[], ["--ahead"]]):
+        smaller, small_table = output(shrunk, model), output(translated, model, table)
+        if set(small_table.split("\n")[0].split(",")[1:]) <= set(read_report(smaller)[0]):
+            assert output(options, smaller, small_table) == expected_run, (translated, model, table)
+        else:
+            assert output(options, smaller, small_table, exit_code=1) == ""
+
+
 def check_small(rules, totals):
     state = {name: rng.choice([fraction, decimal_value])() for name in rules}
     last, interval = rng.randint(0, 30), rng.randint(1, 5)
@@ -90,6 +103,7 @@ def check_small(rules, totals):
     assert output(options, model, table) == expected, (options, model, table)
     for form in [], ["--ahead"]:
         check_translation(form, options, model, table, starts, expected)
+    check_mixed_forms(options, model, table, expected)
 
 
 def check_rounding(digits):
@@ -130,3 +144,6 @@ for digits in 1, 2, 3, 4, 12:
 
 check_large("plate", heated_plate(20)[0], {"probe": {"p2_7": 1}})
 check_large("five regions", *random_weights())
+
+for _ in range(100):
+    check_small(*related_totals(*disguised_model(rng.randint(4, 7), rng.randint(1, 4))))
