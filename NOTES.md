@@ -1,7 +1,7 @@
 # Notes
 
 ## Open questions
-- Should a variable be called after a total that has a quantity's name, as in `watch a = a + b`? That would break rule 7, since `a` would no longer mean the quantity. For now such a total is passed over, even if the quantity is irrelevant, and the variable takes the next total that fits, or else a z name.
+None.
 
 ## Rules that must always hold
 They hold both with `--ahead` and without it.
@@ -19,6 +19,7 @@ They hold both with `--ahead` and without it.
 11. Every value that a run prints is the exact total, rounded once at most. Rounding never reaches a later step.
 12. The smaller model, run from the translated scenarios, prints byte for byte the table that the original prints from mine.
 13. A variable that's called after a total equals that total at every step, from any start.
+14. Scenarios that are translated in one form, and run on the same model shrunk in the other, are refused or give exactly my totals.
 
 ## Other rules
 - "Smallest" ignores the given starting values, so a quantity isn't dropped just because it starts at 0 and stays there.
@@ -35,8 +36,8 @@ They hold both with `--ahead` and without it.
 - With `--ahead`, the variables are the first total and its values at later steps, up to but not including the first that's a linear combination of all those taken, and then the same for each other total, in the order of the `watch` lines. A total may add nothing. The entries aren't scaled, and this applies even to a model that can't be shrunk.
 - A dictionary entry's terms, and the irrelevant quantities, follow the order of the `next` lines.
 - Without `--ahead` or `--run`, one line on standard error suggests `--ahead`, as soon as the dictionary is found to need very long numbers. A dictionary with no number over 100 digits gets no such line. Failing to write it changes nothing else.
-- A variable that's just one quantity has that quantity's name, even if a different total has that name too. Any other is called after the earliest total that has the same coefficient for every quantity, and whose name isn't a quantity's. A multiple isn't enough, and names never change the variables, their order or any number.
-- The remaining variables are z1, z2 and so on, in order, skipping any name that a quantity or a total already has. A variable that's called after a total uses up no number.
+- A variable that's just one quantity has that quantity's name, even if a different total has that name too. Any other is called after the earliest total that has the same coefficient for every quantity, and whose name isn't a quantity's, even an irrelevant one's. A multiple isn't enough, and names never change the variables, their order or any number.
+- The remaining variables are z1, z2 and so on, or with `--ahead` y1, y2 and so on, in order, skipping any name that a quantity or a total already has. A variable that's called after a total uses up no number.
 - A quantity whose effects cancel exactly is irrelevant too, even if a watched quantity's rule mentions it.
 - A model that can't be shrunk is still printed, and that's a success.
 - In a table of scenarios, a tab around a cell's text is ignored, as a space is. Any other control character is a mistake, including a lone CR. A scenario's name may hold U+2028 and U+2029, which aren't control characters.

@@ -14,7 +14,7 @@ pub fn reduce(original: Model, sources: [Size], left_out: [Combination]) -> Redu
   totals = List.filled_by(left_out.size, source => value_from(source, 0, sources, left_out))
   Reduction.of(
     original,
-    Dictionary { width: original.size(), entries: later_values(original, sources) },
+    Dictionary { form: :ahead, width: original.size(), entries: later_values(original, sources) },
     totals,
     _ => List.filled_by(sources.size, i => value_from(sources[i], i + 1, sources, left_out)),
   )

@@ -5,8 +5,16 @@ import ./notation { is_name }
 
 part proofs/dictionary
 
+// What the variables stand for: combinations that each have a quantity to themselves, or the totals
+// and their later values. A table is matched to a model only by its headings, so each form numbers
+// its variables with a letter of its own.
+pub table Form | letter: Str {
+  echelon      | "z"
+  ahead        | "y"
+}
+
 // Each entry is a combination of the `width` original quantities.
-pub data Dictionary { width: Size, entries: List<Combination> }
+pub data Dictionary { form: Form, width: Size, entries: List<Combination> }
   where every entry in entries { entry.numerators.size == width }
 
 // `shorter` has the value of `original` in every state, once the state is translated.
@@ -83,7 +91,7 @@ pub spec fn Dictionary.is_fair_name(
 }
 
 // An entry that's just one quantity keeps its name, and one that's exactly a total takes the
-// total's. The others are z1, z2 and so on, without the names that are taken.
+// total's. The others have the form's letter and a number, as in z1, skipping names that are taken.
 //
 // `sums` has each total as a combination of the entries. Since they're independent, a total can
 // equal an entry only by being just that one, which saves comparing every pair.
@@ -110,13 +118,14 @@ pub fn Dictionary.names(
     if quantities.has(totals[total]) { none } else { sums[total].only_variable() }
   })
 
+  letter = @form.letter
   var names = List<Text>(), number = 1
   for i, entry in @entries {
     invariant names.size == i and number > 0
 
     invariant every later: Int {
-      if later >= number and names.has("z{later}") {
-        quantities.has("z{later}") or totals.has("z{later}")
+      if later >= number and names.has("{letter}{later}") {
+        quantities.has("{letter}{later}") or totals.has("{letter}{later}")
       }
     }
 
@@ -137,9 +146,9 @@ pub fn Dictionary.names(
       continue
     }
 
-    while quantities.has("z{number}") or totals.has("z{number}") { number += 1 }
-    proof notation.ascii_word("z{number}")
-    names.push("z{number}")
+    while quantities.has("{letter}{number}") or totals.has("{letter}{number}") { number += 1 }
+    proof notation.ascii_word("{letter}{number}")
+    names.push("{letter}{number}")
     number += 1
   }
 

@@ -28,7 +28,7 @@ pub fn Echelon.reduce(take self, original: Model) -> Reduction? {
   Echelon { entries, pivots } = take self
   Reduction.of(
     original,
-    Dictionary { width: original.size(), entries },
+    Dictionary { form: :echelon, width: original.size(), entries },
     read_off(original.totals, pivots),
     next_values => read_off(next_values, pivots),
   )

@@ -5,12 +5,13 @@
 import cli
 import io
 import system
+import ./dictionary { Form }
 import ./field { Field }
 import ./model { Model }
 import ./reading
 import ./report
 import ./rounding { Digits }
-import ./shrink { Form, shrink }
+import ./shrink { shrink }
 import ./starts { Scenario }
 import ./tables { Interval, Plan, Step }
 

@@ -115,18 +115,18 @@ test "the README's example, looking ahead" with scenarios {
 
       # Dictionary
       #   in_water = upper + middle + lower
-      #   z1 = 1/4 east_field + 1/8 west_field + 9/10 upper + 9/10 middle + 9/10 lower
+      #   y1 = 1/4 east_field + 1/8 west_field + 9/10 upper + 9/10 middle + 9/10 lower
 
       # Rules
-      next in_water = z1
-      next z1 = -27/40 in_water + 33/20 z1
+      next in_water = y1
+      next y1 = -27/40 in_water + 33/20 y1
 
       # Watched totals
       watch in_water = in_water
 
       # Starting values
       start in_water = 7/3
-      start z1 = 609/40
+      start y1 = 609/40
 
       # Irrelevant, since they can never affect a watched total
       #   sediment
@@ -154,18 +154,18 @@ test "looking ahead, twin regions need one region's variables" with scenarios {
 
       # Dictionary
       #   paid = 3 north_old + south_young + south_old
-      #   z1 = 3/2 north_young + 3/4 north_old + 1/2 south_young + 9/4 south_old
+      #   y1 = 3/2 north_young + 3/4 north_old + 1/2 south_young + 9/4 south_old
 
       # Rules
-      next paid = z1
-      next z1 = paid + 1/4 z1
+      next paid = y1
+      next y1 = paid + 1/4 y1
 
       # Watched totals
       watch paid = paid
 
       # Starting values
       start paid = 37/3
-      start z1 = 75/4
+      start y1 = 75/4
 
       # Irrelevant, since they can never affect a watched total
       #   graves
@@ -198,26 +198,26 @@ test "looking ahead, totals take turns, and a variable keeps a name only if it's
 
       # Dictionary
       #   a = a
-      #   z3 = 1/2 b
-      #   z4 = 1/2 c + 1/2 d
+      #   y1 = 1/2 b
+      #   y2 = 1/2 c + 1/2 d
       #   z2 = a + 3 e
 
       # Rules
-      next a = z3
-      next z3 = z4
-      next z4 = 1/2 a
-      next z2 = -1/3 a + z3 + 1/3 z2
+      next a = y1
+      next y1 = y2
+      next y2 = 1/2 a
+      next z2 = -1/3 a + y1 + 1/3 z2
 
       # Watched totals
       watch nothing = 0
       watch a = a
-      watch twice = 2 a + 2 z3
+      watch twice = 2 a + 2 y1
       watch z2 = z2
 
       # Starting values
       start a = 0
-      start z3 = 3
-      start z4 = -1/2
+      start y1 = 3
+      start y2 = -1/2
       start z2 = 3/2
 
       # Irrelevant, since they can never affect a watched total
@@ -241,18 +241,56 @@ test "looking ahead applies to a model that can't be shrunk" with scenarios {
 
       # Dictionary
       #   t = a + b
-      #   z1 = 2 a + b
+      #   y1 = 2 a + b
 
       # Rules
-      next t = z1
-      next z1 = t + z1
+      next t = y1
+      next y1 = t + y1
 
       # Watched totals
       watch t = t
 
       # Starting values
       start t = 1
-      start z1 = 2
+      start y1 = 2
+
+      # No quantity is irrelevant.
+
+      """
+    expect run_command("--ahead -", input: model) == CommandResult { stdout }
+  })
+}
+
+test "looking ahead, a number is skipped if a quantity or a total has its name" with scenarios {
+  model = """
+    next y1 = y1/2
+    next z1 = z1/3
+    next c = c/4
+    watch y3 = y1 + z1 + c
+    start y1 = 12
+    start z1 = 36
+    """
+  with_tool(() => {
+    stdout = """
+      # Already as small as it can be, with 3 quantities.
+
+      # Dictionary
+      #   y3 = y1 + z1 + c
+      #   y2 = 1/2 y1 + 1/3 z1 + 1/4 c
+      #   y4 = 1/4 y1 + 1/9 z1 + 1/16 c
+
+      # Rules
+      next y3 = y2
+      next y2 = y4
+      next y4 = 1/24 y3 - 3/8 y2 + 13/12 y4
+
+      # Watched totals
+      watch y3 = y3
+
+      # Starting values
+      start y3 = 48
+      start y2 = 18
+      start y4 = 7
 
       # No quantity is irrelevant.
 
@@ -334,12 +372,12 @@ test "looking ahead, one total's later value can be called after another" with s
       # Dictionary
       #   now = a + b
       #   soon = b + c
-      #   z1 = a + 3 c
+      #   y1 = a + 3 c
 
       # Rules
       next now = soon
-      next soon = z1
-      next z1 = now + 2 z1
+      next soon = y1
+      next y1 = now + 2 y1
 
       # Watched totals
       watch now = now
@@ -348,7 +386,7 @@ test "looking ahead, one total's later value can be called after another" with s
       # Starting values
       start now = 1
       start soon = 1/2
-      start z1 = 5/2
+      start y1 = 5/2
 
       # No quantity is irrelevant.
 
@@ -551,7 +589,7 @@ test "without a run, scenarios are translated into either form's variables" with
     expect run_command("--starts starts.csv lakes.txt")
       == CommandResult { stdout: "scenario,z1,in_water\ndry year,45/2,7/3\nflood,2025/2,-2\n" }
     expect run_command("--ahead --starts - lakes.txt", input: weather)
-      == CommandResult { stdout: "scenario,in_water,z1\ndry year,7/3,309/40\nflood,-2,10053/40\n" }
+      == CommandResult { stdout: "scenario,in_water,y1\ndry year,7/3,309/40\nflood,-2,10053/40\n" }
   })
 }
 
@@ -579,11 +617,12 @@ test "a translation's heading has the totals' names, and a run can start from it
 }
 
 test "the README's whole job" with scenarios {
+  form = each("", "--ahead ")
   with_tool(() => {
     write_file("lakes.txt", lakes)
     write_file("weather.csv", weather)
-    write_file("small.txt", run_command("lakes.txt").stdout)
-    write_file("small.csv", run_command("--starts weather.csv lakes.txt").stdout)
+    write_file("small.txt", run_command("{form}lakes.txt").stdout)
+    write_file("small.csv", run_command("{form}--starts weather.csv lakes.txt").stdout)
     files = each("small.csv small.txt", "weather.csv lakes.txt")
     expect run_command("--run 25 --every 10 --digits 4 --starts {files}").stdout == """
       scenario,step,in_water

@@ -45,7 +45,8 @@ test "a dictionary that's only very close is refused" {
 // The one entry, 2 a + 2 b, has no pivot.
 fn reduce_pair(total: Combination, rule: Combination) -> Reduction? {
   pair = read_model("next a = b/2\nnext b = a/2\nwatch t = a + b")
-  Reduction.of(pair, Dictionary { width: 2, entries: [row([2, 2])] }, [total], _ => [rule])
+  dictionary = Dictionary { form: :echelon, width: 2, entries: [row([2, 2])] }
+  Reduction.of(pair, dictionary, [total], _ => [rule])
 }
 
 test "a dictionary of any form is accepted, but only with the right totals and rules" {

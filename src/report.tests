@@ -1,6 +1,6 @@
+import ./dictionary { Form }
 import ./plain_reader { plain_model }
 import ./samples { are_same_model, shrunk }
-import ./shrink { Form }
 
 // These could be taken for a new variable, a keyword or an exponent.
 const awkward_names: List<Text> = ["z1", "z3", "next", "e1", "α\u{304}₂"]

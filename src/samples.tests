@@ -1,11 +1,12 @@
 // Values that several modules' tests share.
 import big { Integer }
+import ./dictionary { Form }
 import ./field
 import ./fraction { Fraction }
 import ./linear { Combination }
 import ./model { Model }
 import ./reduction { Reduction }
-import ./shrink { Form, shrink }
+import ./shrink { shrink }
 
 pub fn ratio(numerator: Int, denominator: Int) -> Fraction {
   Fraction { numerator: Integer.from_int(numerator), denominator: Integer.from_int(denominator) }

@@ -1,6 +1,7 @@
 // Finds the smallest exact replacement for a model.
 import parallel
 import ./ahead
+import ./dictionary { Form }
 import ./echelon { Echelon }
 import ./elimination
 import ./field { Field }
@@ -8,10 +9,6 @@ import ./hidden { reveals }
 import ./lifting { Lifting }
 import ./model { Model }
 import ./reduction { Reduction }
-
-// What the variables stand for: combinations that each have a quantity to themselves, or the totals
-// and their later values.
-pub type Form = echelon | ahead
 
 // The search uses the primes from `first` down, and its answer doesn't depend on which they are. If
 // it finds that an echelon form needs long numbers, it calls `on_long_numbers` once, and carries

@@ -92,7 +92,7 @@ test "a total's name goes by its coefficients, however they're written, and uses
 
 test "a total that has a quantity's name is passed over, even if the quantity is irrelevant" {
   (taken, form) = (each("a", "c"), each(Form.all))
-  expect names_for("watch {taken} = a + b", form) == ["z1"]
+  expect names_for("watch {taken} = a + b", form) == [if form is :ahead { "y1" } else { "z1" }]
   expect names_for("watch {taken} = a + b\nwatch u = a + b\nwatch t = a + b", form) == ["u"]
   expect names_for("watch {taken} = b", form) == ["b"]
 }

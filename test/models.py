@@ -81,8 +81,9 @@ def half():
     return Fraction(rng.choice([-1, 1]), 2)
 
 
-def plain_names(entries, quantities, totals):
-    unused = (f"z{n}" for n in itertools.count(1) if f"z{n}" not in {*quantities, *totals})
+def plain_names(entries, quantities, totals, letter):
+    numbered = (f"{letter}{n}" for n in itertools.count(1))
+    unused = (name for name in numbered if name not in {*quantities, *totals})
     known = {name: {name: 1} for name in quantities}
     known |= {name: add_up(row.items()) for name, row in totals.items() if name not in quantities}
     fits = ([name for name, row in known.items() if row == entry] for entry in entries)
@@ -98,7 +99,8 @@ def shrink_and_compare(rules, totals, steps, *options):
     )
     dictionary, small_rules, small_totals, small_state, irrelevant = read_report(report)
     assert rank(list(dictionary.values())) == len(small_rules)
-    assert list(dictionary) == plain_names(dictionary.values(), rules, totals), report
+    letter = "y" if "--ahead" in options else "z"
+    assert list(dictionary) == plain_names(dictionary.values(), rules, totals, letter), report
 
     state.update({name: 1000 for name in irrelevant})
     for _ in range(steps):

@@ -19,7 +19,7 @@ proof fn hidden_quantity_is_unmentioned(
   require is_hidden(original, linear.only(original.size(), quantity, 1))
   claim every entry in reduction.dictionary.entries { not entry.mentions(quantity) }
 
-  Dictionary { width, entries } = reduction.dictionary
+  Dictionary { width, entries, .. } = reduction.dictionary
   alone = linear.only(width, quantity, 1)
 
   mixed = linear.solution(entries, pivots + [quantity], width)
@@ -47,7 +47,7 @@ proof fn variable_is_independent(
   require reduction.is_as_small_as(original, pivots), 0 <= variable < pivots.size
   claim reduction.dictionary.can_isolate(variable)
 
-  Dictionary { width, entries } = reduction.dictionary
+  Dictionary { width, entries, .. } = reduction.dictionary
   others = entries.without(variable)
   mixed = linear.solution(others, pivots, width)
   linear.solution_is_right(others, pivots, width)
