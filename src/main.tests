@@ -559,6 +559,16 @@ test "options that are out of range or don't go together are refused" with scena
   })
 }
 
+test "a second table is refused, and doesn't replace the first" with scenarios {
+  with_tool(() => {
+    write_file("lakes.txt", lakes)
+    write_file("a.csv", weather)
+    write_file("b.csv", "scenario,lower\nthaw,1\n")
+    expect run_command("--run 0 --starts a.csv --starts b.csv lakes.txt")
+      == CommandResult { exit_code: 2, stderr: "shrink: --starts was given twice (see --help)\n" }
+  })
+}
+
 test "each scenario is run in turn" with scenarios {
   saved = "\u{feff}\"scenario\",\"lower\",\"east_field\",sediment\r\n\"dry year\",,10,5\r\n\r\n"
     + " flood , \"-7/3\" ,1e3,\r\nas written,,,\r\n"
