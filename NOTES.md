@@ -45,4 +45,5 @@ They hold both with `--ahead` and without it.
 - Scenarios' names are compared character for character, without the spaces around them.
 - Only a table's first heading stands for the scenario's name, so a quantity that's called `scenario` can have a column too. Likewise a total may be called `step` or `scenario`.
 - A mistake in a table's heading or value gives the code of a character outside ASCII, as one in a model does. A table that isn't UTF-8 is a mistake, and one that's read from `-` is called "standard input".
+- Repeating `--ahead` or `--exact` changes nothing.
 - Lost output is noticed when the next row is written, so with a large `--every`, a run outlasts `head` until it reaches that row.

@@ -93,7 +93,7 @@ fn main() -> u8 {
   claim cli.read called
   claim if cli.read returned _ { (result == 0) == (print_answer returned _) }
 
-  options = cli.read<Options>("shrink") catch e { return cli.report(e) }
+  options = cli.read<Options>("shrink", reject_repeats: true) catch e { return cli.report(e) }
   bytes = io.reader_or_stdin(options.file.path()).read_all() catch e { return give_up(2, "{e}") }
   text = bytes.utf8() else return give_up(1, "the model isn't UTF-8 text")
   original = reading.read_model(text) catch mistake { return give_up(1, "{mistake}") }

@@ -569,6 +569,27 @@ test "a second table is refused, and doesn't replace the first" with scenarios {
   })
 }
 
+test "an option with a value can't be repeated, however it's written, but a flag can"
+    with scenarios {
+  options = [("--starts", "a.csv"), ("--run", "2"), ("--every", "2"), ("--digits", "3")]
+  (name, value) = options[each(0..options.size)]
+  again = each("{name} {value}", "{name}={value}")
+  once = options.map(option => "{option.0} {option.1}").join(" ")
+  with_tool(() => {
+    write_file("lakes.txt", lakes)
+    write_file("a.csv", weather)
+    expect run_command("{once} lakes.txt").exit_code == 0
+    for line in ["{again} {once} lakes.txt", "{once} lakes.txt {again}"] {
+      expect run_command(line)
+        == CommandResult { exit_code: 2, stderr: "shrink: {name} was given twice (see --help)\n" }
+    }
+
+    expect run_command("--ahead --ahead lakes.txt") == run_command("--ahead lakes.txt")
+    expect run_command("--exact --run 2 --exact lakes.txt")
+      == run_command("--run 2 --exact lakes.txt")
+  })
+}
+
 test "each scenario is run in turn" with scenarios {
   saved = "\u{feff}\"scenario\",\"lower\",\"east_field\",sediment\r\n\"dry year\",,10,5\r\n\r\n"
     + " flood , \"-7/3\" ,1e3,\r\nas written,,,\r\n"
