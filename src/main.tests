@@ -474,6 +474,17 @@ test "output that nobody is left to read is lost, and the exit code says so" wit
   })
 }
 
+test "the help says that either file can be standard input, and that neither is written"
+    with scenarios {
+  with_tool(() => {
+    help = run_command(each("--help", "-h"))
+    expect help.exit_code == 0 and help.stderr == ""
+    expect help.stdout.starts_with("usage: shrink [options] FILE\n")
+    expect help.stdout.ends_with("  -h, --help\n")
+    expect help.stdout.count("- for standard input") == 2 and not help.stdout.contains("output")
+  })
+}
+
 test "a run prints the totals at each step" with scenarios {
   with_tool(() => {
     write_file("lakes.txt", lakes)

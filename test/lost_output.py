@@ -25,6 +25,7 @@ if os.path.exists("/dev/full"):
     with open("/dev/full", "wb") as full_disk:
         check_lost(start(full_disk))
         check_lost(start(full_disk, "--run=0"))
+        check_lost(start(full_disk, "--help", model=b""))
 
 cut_off = start(PIPE)
 assert cut_off.stdout.readline().startswith(b"# Already as small")
