@@ -89,6 +89,10 @@ fn main() -> u8 {
   claim if io.write_stdout failed _ { result == 3 }
   claim if io.Reader.read_all returned _ and reading.read_model never called { result == 1 }
 
+  // The library's own printing can't report a loss with our exit code, so it prints no output.
+  claim before cli.read<Options>(_, _, _, _, prints_help) { not prints_help }
+  claim before cli.report(e) { e.reason is not :help }
+
   // Once the command line is accepted, 0 means that the whole answer was written.
   claim cli.read called
   claim if cli.read returned _ { (result == 0) == (print_answer returned _) }
