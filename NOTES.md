@@ -14,7 +14,7 @@ They hold both with `--ahead` and without it.
 6. A mistake in my model or my table of scenarios is refused with a message and no output, and never read as something else.
 7. The smaller model's variables have different names, and one has a quantity's name only if it's exactly that quantity.
 8. What's printed reads back as the smaller model.
-9. If any of the answer or of a table can't be written, the exit code is 3, even if that's because its reader stopped early, as `head` does.
+9. If any of the answer, a table or the help can't be written, the exit code is 3, even if that's because its reader stopped early, as `head` does.
 10. Both forms of the answer have the same number of variables and the same irrelevant quantities.
 11. Every value that a run prints is the exact total, rounded once at most. Rounding never reaches a later step.
 12. The smaller model, run from the translated scenarios, prints byte for byte the table that the original prints from mine.

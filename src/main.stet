@@ -83,7 +83,7 @@ fn main() -> u8 {
   }
 
   // Apart from the help, nothing else is printed, and the exit code tells of a mistake or a loss.
-  claim never uses Stdout except [print_answer, cli.read, cli.report]
+  claim never uses Stdout except [print_answer, print_help, cli.read, cli.report]
   claim if reading.read_model failed _ { result == 1 }
   claim if starts.read_scenarios failed _ { result == 1 and print_answer never called }
   claim if io.write_stdout failed _ { result == 3 }
@@ -97,7 +97,12 @@ fn main() -> u8 {
   claim cli.read called
   claim if cli.read returned _ { (result == 0) == (print_answer returned _) }
 
-  options = cli.read<Options>("shrink", reject_repeats: true) catch e { return cli.report(e) }
+  options = cli.read<Options>("shrink", reject_repeats: true, prints_help: false) catch e {
+    if e.reason is not :help { return cli.report(e) }
+    print_help(e.help) catch lost { return report_loss(lost) }
+    return 0
+  }
+
   bytes = io.reader_or_stdin(options.file.path()).read_all() catch e { return give_up(2, "{e}") }
   text = bytes.utf8() else return give_up(1, "the model isn't UTF-8 text")
   original = reading.read_model(text) catch mistake { return give_up(1, "{mistake}") }
@@ -109,11 +114,15 @@ fn main() -> u8 {
     }
   }
 
-  print_answer(options, original, bytes, scenarios) catch e {
-    return give_up(3, "the output is incomplete: {e}")
-  }
+  print_answer(options, original, bytes, scenarios) catch e { return report_loss(e) }
 
   0
+}
+
+// The library can't tell that an option's file is only ever read.
+fn print_help(lines: [LogLine]) {
+  help = lines.map(line => "{line}\n").join("")
+  io.write_stdout(help.replace("standard input or output", "standard input"))
 }
 
 fn print_answer(options: Options, original: Model, source: [u8], scenarios: [Scenario]?) {
@@ -158,6 +167,8 @@ fn print_answer(options: Options, original: Model, source: [u8], scenarios: [Sce
   if scenarios is some(all) { return tables.print_translation(original, reduction, all) }
   io.write_stdout(report.describe(original, reduction))
 }
+
+fn report_loss(e: io.Error) -> u8 { give_up(3, "the output is incomplete: {e}") }
 
 fn give_up(exit_code: u8, message: Str) -> u8 {
   io.report(exit_code, "shrink: {system.unquoted_line(message)}")
