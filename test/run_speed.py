@@ -1,10 +1,12 @@
 #!/usr/bin/env python3
 """Checks that the built program, $PROGRAM, doesn't take minutes over a short run."""
+import itertools
 import os
 import resource
 import subprocess
 import tempfile
 import time
+from fractions import Fraction
 
 MAX_CPU_SECONDS = 15
 
@@ -44,11 +46,44 @@ def towns(size):
     return [f"next x{i} = x{i}" + "".join(trade(i, j) for j in range(size)) for i in range(size)]
 
 
+def mixing(size):
+    share = "".join(f" + x{j}/{2 * size}" for j in range(size))
+    return [f"next x{i} = 0{share}" for i in range(size)]
+
+
 def check_sweep(title, model, count):
     table = ["scenario,x0", *(f"s{i},{i}" for i in range(count))]
     rows = timed_rows(title, ["--run=0"], model, table)
     assert rows == [[f"s{i}", "0", str(i)] for i in range(count)]
 
+
+def check_scenarios(rules, size, kept, count, last_step):
+    """A scenario costs only its start and its steps, however long the model takes to get ready.
+
+    Each step keeps the same share of the total. With no last step, the scenarios are translated.
+    """
+    model = rules(size) + watch_total(size) + [f"start x{i} = {i}.25" for i in range(size)]
+    table = ["scenario,x0", *(f"s{i},{i}/7" for i in range(count))]
+    others = sum(i + Fraction(1, 4) for i in range(1, size))
+    totals = {f"s{i}": others + Fraction(i, 7) for i in range(count)}
+    if last_step is None:
+        options, expected = [], [[name, str(total)] for name, total in totals.items()]
+    else:
+        options = [f"--run={last_step}", "--exact"]
+        steps = itertools.product(totals, range(last_step + 1))
+        expected = [[name, str(step), str(totals[name] * kept**step)] for name, step in steps]
+
+    title = f"{count} scenarios of {rules.__name__}, {options}"
+    assert timed_rows(title, options, model, table) == expected
+
+
+for last_step in None, 0, 2:
+    check_scenarios(ring, 2000, Fraction(1, 2), 3000, last_step)
+    check_scenarios(mixing, 300, Fraction(1, 2), 300 if last_step else 20_000, last_step)
+
+# The towns' steps are slow, as README.md says.
+for last_step in None, 0:
+    check_scenarios(towns, 120, 1, 1000, last_step)
 
 check_sweep("ring", ring(1000) + ["watch x0"], 20_000)
 check_sweep("towns", towns(300) + watch_total(300), 30)
