@@ -15,7 +15,7 @@ pub data Plan { last_step: Step, interval: Interval, precision: Precision }
 
 pub fn print_run(model: Model, scenarios: [Scenario]?, plan: Plan) {
   // Each run is of this model, from its own start or else from that of the scenario that it names.
-  claim before print_steps(given, start, prefix, followed) {
+  claim before print_steps(given, _, _, start, prefix, followed) {
     given == model
       and followed == plan
       and if scenarios is some(all) {
@@ -29,18 +29,31 @@ pub fn print_run(model: Model, scenarios: [Scenario]?, plan: Plan) {
 
   claim if succeeds { print_steps.calls.size == (scenarios?.size else 1) }
 
+  // This can take far longer than a short run, so all the scenarios share it.
+  rules = Rules.of(model.rules)
+  totals = model.totals.map(total => Sum.of(total))
   if scenarios is some(all) {
     io.write_stdout(row("scenario,step", model.total_names))
     for scenario in all {
-      print_steps(model, scenario.start(model), "{scenario.name},", plan)
+      print_steps(model, rules, totals, scenario.start(model), "{scenario.name},", plan)
     }
   } else {
     io.write_stdout(row("step", model.total_names))
-    print_steps(model, model.start, "", plan)
+    print_steps(model, rules, totals, model.start, "", plan)
   }
 }
 
-fn print_steps(model: Model, start: [Combination], prefix: Str, plan: Plan) {
+fn print_steps(
+  model: Model,
+  rules: Rules,
+  totals: [Sum],
+  start: [Combination],
+  prefix: Str,
+  plan: Plan,
+) {
+  proved require rules.stand_for(model.rules), totals.size == model.totals.size
+  proved require every i, total in totals { total.stands_for(model.totals[i]) }
+
   // A row is for a step that the plan keeps, and is printed from that step's exact totals.
   claim before print_row(label, found, precision) {
     precision == plan.precision and any step in 0..=plan.last_step {
@@ -50,8 +63,6 @@ fn print_steps(model: Model, start: [Combination], prefix: Str, plan: Plan) {
     }
   }
 
-  rules = Rules.of(model.rules)
-  totals = model.totals.map(total => Sum.of(total))
   var values = Values.of(start)
   for step in 0..=plan.last_step {
     invariant every run: Run, one: State {
