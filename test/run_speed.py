@@ -1,5 +1,6 @@
 #!/usr/bin/env python3
 """Checks that the built program, $PROGRAM, doesn't take minutes over a short run."""
+import decimal
 import itertools
 import os
 import resource
@@ -9,6 +10,9 @@ import time
 from fractions import Fraction
 
 MAX_CPU_SECONDS = 15
+TWELVE_DIGITS = decimal.Context(prec=12)
+
+decimal.getcontext().prec = 60
 
 
 def timed_rows(title, options, model, table=None):
@@ -77,6 +81,19 @@ def check_scenarios(rules, size, kept, count, last_step):
     assert timed_rows(title, options, model, table) == expected
 
 
+def check_decays(title, lifetimes, last_step, interval, is_total):
+    size = len(lifetimes)
+    model = [f"next x{i} = x{i} - x{i}/{lifetime}" for i, lifetime in enumerate(lifetimes)]
+    model += [f"start x{i} = 1" for i in range(size)]
+    model += watch_total(size) if is_total else [f"watch x{i}" for i in range(size)]
+    rows = timed_rows(title, [f"--run={last_step}", f"--every={interval}"], model)
+
+    values = [(1 - 1 / decimal.Decimal(str(lifetime))) ** last_step for lifetime in lifetimes]
+    expected = [sum(values)] if is_total else values
+    assert len(rows) == last_step // interval + 1
+    assert list(map(decimal.Decimal, rows[-1][1:])) == list(map(TWELVE_DIGITS.plus, expected))
+
+
 for last_step in None, 0, 2:
     check_scenarios(ring, 2000, Fraction(1, 2), 3000, last_step)
     check_scenarios(mixing, 300, Fraction(1, 2), 300 if last_step else 20_000, last_step)
@@ -87,3 +104,8 @@ for last_step in None, 0:
 
 check_sweep("ring", ring(1000) + ["watch x0"], 20_000)
 check_sweep("towns", towns(300) + watch_total(300), 30)
+
+ROOTS = [n**0.5 for n in range(5, 305)]
+check_decays("square roots", ROOTS, 200, 1, is_total=False)
+check_decays("whole lifetimes", range(5, 305), 1000, 1, is_total=False)
+check_decays("the total of the square roots", ROOTS, 200, 200, is_total=True)
