@@ -3,6 +3,7 @@
 import decimal
 import itertools
 import os
+import random
 import resource
 import subprocess
 import tempfile
@@ -13,6 +14,7 @@ MAX_CPU_SECONDS = 15
 TWELVE_DIGITS = decimal.Context(prec=12)
 
 decimal.getcontext().prec = 60
+rng = random.Random(1)
 
 
 def timed_rows(title, options, model, table=None):
@@ -94,6 +96,53 @@ def check_decays(title, lifetimes, last_step, interval, is_total):
     assert list(map(decimal.Decimal, rows[-1][1:])) == list(map(TWELVE_DIGITS.plus, expected))
 
 
+DIVISORS = {
+    "whole divisors": lambda: rng.randrange(5, 1000),
+    "a float's digits": lambda: rng.uniform(5, 20),
+    "powers of ten": lambda: 10 ** rng.randint(1, 16),
+}
+
+TOTALS = {
+    "each": lambda names: [[name] for name in names],
+    "overlapping pairs": lambda names: list(zip(names, names[1:])),
+    "all": lambda names: [names],
+    "each and all": lambda names: [names, *([name] for name in names)],
+}
+
+
+def check_parts(divisors, watched, last_step, interval):
+    """Parts of a model that no rule links don't slow each other down, however they're watched.
+
+    Each part is a few tanks that drain into each other, and the parts' lines are mixed together.
+    """
+    names = [f"x{i}" for i in range(300)]
+    left, flows = rng.sample(names, len(names)), []
+    while left:
+        part = [left.pop() for _ in range(min(rng.randint(1, 3), len(left)))]
+        flows += [(source, rng.choice(part), DIVISORS[divisors]()) for source in part]
+
+    state = {name: decimal.Decimal(rng.randint(1, 9999)) / 100 for name in names}
+    totals = TOTALS[watched](names)
+    terms = {name: [name] for name in names}
+    for source, target, divisor in flows:
+        terms[source].append(f"-{source}/{divisor}")
+        terms[target].append(f"0.5 {source}/{divisor}")
+    model = [f"next {name} = {' + '.join(terms[name])}" for name in names]
+    model += [f"start {name} = {value}" for name, value in state.items()]
+    model += [f"watch t{i} = {' + '.join(total)}" for i, total in enumerate(totals)]
+    options = [f"--run={last_step}", f"--every={interval}"]
+    rows = timed_rows(f"parts with {divisors}, watching {watched}, {options}", options, model)
+
+    for _ in range(last_step):
+        before = dict(state)
+        for source, target, divisor in flows:
+            amount = before[source] / decimal.Decimal(str(divisor))
+            state[source] -= amount
+            state[target] += amount / 2
+    expected = [TWELVE_DIGITS.plus(sum(state[name] for name in total)) for total in totals]
+    assert list(map(decimal.Decimal, rows[-1][1:])) == expected
+
+
 for last_step in None, 0, 2:
     check_scenarios(ring, 2000, Fraction(1, 2), 3000, last_step)
     check_scenarios(mixing, 300, Fraction(1, 2), 300 if last_step else 20_000, last_step)
@@ -104,6 +153,12 @@ for last_step in None, 0:
 
 check_sweep("ring", ring(1000) + ["watch x0"], 20_000)
 check_sweep("towns", towns(300) + watch_total(300), 30)
+
+for divisors, watched in itertools.product(DIVISORS, TOTALS):
+    check_parts(divisors, watched, 200, 50 if "all" in watched else 1)
+
+# Here it's sharing one denominator that keeps the rows quick.
+check_parts("powers of ten", "all", 600, 1)
 
 ROOTS = [n**0.5 for n in range(5, 305)]
 check_decays("square roots", ROOTS, 200, 1, is_total=False)
