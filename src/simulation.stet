@@ -1,20 +1,22 @@
 // Works out a model's values from step to step, exactly.
 import big { Integer }
-import ./fraction { Denominator, Fraction, exact_quotient, lcm }
+import ./fraction { Denominator, Fraction, exact_quotient, gcd, lcm }
+import ./groups { Groups }
 import ./hidden
-import ./linear { Combination, State, Term, maps }
+import ./linear { Combination, State, maps }
 import ./model { Model, Run }
 
 part proofs/agreement, proofs/simulation
 
-// Variable i has the value `numerators[i] / denominator`.
-pub data Values { numerators: List<Integer>, denominator: Denominator }
+// Variable i has the value `numerators[i] / denominators[group_of[i]]`.
+pub data Values { numerators: List<Integer>, group_of: List<Size>, denominators: List<Denominator> }
+  where group_of.size == numerators.size and every group in group_of { group < denominators.size }
 
 // Claims count in a unit that makes every value whole. The only variable of `one` is the number 1,
 // in that unit.
 pub spec fn Values.are(self, state: State, one: State) -> Bool {
   every i, numerator in @numerators {
-    numerator.value() * one.at(0) == state.at(i) * @denominator.value()
+    numerator.value() * one.at(0) == state.at(i) * @denominators[@group_of[i]].value()
   }
 }
 
@@ -95,30 +97,35 @@ pub proof fn runs_agree(
   }
 }
 
-pub fn Values.of(constants: [Combination]) -> Values {
+pub fn Values.of(constants: [Combination], group_of: [Size]) -> Values {
+  require group_of.size == constants.size
   require every constant in constants { constant.numerators.size == 1 }
   claim result.numerators.size == constants.size
   claim every state: State, one: State {
     if maps(constants, one, state) { result.are(state, one) }
   }
 
-  terms = List.filled_by(constants.size, variable => {
-    Term { variable, coefficient: constants[variable].coefficient(0) }
+  var denominators = List<Denominator>()
+  for i, group in group_of {
+    denominators.grow_to(group + 1, Integer.from_int(1))
+    denominators[group] = lcm(denominators[group], constants[i].denominator)
+  }
+
+  numerators = List.filled_by(constants.size, i => {
+    scale = exact_quotient(denominators[group_of[i]], constants[i].denominator)
+    constants[i].numerators[0].mul(scale)
   })
 
-  found = Combination.of_terms(constants.size, terms)
-  values = Values { numerators: found.numerators, denominator: found.denominator }
+  values = Values { numerators, group_of, denominators }
   proof constants_are_kept(values, constants)
   values
 }
 
-// A combination without its zeros, which is quicker to work out many times.
-pub type Sum { weights: List<Weight>, denominator: Denominator }
-
 data Weight { variable: Size, numerator: Integer }
 
-pub fn Sum.of(combination: Combination) -> Sum {
-  claim result.stands_for(combination)
+// A combination's numerators without its zeros, which are quicker to work out many times.
+fn weights_of(combination: Combination) -> List<Weight> {
+  claim are_weights_of(result, combination)
 
   var weights = List<Weight>()
   for variable, numerator in combination.numerators {
@@ -129,7 +136,35 @@ pub fn Sum.of(combination: Combination) -> Sum {
     if not numerator.is_zero() { weights.push(Weight { variable, numerator }) }
   }
 
-  Sum { weights, denominator: combination.denominator }
+  weights
+}
+
+// Returns the numerator of a weighted sum, over the group's denominator.
+fn Values.weighed(self, weights: [Weight], group: Size) -> Integer {
+  require every weight in weights { @group_of[weight.variable] == group }
+  claim is_weighed(result.value(), @denominators[group].value(), weights, self)
+
+  var total = Integer.from_int(0)
+  for i, weight in weights {
+    invariant is_weighed(total.value(), @denominators[group].value(), weights[..i], self)
+
+    total = total.add(weight.numerator.mul(@numerators[weight.variable]))
+  }
+
+  total
+}
+
+// A combination, with a part for each group that it draws on.
+pub type Sum { parts: List<Part>, denominator: Denominator }
+
+data Part { group: Size, weights: List<Weight> }
+
+pub fn Sum.of(combination: Combination, group_of: [Size]) -> Sum {
+  claim result.stands_for(combination)
+
+  by_group = weights_of(combination).group_by(weight => group_of[weight.variable])
+  parts = by_group.entry_list().map(entry => Part { group: entry.key, weights: entry.value })
+  Sum { parts, denominator: combination.denominator }
 }
 
 pub fn Sum.value_in(self, values: Values) -> Fraction {
@@ -137,53 +172,60 @@ pub fn Sum.value_in(self, values: Values) -> Fraction {
     if @stands_for(sum) and values.are(state, one) { is_value(result, sum, state, one) }
   }
 
-  Fraction { numerator: @numerator_in(values), denominator: @denominator.mul(values.denominator) }
+  Fraction { numerator, denominator } = values.add_up(@parts)
+  Fraction { numerator, denominator: @denominator.mul(denominator) }
 }
 
-fn Sum.numerator_in(self, values: Values) -> Integer {
-  claim is_weighed(result.value(), @weights, values)
-
-  var total = Integer.from_int(0)
-  for i, weight in @weights {
-    invariant is_weighed(total.value(), @weights[..i], values)
-
-    total = total.add(weight.numerator.mul(values.numerators[weight.variable]))
+// It's far quicker to multiply the groups' denominators, half by half, than to find their least
+// common multiple or to add one part at a time.
+fn Values.add_up(self, parts: [Part]) -> Fraction {
+  if parts.is_empty() { return Fraction.whole(0) }
+  if parts is [only] {
+    numerator = @weighed(only.weights, only.group)
+    return Fraction { numerator, denominator: @denominators[only.group] }
   }
 
-  total
+  half = parts.size / 2
+  (a, b) = (@add_up(parts[..half]), @add_up(parts[half..]))
+  Fraction {
+    numerator: a.numerator.mul(b.denominator).add(b.numerator.mul(a.denominator)),
+    denominator: a.denominator.mul(b.denominator),
+  }
 }
 
-// Each sum's scale brings it to the common denominator.
-pub type Rules { sums: List<Sum>, scales: List<Integer>, denominator: Denominator }
+// Each rule's scale brings it to its group's denominator.
+pub type Rules { weights: List<List<Weight>>, scales: List<Integer>, pub readonly groups: Groups }
 
-pub fn Rules.of(rules: [Combination]) -> Rules {
+pub fn Rules.of(rules: [Combination], groups: Groups) -> Rules {
   claim result.stand_for(rules)
 
-  var denominator: Denominator = Integer.from_int(1)
-  for rule in rules { denominator = lcm(denominator, rule.denominator) }
+  scales = List.filled_by(rules.size, i => {
+    exact_quotient(groups.denominators[groups.group_of[i]], rules[i].denominator)
+  })
 
-  Rules {
-    sums: rules.map(rule => Sum.of(rule)),
-    scales: rules.map(rule => exact_quotient(denominator, rule.denominator)),
-    denominator,
-  }
+  Rules { weights: rules.map(rule => weights_of(rule)), scales, groups }
 }
 
-// The values' denominator gains only as much of the rules' as it has to. With all of it, the rules
+// A group's denominator gains only as much of its rules' as it has to. With all of it, the rules
 // from `--ahead` would add hundreds of digits at each step. To cancel any more would take a slow
 // search for the common factors of long numbers.
 pub fn Rules.step(self, values: Values) -> Values {
+  require values.group_of == @groups.group_of
   claim @lead(values, result)
 
-  totals = @sums.map(sum => sum.numerator_in(values))
-  scaled = List.filled_by(@sums.size, i => totals[i].mul(@scales[i]))
-  reduced = Combination { numerators: scaled, denominator: @denominator }.in_lowest_terms()
-  spec gained = reduced.denominator.value()
+  group_of = values.group_of
+  totals = List.filled_by(group_of.size, i => values.weighed(@weights[i], group_of[i]))
+  scaled = List.filled_by(group_of.size, i => totals[i].mul(@scales[i]))
+  var common = copy @groups.denominators
+  for i, group in group_of { common[group] = gcd(scaled[i], common[group]) }
+
   after = Values {
-    numerators: reduced.numerators,
-    denominator: reduced.denominator.mul(values.denominator),
+    numerators: List.filled_by(group_of.size, i => exact_quotient(scaled[i], common[group_of[i]])),
+    group_of: copy group_of,
+    denominators: List.filled_by(common.size, group => {
+      exact_quotient(@groups.denominators[group], common[group]).mul(values.denominators[group])
+    }),
   }
 
-  proof step_is_exact(self, values, totals, gained, after)
   after
 }

@@ -1,30 +1,39 @@
+import ./groups { Workload }
 import ./reading { read_model }
 import ./samples { ratio, row }
 
+// With so few rows, quantities are kept apart wherever they can be.
+const long_run = Workload { steps: 1_000_000, rows: 2, is_exact: false, start_bits: 1 }
+
 fn values_after(text: Str, steps: Int) -> Values {
   model = read_model(text)
-  rules = Rules.of(model.rules)
-  var values = Values.of(model.start)
+  groups = Groups.of(model, long_run)
+  rules = Rules.of(model.rules, groups)
+  var values = Values.of(model.start, groups.group_of)
   for _ in 0..steps { values = rules.step(values) }
 
   values
 }
 
+fn Values.show(self, sum: Combination) -> Text { "{Sum.of(sum, @group_of).value_in(self)}" }
+
 test "all rules apply at once" {
   values = values_after("next a = a/2 + b/3\nnext b = -a\nwatch a\nstart a = 6", 4)
-  expect "{Sum.of(row([1, 1])).value_in(values)}" == "19/24"
-  expect "{Sum.of(row([0, -2], over: 3)).value_in(values)}" == "-5/6"
-  expect "{Sum.of(row([0, 0])).value_in(values)}" == "0"
+  expect values.show(row([1, 1])) == "19/24"
+  expect values.show(row([0, -2], over: 3)) == "-5/6"
+  expect values.show(row([0, 0])) == "0"
 }
 
 test "values that repeat don't grow a long denominator" {
   text = "next a = 1000 b\nnext b = a/1000\nwatch a\nstart a = 1\nstart b = 1/3"
-  expect values_after(text, 100).denominator == Integer.from_int(3000)
+  expect values_after(text, 100).denominators == [Integer.from_int(3000)]
 }
 
 type Numerator = Int where -9 <= it <= 9
 type Divisor = Int where 1 <= it <= 12
 data Row { numerators: [Numerator; 3], over: Divisor }
+
+fn Row.combination(self) -> Combination { row(@numerators.map(n => Int(n)), @over) }
 
 fn plain_value(sum: Row, state: [Fraction]) -> Fraction {
   var total = Fraction.whole(0)
@@ -40,13 +49,30 @@ test "a run matches one in plain fractions" (
   total: Row,
   start: [(Numerator, Divisor); 3],
 ) {
-  rules = Rules.of(rows.map(rule => row(rule.numerators.map(n => Int(n)), rule.over)))
-  sum = Sum.of(row(total.numerators.map(n => Int(n)), total.over))
+  // Only quantities that are on the same side can be linked.
+  sides = each([0, 0, 0], [0, 1, 0], [0, 1, 2])
+  var kept = copy rows
+  for i in 0..3 {
+    for j in 0..3 {
+      if sides[i] != sides[j] { kept[i].numerators[j] = 0 }
+    }
+  }
+
   var state = start.map(((numerator, over)) => ratio(numerator, over))
-  var values = Values.of(state.map(value => Combination.constant(value)))
+  model = Model {
+    names: ["a", "b", "c"],
+    rules: kept.map(rule => rule.combination()),
+    start: state.map(value => Combination.constant(value)),
+    total_names: ["t"],
+    totals: [total.combination()],
+  }
+
+  groups = Groups.of(model, long_run)
+  rules = Rules.of(model.rules, groups)
+  var values = Values.of(model.start, groups.group_of)
   for _ in 0..8 {
-    expect "{sum.value_in(values)}" == "{plain_value(total, state)}"
+    expect values.show(total.combination()) == "{plain_value(total, state)}"
     values = rules.step(values)
-    state = rows.map(rule => plain_value(rule, state))
+    state = kept.map(rule => plain_value(rule, state))
   }
 }

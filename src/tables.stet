@@ -1,6 +1,7 @@
 // Prints CSV tables, each row as soon as it's known.
 import io
 import ./fraction { Fraction }
+import ./groups { Groups, Workload }
 import ./linear { Combination, State }
 import ./model { Model, Run }
 import ./reduction { Reduction }
@@ -30,8 +31,9 @@ pub fn print_run(model: Model, scenarios: [Scenario]?, plan: Plan) {
   claim if succeeds { print_steps.calls.size == (scenarios?.size else 1) }
 
   // This can take far longer than a short run, so all the scenarios share it.
-  rules = Rules.of(model.rules)
-  totals = model.totals.map(total => Sum.of(total))
+  groups = Groups.of(model, workload(model, scenarios else [], plan))
+  rules = Rules.of(model.rules, groups)
+  totals = model.totals.map(total => Sum.of(total, groups.group_of))
   if scenarios is some(all) {
     io.write_stdout(row("scenario,step", model.total_names))
     for scenario in all {
@@ -42,6 +44,19 @@ pub fn print_run(model: Model, scenarios: [Scenario]?, plan: Plan) {
     print_steps(model, rules, totals, model.start, "", plan)
   }
 }
+
+fn workload(model: Model, scenarios: [Scenario], plan: Plan) -> Workload {
+  changes = scenarios.flat_map(scenario => scenario.changes.map(change => bits_below(change.value)))
+  own = model.start.map(value => bits_below(value.coefficient(0)))
+  Workload {
+    steps: plan.last_step,
+    rows: plan.last_step.ceil_div(plan.interval) + 1,
+    is_exact: plan.precision is :exact,
+    start_bits: (own + changes).max() else 0,
+  }
+}
+
+fn bits_below(value: Fraction) -> Size { value.denominator.magnitude.bit_length() }
 
 fn print_steps(
   model: Model,
@@ -63,7 +78,7 @@ fn print_steps(
     }
   }
 
-  var values = Values.of(start)
+  var values = Values.of(start, rules.groups.group_of)
   for step in 0..=plan.last_step {
     invariant every run: Run, one: State {
       if reaches(run, model, start, step, one) { values.are(run.states[max(step - 1, 0)], one) }
@@ -90,9 +105,10 @@ pub fn print_translation(original: Model, reduction: Reduction, scenarios: [Scen
   claim if succeeds { print_row.calls.size == scenarios.size }
 
   io.write_stdout(row("scenario", reduction.smaller.names))
-  entries = reduction.dictionary.entries.map(entry => Sum.of(entry))
+  one_group = List.filled(original.size(), Size(0))
+  entries = reduction.dictionary.entries.map(entry => Sum.of(entry, one_group))
   for scenario in scenarios {
-    values = Values.of(scenario.start(original))
+    values = Values.of(scenario.start(original), one_group)
     print_row(scenario.name, entries.map(entry => entry.value_in(values)), :exact)
   }
 }
