@@ -10,6 +10,7 @@ import ./model { Model }
 
 // Each group's denominator is the least that all of its quantities' rules can be written over.
 pub data Groups { group_of: List<Size>, denominators: List<Denominator> }
+  where every group in group_of { group < denominators.size }
 
 // `start_bits` is the length of the longest denominator in any start.
 pub data Workload { steps: Size, rows: Size, is_exact: Bool, start_bits: Size }

@@ -141,6 +141,7 @@ fn weights_of(combination: Combination) -> List<Weight> {
 
 // Returns the numerator of a weighted sum, over the group's denominator.
 fn Values.weighed(self, weights: [Weight], group: Size) -> Integer {
+  require group < @denominators.size
   require every weight in weights { @group_of[weight.variable] == group }
   claim is_weighed(result.value(), @denominators[group].value(), weights, self)
 
@@ -160,10 +161,20 @@ pub type Sum { parts: List<Part>, denominator: Denominator }
 data Part { group: Size, weights: List<Weight> }
 
 pub fn Sum.of(combination: Combination, group_of: [Size]) -> Sum {
+  require group_of.size == combination.numerators.size
   claim result.stands_for(combination)
 
-  by_group = weights_of(combination).group_by(weight => group_of[weight.variable])
-  parts = by_group.entry_list().map(entry => Part { group: entry.key, weights: entry.value })
+  weights = weights_of(combination)
+  var parts = List<Part>(), positions = Map<Size, Size>()
+  for i, weight in weights {
+    invariant every state: State { weigh_parts(parts, state) == weigh(weights[..i], state) }
+
+    group = group_of[weight.variable]
+    position = positions.get_or_insert(group, parts.size)
+    if position == parts.size { parts.push(Part { group, weights: [] }) }
+    parts[position].weights.push(weight)
+  }
+
   Sum { parts, denominator: combination.denominator }
 }
 
@@ -179,6 +190,8 @@ pub fn Sum.value_in(self, values: Values) -> Fraction {
 // It's far quicker to multiply the groups' denominators, half by half, than to find their least
 // common multiple or to add one part at a time.
 fn Values.add_up(self, parts: [Part]) -> Fraction {
+  claim is_added_up(result, parts, self)
+
   if parts.is_empty() { return Fraction.whole(0) }
   if parts is [only] {
     numerator = @weighed(only.weights, only.group)
@@ -187,16 +200,20 @@ fn Values.add_up(self, parts: [Part]) -> Fraction {
 
   half = parts.size / 2
   (a, b) = (@add_up(parts[..half]), @add_up(parts[half..]))
-  Fraction {
+  sum = Fraction {
     numerator: a.numerator.mul(b.denominator).add(b.numerator.mul(a.denominator)),
     denominator: a.denominator.mul(b.denominator),
   }
+
+  proof halves_add_up(a, b, sum, parts, half, self)
+  sum
 }
 
 // Each rule's scale brings it to its group's denominator.
 pub type Rules { weights: List<List<Weight>>, scales: List<Integer>, pub readonly groups: Groups }
 
 pub fn Rules.of(rules: [Combination], groups: Groups) -> Rules {
+  require groups.group_of.size == rules.size
   claim result.stand_for(rules)
 
   scales = List.filled_by(rules.size, i => {
@@ -227,5 +244,6 @@ pub fn Rules.step(self, values: Values) -> Values {
     }),
   }
 
+  proof step_is_exact(self, values, totals, common, after)
   after
 }

@@ -2,7 +2,8 @@
 part of simulation
 
 spec fn weigh(weights: [Weight], state: State) -> Int {
-  weights.sum(weight => weight.numerator.value() * state.at(weight.variable))
+  last = weights.last() else return 0
+  weigh(weights[..weights.size - 1], state) + last.numerator.value() * state.at(last.variable)
 }
 
 spec fn weigh_parts(parts: [Part], state: State) -> Int {
@@ -20,17 +21,55 @@ pub spec fn Sum.stands_for(self, combination: Combination) -> Bool {
 }
 
 pub spec fn Rules.stand_for(self, rules: [Combination]) -> Bool {
-  @weights.size == rules.size and @scales.size == rules.size and every i, rule in rules {
-    are_weights_of(@weights[i], rule)
-      and @scales[i].value() * rule.denominator.value()
-        == @groups.denominators[@groups.group_of[i]].value()
-  }
+  @weights.size == rules.size
+    and @scales.size == rules.size
+    and @groups.group_of.size == rules.size
+    and every i, rule in rules {
+      are_weights_of(@weights[i], rule)
+        and @scales[i].value() * rule.denominator.value()
+          == @groups.denominators[@groups.group_of[i]].value()
+    }
 }
 
 // `total / below` is the values' weighted sum.
 spec fn is_weighed(total: Int, below: Int, weights: [Weight], values: Values) -> Bool {
   every state: State, one: State {
     if values.are(state, one) { total * one.at(0) == weigh(weights, state) * below }
+  }
+}
+
+spec fn is_added_up(sum: Fraction, parts: [Part], values: Values) -> Bool {
+  every state: State, one: State {
+    if values.are(state, one) {
+      sum.numerator.value() * one.at(0) == weigh_parts(parts, state) * sum.denominator.value()
+    }
+  }
+}
+
+proof fn halves_add_up(
+  a: Fraction,
+  b: Fraction,
+  sum: Fraction,
+  parts: [Part],
+  half: Int,
+  values: Values,
+) {
+  require 0 <= half <= parts.size
+  require is_added_up(a, parts[..half], values), is_added_up(b, parts[half..], values)
+  require sum.numerator.value()
+    == a.numerator.value() * b.denominator.value() + b.numerator.value() * a.denominator.value()
+  require sum.denominator.value() == a.denominator.value() * b.denominator.value()
+  claim is_added_up(sum, parts, values)
+
+  prove every state: State, one: State {
+    if values.are(state, one) {
+      sum.numerator.value() * one.at(0) == weigh_parts(parts, state) * sum.denominator.value()
+    }
+  } by {
+    (first, second) = (weigh_parts(parts[..half], state), weigh_parts(parts[half..], state))
+    prove weigh_parts(parts, state) == first + second
+    prove a.numerator.value() * one.at(0) == first * a.denominator.value()
+    prove b.numerator.value() * one.at(0) == second * b.denominator.value()
   }
 }
 
@@ -66,6 +105,54 @@ proof fn constants_are_kept(values: Values, constants: [Combination]) {
       (above, below) = (constants[i].numerators[0].value(), constants[i].denominator.value())
       common = values.denominators[values.group_of[i]].value()
       ratios_chain(numerator.value(), common, above, below, state.at(i), one.at(0))
+    }
+  }
+}
+
+// `common` has the part of each group's denominator that cancels.
+proof fn step_is_exact(
+  sparse: Rules,
+  before: Values,
+  totals: [Integer],
+  common: [Denominator],
+  after: Values,
+) {
+  spec groups = sparse.groups
+
+  require before.group_of == groups.group_of, after.group_of == groups.group_of
+  require totals.size == groups.group_of.size, common.size == groups.denominators.size
+  require totals.size <= sparse.weights.size, totals.size <= sparse.scales.size
+  require every i, group in groups.group_of {
+    is_weighed(totals[i].value(), before.denominators[group].value(), sparse.weights[i], before)
+      and after.numerators[i].value() * common[group].value()
+        == totals[i].value() * sparse.scales[i].value()
+      and after.denominators[group].value() * common[group].value()
+        == groups.denominators[group].value() * before.denominators[group].value()
+  }
+
+  claim sparse.lead(before, after)
+
+  prove every rules: List<Combination>, state: State, next: State, one: State {
+    if sparse.stand_for(rules) and before.are(state, one) and maps(rules, state, next) {
+      after.are(next, one)
+    }
+  } by {
+    prove every i, numerator in after.numerators {
+      numerator.value() * one.at(0) == next.at(i) * after.denominators[after.group_of[i]].value()
+    } by {
+      group = groups.group_of[i]
+      scaled = totals[i].value() * sparse.scales[i].value()
+      below = groups.denominators[group].value() * before.denominators[group].value()
+      prove weigh(sparse.weights[i], state) == rules[i].denominator.value() * next.at(i)
+      prove scaled * one.at(0) == next.at(i) * below
+      ratios_chain(
+        numerator.value(),
+        after.denominators[group].value(),
+        scaled,
+        below,
+        next.at(i),
+        one.at(0),
+      )
     }
   }
 }
