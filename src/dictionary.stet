@@ -70,7 +70,7 @@ pub fn Dictionary.unmentioned(self) -> List<Size> {
 
 // A variable has a quantity's name if, and only if, it's exactly that quantity. Otherwise it has a
 // total's name if, and only if, that's the first total that's just this variable and isn't named
-// like a quantity.
+// like a quantity. Any other name begins with the form's letter.
 pub spec fn Dictionary.is_fair_name(
   self,
   name: Text,
@@ -82,6 +82,7 @@ pub spec fn Dictionary.is_fair_name(
   0 <= variable < @entries.size
     and sums.size == totals.size
     and (every i, quantity in quantities { (name == quantity) == @entries[variable].is_just(i) })
+    and (quantities.has(name) or totals.has(name) or name.starts_with(@form.letter))
     and (quantities.has(name) or every i, total in totals {
       (name == total)
         == (sums[i].is_just(variable) and not quantities.has(total) and every earlier in 0..i {

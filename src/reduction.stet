@@ -77,7 +77,7 @@ pub spec fn Reduction.follows_named_totals(self, original: Model) -> Bool {
 }
 
 // A name that a total shares with a quantity means the quantity.
-spec fn Reduction.has_named_totals(self, original: Model, state: State, small: State) -> Bool {
+pub spec fn Reduction.has_named_totals(self, original: Model, state: State, small: State) -> Bool {
   every variable, name in @smaller.names {
     every i, total in original.totals {
       if name == original.total_names[i] and not original.names.has(name) {

@@ -7,6 +7,7 @@ import ./elimination
 import ./field { Field }
 import ./hidden { reveals }
 import ./lifting { Lifting }
+import ./linear { State, maps }
 import ./model { Model }
 import ./reduction { Reduction }
 
@@ -43,6 +44,9 @@ pub fn shrink(original: Model, form: Form, first: Field, on_long_numbers: fn()) 
   // A variable that's called after a total equals that total at every step, from any start.
   claim if original.has_distinct_names() { result.follows_named_totals(original) }
 
+  // It's in the form that was asked for, which decides the letter of its numbered variables.
+  claim result.dictionary.form == form
+
   // No total is overlooked in naming a variable, however its sum was written.
   claim if original.has_distinct_names() { result.names_every_total(original) }
 
@@ -72,6 +76,31 @@ pub proof fn answers_agree(original: Model, a: Reduction, b: Reduction) {
   claim every quantity in 0..original.size() {
     a.irrelevant.has(quantity) == b.irrelevant.has(quantity)
   }
+}
+
+// A name that both forms use has the same value in both, whatever start they translate. So a table
+// from one form either has a heading that the other refuses, or is the other's own translation.
+pub proof fn forms_agree(
+  original: Model,
+  a: Reduction,
+  b: Reduction,
+  start: State,
+  in_a: State,
+  in_b: State,
+) {
+  require a.dictionary.form != b.dictionary.form
+  require a.dictionary.width == original.size(), b.dictionary.width == original.size()
+  require a.is_named_fairly(original), a.follows_named_totals(original)
+  require b.is_named_fairly(original), b.follows_named_totals(original)
+  require maps(a.dictionary.entries, start, in_a), maps(b.dictionary.entries, start, in_b)
+  claim every i, name in a.smaller.names {
+    every j, other in b.smaller.names {
+      if name == other { in_a.at(i) == in_b.at(j) }
+    }
+  }
+
+  a.names_have_their_values(original, start, in_a)
+  b.names_have_their_values(original, start, in_b)
 }
 
 // Adds primes until the dictionary that they suggest turns out to be exact.

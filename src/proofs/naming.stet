@@ -46,6 +46,24 @@ pub proof fn Reduction.named_totals_are_followed(self, original: Model) {
   }
 }
 
+// A variable has the value of the quantity or the total that it's called after.
+pub proof fn Reduction.names_have_their_values(self, original: Model, state: State, small: State) {
+  require @is_named_fairly(original), @follows_named_totals(original)
+  require @dictionary.width == original.size(), maps(@dictionary.entries, state, small)
+  claim @has_named_totals(original, state, small)
+  claim every variable, name in @smaller.names {
+    every i, quantity in original.names {
+      if name == quantity { small.at(variable) == state.at(i) }
+    }
+  } by {
+    linear.value_of_variable(@dictionary.entries[variable], i, state)
+  }
+
+  (run, small_run) = (Run { states: [state] }, Run { states: [small] })
+  prove original.produces(run) and @smaller.produces(small_run)
+  prove @has_named_totals(original, run.states[0], small_run.states[0])
+}
+
 // In a state where only `other` isn't 0, the total has the value of `variable`. That gives away its
 // coefficient for `other`.
 proof fn isolated_coefficient(
