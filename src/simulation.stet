@@ -129,10 +129,6 @@ fn weights_of(combination: Combination) -> List<Weight> {
 
   var weights = List<Weight>()
   for variable, numerator in combination.numerators {
-    invariant every state: State {
-      weigh(weights, state) == linear.weighted_sum(combination.numerators, state, variable)
-    }
-
     if not numerator.is_zero() { weights.push(Weight { variable, numerator }) }
   }
 

@@ -61,7 +61,6 @@ pub proof fn Reduction.names_have_their_values(self, original: Model, state: Sta
 
   (run, small_run) = (Run { states: [state] }, Run { states: [small] })
   prove original.produces(run) and @smaller.produces(small_run)
-  prove @has_named_totals(original, run.states[0], small_run.states[0])
 }
 
 // In a state where only `other` isn't 0, the total has the value of `variable`. That gives away its

@@ -68,8 +68,6 @@ proof fn halves_add_up(
   } by {
     (first, second) = (weigh_parts(parts[..half], state), weigh_parts(parts[half..], state))
     prove weigh_parts(parts, state) == first + second
-    prove a.numerator.value() * one.at(0) == first * a.denominator.value()
-    prove b.numerator.value() * one.at(0) == second * b.denominator.value()
   }
 }
 
@@ -145,6 +143,9 @@ proof fn step_is_exact(
       below = groups.denominators[group].value() * before.denominators[group].value()
       prove weigh(sparse.weights[i], state) == rules[i].denominator.value() * next.at(i)
       prove scaled * one.at(0) == next.at(i) * below
+
+      // The same factor was taken out of the numerator and the denominator.
+      prove numerator.value() * below == scaled * after.denominators[group].value()
       ratios_chain(
         numerator.value(),
         after.denominators[group].value(),
