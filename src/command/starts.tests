@@ -33,13 +33,18 @@ test "without a run, scenarios are translated into either form's variables" with
   })
 }
 
-test "a translation's heading has the totals' names, and a run can start from it" with scenarios {
-  saved = ",,\r\nscenario,c,f\r\nlow,1/2,\r\n,,\r\n\"\", \r\nhigh,10,7\r\n,,,,\r\n"
+const pairs_table = ",,\r\nscenario,c,f\r\nlow,1/2,\r\n,,\r\n\"\", \r\nhigh,10,7\r\n,,,,\r\n"
+
+test "a translation's heading has the totals' names" with scenarios {
   with_tool(() => {
-    write_file("starts.csv", saved)
+    write_file("starts.csv", pairs_table)
     expect run_command("--starts starts.csv -", input: pairs)
       == CommandResult { stdout: "scenario,z1,wet,e,rest\nlow,3,2,0,-4\nhigh,3,23/2,0,3\n" }
+  })
+}
 
+test "a smaller model runs from a table of its own variables" with scenarios {
+  with_tool(() => {
     write_file("small.csv", "scenario,z1,in_water\ndry year,45/2,7/3\n,,\nflood,2025/2,-2\n")
     stdout = """
       scenario,step,in_water
@@ -80,6 +85,7 @@ test "the README's whole job" with scenarios {
 test "the smaller model prints the same table from the translated scenarios" with scenarios {
   (model, csv) = each(
     (lakes.utf8_lossy(), weather),
+    (pairs, pairs_table),
     ("next a = a\nwatch t = 0", "scenario,a\nno variables,1"),
     ("next scenario = 2 scenario\nwatch scenario", "scenario,scenario\nscenario,1"),
     ("next a = a\nnext b = 2 b\nwatch scenario = a + b", "scenario,b\nscenario,1"),
