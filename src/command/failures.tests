@@ -38,3 +38,27 @@ test "output that nobody is left to read is lost, and the exit code says so" wit
     expect tool.stderr().starts_with("shrink: the output is incomplete: ")
   })
 }
+
+test "a constant is refused, with a way to get its effect" with scenarios {
+  with_tool(() => {
+    expect run_command("-", input: "next a = a/2 + 5\nwatch a\n") == CommandResult {
+      exit_code: 1,
+      stderr: "shrink: line 1, column 16: a constant isn't linear,"
+        + " so multiply it by a quantity that starts at 1 and stays there\n",
+    }
+  })
+}
+
+test "the model is checked before a table is opened" with scenarios {
+  with_tool(() => {
+    write_file("model.txt", "next a = a\nwatch a\nnext a = 0\n")
+    expect run_command("--run 1 --starts missing.csv model.txt") == CommandResult {
+      exit_code: 1,
+      stderr: "shrink: line 3: a already has a next line, which is line 1\n",
+    }
+
+    write_file("model.txt", "next a = a\nwatch a\n")
+    expect run_command("--starts missing.csv model.txt")
+      == CommandResult { exit_code: 2, stderr: "shrink: \"missing.csv\": no such file or folder\n" }
+  })
+}

@@ -69,3 +69,29 @@ test "a run's first and last steps come once each, and it never gets the hint" w
     expect run_command("{options} -", input: model) == CommandResult { stdout: "step,t\n{rows}" }
   })
 }
+
+test "the hint leaves the answer whole" with scenarios {
+  total = "a + {"7".repeat(130)} b"
+  with_tool(() => {
+    stdout = """
+      # Reduced from 2 quantities to 1 variable.
+
+      # Dictionary
+      #   t = {total}
+
+      # Rules
+      next t = t
+
+      # Watched totals
+      watch t = t
+
+      # Starting values
+      start t = 1
+
+      # No quantity is irrelevant.
+
+      """
+    expect run_command("-", input: "next a = a\nnext b = b\nwatch t = {total}\nstart a = 1\n")
+      == CommandResult { stdout, stderr: hint }
+  })
+}

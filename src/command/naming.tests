@@ -161,3 +161,39 @@ test "looking ahead, a number is skipped if a quantity or a total has its name" 
     expect run_command("--ahead -", input: model) == CommandResult { stdout }
   })
 }
+
+test "no variable takes an irrelevant quantity's name, even if a total has it too" with scenarios {
+  model = """
+    next a = a/2 + c
+    next b = b/2 - c
+    next c = 2 c
+    next z1 = z1 + a
+    watch c = a + b
+    start a = 1/2
+    start b = 1/3
+    start c = 9
+    """
+  with_tool(() => {
+    stdout = """
+      # Reduced from 4 quantities to 1 variable.
+
+      # Dictionary
+      #   z2 = a + b
+
+      # Rules
+      next z2 = 1/2 z2
+
+      # Watched totals
+      watch c = z2
+
+      # Starting values
+      start z2 = 5/6
+
+      # Irrelevant, since they can never affect a watched total
+      #   c
+      #   z1
+
+      """
+    expect run_command("-", input: model) == CommandResult { stdout }
+  })
+}

@@ -1,5 +1,5 @@
 // The smaller model that's printed, in each form.
-import server/scenarios { CommandResult, run_command }
+import server/scenarios { CommandResult, run_command, write_file }
 import ../main { smaller_lakes, with_tool }
 
 test "the README's example" with scenarios {
@@ -182,5 +182,51 @@ test "looking ahead applies to a model that can't be shrunk" with scenarios {
 
       """
     expect run_command("--ahead -", input: model) == CommandResult { stdout }
+  })
+}
+
+test "quantities whose terms cancel in a total are irrelevant, whatever they start at"
+    with scenarios {
+  model = "next a = 2 a\nnext b = a + b\nwatch t = b - b\nstart a = 5\n"
+  with_tool(() => {
+    stdout = """
+      # Reduced from 2 quantities to 0 variables.
+
+      # Watched totals
+      watch t = 0
+
+      # Irrelevant, since they can never affect a watched total
+      #   a
+      #   b
+
+      """
+    expect run_command("-", input: model) == CommandResult { stdout }
+  })
+}
+
+test "a model may have a byte-order mark, CR LF and terms with signs of their own" with scenarios {
+  model = "\u{feff}start b = -2.5e-1 # first\r\nwatch t = 2 * a + 4 b / 3\r\n\r\n"
+    + "next a = 75e-2 a + -b + b\r\nnext b = b/4 + .5 * b\r\nstart a = 1\r\n"
+  with_tool(() => {
+    write_file("model.txt", model)
+    stdout = """
+      # Reduced from 2 quantities to 1 variable.
+
+      # Dictionary
+      #   z1 = a + 2/3 b
+
+      # Rules
+      next z1 = 3/4 z1
+
+      # Watched totals
+      watch t = 2 z1
+
+      # Starting values
+      start z1 = 5/6
+
+      # No quantity is irrelevant.
+
+      """
+    expect run_command("model.txt") == CommandResult { stdout }
   })
 }

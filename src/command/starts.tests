@@ -144,3 +144,32 @@ test "an empty row is skipped, but isn't a scenario and doesn't excuse a missing
       == CommandResult { exit_code: 1, stderr: "shrink: starts.csv: {message}\n" }
   })
 }
+
+test "a model's separate parts run exactly from each scenario" with scenarios {
+  model = """
+    next a = a - a/3
+    next b = b - b/5
+    next c = c/7 + d/7
+    next d = c
+    watch all = a + b + c
+    watch b
+    start a = 9
+    start b = 1/2
+    """
+  table = "scenario,d,a\nplain,,\nfed,49,-1/11\n"
+  with_tool(() => {
+    write_file("decays.txt", model)
+    stdout = """
+      scenario,step,all,b
+      plain,0,19/2,1/2
+      plain,2,108/25,8/25
+      plain,3,1096/375,32/125
+      fed,0,9/22,1/2
+      fed,2,3167/2475,8/25
+      fed,3,356528/259875,32/125
+
+      """
+    expect run_command("--exact --run 3 --every 2 --exact --starts - decays.txt", input: table)
+      == CommandResult { stdout }
+  })
+}
