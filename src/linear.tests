@@ -1,4 +1,4 @@
-import ./samples { ratio, row }
+import ./samples { DrawnRow, ratio, row }
 
 fn term(variable: Size, coefficient: Fraction) -> Term { Term { variable, coefficient } }
 
@@ -27,12 +27,7 @@ test "substituting x/3 + y/3 and y/4 in a/2 - c gives x/6 - y/12" {
 
 expect row([]).substitute([], 2) == row([0, 0])
 
-type Over = Int where 1 <= it <= 60
-data Sum { numerators: [i8; 3], over: Over }
-
-fn Sum.combination(self) -> Combination { row(@numerators.map(n => Int(n)), @over) }
-
-test "substituting by column and by row give the same sum" (outer: Sum, sums: [Sum; 3]) {
+test "substituting by column and by row give the same sum" (outer: DrawnRow, sums: [DrawnRow; 3]) {
   definitions = sums.map(sum => sum.combination())
   by_column = outer.combination().substitute_by_column(definitions, 3)
   expect by_column.is_same_as(outer.combination().substitute_by_row(definitions, 3))

@@ -1,29 +1,23 @@
 import ./dictionary { Form }
 import ./plain_reader { plain_model }
-import ./samples { are_same_model, shrunk }
+import ./samples { Flow, are_same_model, inflow, shrunk }
 
 // These could be taken for a new variable, a keyword or an exponent.
 const awkward_names: List<Text> = ["z1", "z3", "next", "e1", "α\u{304}₂"]
 
-type Awkward = Int where 0 <= it < 5
 type Sixths = Int where -7 <= it <= 7
-data Flow { into: Awkward, source: Awkward, sixths: Sixths }
-
-fn inflow(flows: [Flow], into: Int) -> Text {
-  terms = flows.filter(flow => flow.into == into)
-  "0" + terms.map(flow => " + {flow.sixths}/6 {awkward_names[flow.source]}").join("")
-}
 
 // The proofs show that our writer and reader agree. This shows that they have the README's format.
 test "the output means the smaller model to the plain reader too" (
-  rules: [Flow],
-  totals: [Flow],
+  rules: [Flow<Sixths>],
+  totals: [Flow<Sixths>],
   start: [Sixths; 5],
   form: Form,
 ) {
   var text = "watch z2 = 0\n"
   for i, name in awkward_names {
-    text += "next {name} = {inflow(rules, i)}\nwatch {name} = {inflow(totals, i)}\n"
+    text += "next {name} = {inflow(rules, i, awkward_names)}\n"
+    text += "watch {name} = {inflow(totals, i, awkward_names)}\n"
     text += "start {name} = {start[i]}/6\n"
   }
 

@@ -33,3 +33,22 @@ pub fn are_same_model(a: Model, b: Model) -> Bool {
 pub fn shrunk(original: Model, form: Form) -> Reduction {
   shrink(original, form, field.largest, () => {})
 }
+
+type Over = Int where 1 <= it <= 60
+
+// A generated combination of three variables.
+pub data DrawnRow { numerators: [i8; 3], over: Over }
+
+pub fn DrawnRow.combination(self) -> Combination { row(@numerators.map(n => Int(n)), @over) }
+
+pub const quantity_count = 5
+
+type Quantity = Int where 0 <= it < quantity_count
+
+// A generated term of the rule or the total at position `into`. Each test bounds its own sixths.
+pub data Flow<Sixths> { into: Quantity, source: Quantity, sixths: Sixths }
+
+pub fn inflow<Sixths: Shown + Copy>(flows: [Flow<Sixths>], into: Int, names: [Text]) -> Text {
+  terms = flows.filter(flow => flow.into == into)
+  "0" + terms.map(flow => " + {flow.sixths}/6 {names[flow.source]}").join("")
+}

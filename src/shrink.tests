@@ -1,7 +1,7 @@
 import big { Integer }
 import ./linear { Combination }
 import ./reading { read_model }
-import ./samples { are_same_sums, shrunk }
+import ./samples { Flow, are_same_sums, inflow, quantity_count, shrunk }
 
 // The dictionary's coefficients, with a semicolon between entries.
 fn entries_for(lines: [Str], form: Form = :echelon) -> Text {
@@ -99,20 +99,11 @@ test "a total that has a quantity's name is passed over, even if the quantity is
 
 // A plain version follows, which shares no code with the program. With few quantities and small
 // coefficients, terms often cancel.
-const quantity_count = 5
-
-type Quantity = Int where 0 <= it < quantity_count
 type Sixths = Int where -3 <= it <= 3
-data Flow { into: Quantity, source: Quantity, sixths: Sixths }
-
-fn sum_text(flows: [Flow], into: Int) -> Text {
-  terms = flows.filter(flow => flow.into == into).map(flow => " + {flow.sixths}/6 x{flow.source}")
-  "0{terms.join("")}"
-}
 
 // Each total's coefficients at each step, times a power of 6. By the Cayley-Hamilton theorem, later
 // steps add nothing.
-fn future_totals(rules: [Flow], totals: [Flow]) -> List<List<Integer>> {
+fn future_totals(rules: [Flow<Sixths>], totals: [Flow<Sixths>]) -> List<List<Integer>> {
   var rows = List<List<Integer>>()
   for total in 0..quantity_count {
     var row = List.filled(quantity_count, 0)
@@ -146,18 +137,19 @@ fn plain_rank(take rows: List<List<Integer>>) -> Int {
   rank
 }
 
-fn model_of(rules: [Flow], totals: [Flow]) -> Model {
+fn model_of(rules: [Flow<Sixths>], totals: [Flow<Sixths>]) -> Model {
+  names = List.filled_by(quantity_count, i => "x{i}")
   var text = ""
-  for i in 0..quantity_count {
-    text += "next x{i} = {sum_text(rules, i)}\nwatch t{i} = {sum_text(totals, i)}\n"
+  for i, name in names {
+    text += "next {name} = {inflow(rules, i, names)}\nwatch t{i} = {inflow(totals, i, names)}\n"
   }
 
   read_model(text)
 }
 
 test "the size and the irrelevant quantities match a plain version" (
-  rules: [Flow],
-  totals: [Flow],
+  rules: [Flow<Sixths>],
+  totals: [Flow<Sixths>],
   form: Form,
 ) {
   reduction = shrunk(model_of(rules, totals), form)
@@ -168,7 +160,10 @@ test "the size and the irrelevant quantities match a plain version" (
   }
 }
 
-test "looking ahead, the entries match a plain version" (rules: [Flow], totals: [Flow]) {
+test "looking ahead, the entries match a plain version" (
+  rules: [Flow<Sixths>],
+  totals: [Flow<Sixths>],
+) {
   var taken = List<Combination>()
   for values in future_totals(rules, totals).chunks(quantity_count) {
     for step, numerators in values {

@@ -1,6 +1,6 @@
 import ./groups { Workload }
 import ./reading { read_model }
-import ./samples { ratio, row }
+import ./samples { DrawnRow, ratio, row }
 
 // With so few rows, quantities are kept apart wherever they can be.
 const long_run = Workload { steps: 1_000_000, rows: 2, is_exact: false, start_bits: 1 }
@@ -31,11 +31,11 @@ test "values that repeat don't grow a long denominator" {
 
 type Numerator = Int where -9 <= it <= 9
 type Divisor = Int where 1 <= it <= 12
-data Row { numerators: [Numerator; 3], over: Divisor }
 
-fn Row.combination(self) -> Combination { row(@numerators.map(n => Int(n)), @over) }
+// With small numbers, terms and factors often cancel.
+type SmallRow = DrawnRow where it.over <= 12 and it.numerators.all(n => -9 <= n <= 9)
 
-fn plain_value(sum: Row, state: [Fraction]) -> Fraction {
+fn plain_value(sum: DrawnRow, state: [Fraction]) -> Fraction {
   var total = Fraction.whole(0)
   for i, value in state {
     total = total.add(value.times(Integer.from_int(sum.numerators[i])))
@@ -45,8 +45,8 @@ fn plain_value(sum: Row, state: [Fraction]) -> Fraction {
 }
 
 test "a run matches one in plain fractions" (
-  rows: [Row; 3],
-  total: Row,
+  rows: [SmallRow; 3],
+  total: SmallRow,
   start: [(Numerator, Divisor); 3],
 ) {
   // Only quantities that are on the same side can be linked.
