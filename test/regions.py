@@ -1,37 +1,12 @@
-#!/usr/bin/env python3
-"""Checks the built program, $PROGRAM, on identical regions, whose usual dictionary is huge."""
+#!/usr/bin/env -S python3 -B
+"""Checks the built program on identical regions, whose usual dictionary is huge."""
 import os
-import random
 import select
 import subprocess
-import sys
 import time
-from fractions import Fraction
 
-sys.dont_write_bytecode = True
-from models import evaluate, read_report, substitute, write_model
-
-rng = random.Random(1)
-
-
-def regions(count, ages):
-    rules = {}
-    for region in range(count):
-        groups = [f"r{region}_{age}" for age in range(ages)]
-        rules[groups[0]] = dict.fromkeys(groups[ages // 5 : 2 * ages // 5], Fraction(1, 20))
-        for age in range(ages - 1):
-            rules[groups[age + 1]] = {groups[age]: Fraction(999 - age, 1000)}
-    return rules
-
-
-def pensions():
-    paid = [f"r0_{age}" for age in range(60, 100)] + [f"r1_{age}" for age in range(65, 100)]
-    return regions(2, 100), {"paid": dict.fromkeys(paid, 1)}
-
-
-def random_weights():
-    rules = regions(5, 80)
-    return rules, {f"t{i}": {name: rng.randint(1, 99) for name in rules} for i in range(3)}
+from helpers.plain import evaluate, read_report, substitute, write_model
+from helpers.samples import pensions, random_weights, rng
 
 
 def check_ahead(title, rules, totals, values_each):
@@ -75,8 +50,7 @@ def check_hint(title, rules, totals):
             tool.kill()
 
 
-if __name__ == "__main__":
-    check_ahead("two regions", *pensions(), values_each=100)
-    check_ahead("five regions", *random_weights(), values_each=80)
-    check_hint("two regions", *pensions())
-    check_hint("five regions", *random_weights())
+check_ahead("two regions", *pensions(), values_each=100)
+check_ahead("five regions", *random_weights(), values_each=80)
+check_hint("two regions", *pensions())
+check_hint("five regions", *random_weights())

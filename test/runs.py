@@ -1,21 +1,15 @@
-#!/usr/bin/env python3
-"""Checks the tables that the built program, $PROGRAM, prints, against Python's own arithmetic."""
-import decimal
+#!/usr/bin/env -S python3 -B
+"""Checks the tables that the built program prints, against Python's own arithmetic."""
 import itertools
 import os
-import random
 import subprocess
-import sys
 import tempfile
 import time
 from fractions import Fraction
 
-sys.dont_write_bytecode = True
-from models import disguised_model, evaluate, fraction, half, heated_plate, random_model
-from models import read_report, related_totals, write_model
-from regions import random_weights
-
-rng = random.Random(1)
+from helpers.plain import csv, evaluate, plain_rows, read_report, write_model
+from helpers.samples import disguised_model, fraction, half, heated_plate, random_model
+from helpers.samples import random_weights, related_totals, rng
 
 
 def output(options, model, table=None, exit_code=0):
@@ -27,26 +21,6 @@ def output(options, model, table=None, exit_code=0):
         run = subprocess.run(command, input=model.encode(), capture_output=True, timeout=120)
         assert run.returncode == exit_code, (options, run.returncode, run.stderr)
         return run.stdout.decode()
-
-
-def rounded(value, digits):
-    context = decimal.Context(prec=digits, rounding=decimal.ROUND_HALF_EVEN)
-    number = context.divide(value.numerator, value.denominator).normalize(context)
-    is_plain = number == 0 or decimal.Decimal("0.0001") <= number.copy_abs() < 10**digits
-    return format(number, "f" if is_plain else "e").replace("e+", "e")
-
-
-def plain_rows(rules, totals, state, last, interval=1, digits=12):
-    kept = {*range(0, last, interval), last}
-    for step in range(last + 1):
-        if step in kept:
-            values = map(Fraction, evaluate(totals, state).values())
-            yield [str(step), *(rounded(each, digits) if digits else str(each) for each in values)]
-        state = evaluate(rules, state)
-
-
-def csv(*rows):
-    return "".join(",".join(row) + "\n" for row in rows)
 
 
 def decimal_value():

@@ -1,4 +1,4 @@
-#!/usr/bin/env python3
+#!/usr/bin/env -S python3 -B
 """Checks that the built program, $PROGRAM, doesn't take minutes to find a short answer.
 
 The models have hundreds of quantities, and their numbers are as long as a float's. They differ in
@@ -12,12 +12,10 @@ import os
 import random
 import resource
 import subprocess
-import sys
 import time
 from fractions import Fraction
 
-sys.dont_write_bytecode = True
-from models import read_report
+from helpers.plain import read_report
 
 NAMES = [f"x{i}" for i in range(300)]
 MAX_CPU_SECONDS = 40
