@@ -1,13 +1,12 @@
-#!/usr/bin/env python3
-"""Checks that the built program, $PROGRAM, and a second reader agree on slightly damaged tables."""
-import os
+#!/usr/bin/env -S python3 -B
+"""Checks that the built program and a second reader agree on slightly damaged tables."""
 import random
 import re
-import subprocess
-import tempfile
 from fractions import Fraction
 
-MODEL = b"next a = a\nnext b = b\nwatch a\nwatch b\nstart a = 1\nstart b = 2"
+from helpers.program import run, saved
+
+MODEL = "next a = a\nnext b = b\nwatch a\nwatch b\nstart a = 1\nstart b = 2"
 START = {"a": 1, "b": 2}
 TABLE = '\ufeff,\nscenario,"b", a\r\ns,-7/3," 2.5e-1"\n\n"s1" ,,10\n"", ,\nt,,\n'
 DAMAGE = [*'",\n\r\t #./e-+01abs', "\0", "\f", "\x7f", "\x85", "\xa0", "\u2212", "\ufeff", "", "", ""]
@@ -52,24 +51,22 @@ def plain_run(table):
 
 
 def check(table, model_file):
-    command = [os.environ["PROGRAM"], "--run=0", "--exact", "--starts", "-", model_file]
-    run = subprocess.run(command, input=table.encode(), capture_output=True, timeout=60)
+    ended = run(["--run=0", "--exact", "--starts", "-", model_file], table, timeout=60)
     try:
         expected = 0, plain_run(table)
     except Mistake:
         expected = 1, ""
-        assert run.stderr.startswith(b"shrink: standard input: "), (table, run)
-    assert (run.returncode, run.stdout.decode()) == expected, (table, run)
-    return run.returncode
+        assert ended.stderr.startswith(b"shrink: standard input: "), (table, ended)
+    assert (ended.returncode, ended.stdout.decode()) == expected, (table, ended)
+    return ended.returncode
 
 
-with tempfile.NamedTemporaryFile(buffering=0) as model:
-    model.write(MODEL)
+with saved(MODEL) as model_file:
     refused = 0
     for _ in range(2000):
         table = TABLE
         for _ in range(rng.randint(1, 2)):
             at = rng.randint(0, len(table))
             table = table[:at] + rng.choice(DAMAGE) + table[at + rng.randint(0, 1) :]
-        refused += check(table, model.name)
+        refused += check(table, model_file)
     print(f"{refused} of 2000 damaged tables were refused")

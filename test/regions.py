@@ -1,33 +1,26 @@
 #!/usr/bin/env -S python3 -B
 """Checks the built program on identical regions, whose usual dictionary is huge."""
-import os
 import select
 import subprocess
-import time
 
 from helpers.plain import evaluate, read_report, substitute, write_model
+from helpers.program import run, start, timed
 from helpers.samples import pensions, random_weights, rng
 
 
 def check_ahead(title, rules, totals, values_each):
     state = {name: rng.randint(1, 999) for name in rules}
-    began = time.monotonic()
-    run = subprocess.run(
-        [os.environ["PROGRAM"], "--ahead", "-"],
-        input=write_model(rules, totals, state),
-        capture_output=True,
-        text=True,
-        timeout=10,
-    )
-    print(f"{title}: {len(run.stdout)} bytes in {time.monotonic() - began:.1f} s")
-    assert (run.returncode, run.stderr) == (0, "")
+    model = write_model(rules, totals, state)
+    with timed(title):
+        ended = run(["--ahead", "-"], model, timeout=10)
+    assert (ended.returncode, ended.stderr) == (0, b"")
 
     expected = []
     for value in totals.values():
         for _ in range(values_each):
             expected.append(value)
             value = substitute(value, rules)
-    dictionary, small_rules, small_totals, small_state, _ = read_report(run.stdout)
+    dictionary, small_rules, small_totals, small_state, _ = read_report(ended.stdout.decode())
     assert list(dictionary.values()) == expected
 
     # The totals depend on the last rule for each only after all of its variables have been used.
@@ -37,15 +30,11 @@ def check_ahead(title, rules, totals, values_each):
 
 
 def check_hint(title, rules, totals):
-    began = time.monotonic()
-    pipes = dict(stdin=subprocess.PIPE, stdout=subprocess.DEVNULL, stderr=subprocess.PIPE)
-    with subprocess.Popen([os.environ["PROGRAM"], "-"], text=True, **pipes) as tool:
+    model = write_model(rules, totals, {})
+    with timed(f"{title}, until the hint"), start([], model, stdout=subprocess.DEVNULL) as tool:
         try:
-            tool.stdin.write(write_model(rules, totals, {}))
-            tool.stdin.close()
             assert select.select([tool.stderr], [], [], 5)[0], f"{title}: no hint in 5 s"
-            assert "--ahead" in tool.stderr.readline()
-            print(f"{title}: a hint after {time.monotonic() - began:.1f} s")
+            assert b"--ahead" in tool.stderr.readline()
         finally:
             tool.kill()
 

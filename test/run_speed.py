@@ -1,14 +1,11 @@
-#!/usr/bin/env python3
-"""Checks that the built program, $PROGRAM, doesn't take minutes over a short run."""
+#!/usr/bin/env -S python3 -B
+"""Checks that the built program doesn't take minutes over a short run."""
 import decimal
 import itertools
-import os
 import random
-import resource
-import subprocess
-import tempfile
-import time
 from fractions import Fraction
+
+from helpers.program import cpu_limit, output, timed
 
 MAX_CPU_SECONDS = 15
 TWELVE_DIGITS = decimal.Context(prec=12)
@@ -17,23 +14,11 @@ decimal.getcontext().prec = 60
 rng = random.Random(1)
 
 
-def timed_rows(title, options, model, table=None):
+def timed_rows(title, options, model, table=()):
     """Returns the cells of each row after the heading."""
-    began = time.monotonic()
-    with tempfile.NamedTemporaryFile(buffering=0) as file:
-        if table:
-            file.write("\n".join(table).encode())
-            options = [*options, "--starts", file.name]
-        run = subprocess.run(
-            [os.environ["PROGRAM"], *options, "-"],
-            input="\n".join(model),
-            stdout=subprocess.PIPE,
-            text=True,
-            preexec_fn=lambda: resource.setrlimit(resource.RLIMIT_CPU, (MAX_CPU_SECONDS,) * 2),
-        )
-    assert run.returncode == 0, f"{title}: ended with {run.returncode}, where -9 is out of time"
-    print(f"{title}: {time.monotonic() - began:.1f} s", flush=True)
-    return [line.split(",") for line in run.stdout.splitlines()[1:]]
+    with timed(title):
+        printed = output(options, "\n".join(model), "\n".join(table), **cpu_limit(MAX_CPU_SECONDS))
+    return [line.split(",") for line in printed.splitlines()[1:]]
 
 
 def watch_total(size):

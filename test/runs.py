@@ -1,26 +1,12 @@
 #!/usr/bin/env -S python3 -B
 """Checks the tables that the built program prints, against Python's own arithmetic."""
 import itertools
-import os
-import subprocess
-import tempfile
-import time
 from fractions import Fraction
 
 from helpers.plain import csv, evaluate, plain_rows, read_report, write_model
+from helpers.program import output, timed
 from helpers.samples import disguised_model, fraction, half, heated_plate, random_model
 from helpers.samples import random_weights, related_totals, rng
-
-
-def output(options, model, table=None, exit_code=0):
-    with tempfile.NamedTemporaryFile(buffering=0) as file:
-        if table:
-            file.write(table.encode())
-            options = [*options, "--starts", file.name]
-        command = [os.environ["PROGRAM"], *options, "-"]
-        run = subprocess.run(command, input=model.encode(), capture_output=True, timeout=120)
-        assert run.returncode == exit_code, (options, run.returncode, run.stderr)
-        return run.stdout.decode()
 
 
 def decimal_value():
@@ -87,12 +73,8 @@ def check_rounding(digits):
 
 
 def timed_run(title, model):
-    began = time.monotonic()
-    table = output(["--run=1000"], model)
-    seconds = time.monotonic() - began
-    print(f"{title}: 1,000 steps in {seconds:.1f} s")
-    assert seconds < 10
-    return table
+    with timed(f"{title}, 1,000 steps"):
+        return output(["--run=1000"], model, timeout=10)
 
 
 def check_large(title, rules, totals):

@@ -1,11 +1,9 @@
 #!/usr/bin/env -S python3 -B
 """Checks the smaller models that the built program prints, against Python's own arithmetic."""
 import itertools
-import os
-import subprocess
-import time
 
 from helpers.plain import add_up, evaluate, rank, read_report, substitute, write_model
+from helpers.program import output, timed
 from helpers.samples import disguised_model, fraction, half, heated_plate, random_model
 from helpers.samples import related_totals, rng
 
@@ -22,10 +20,7 @@ def plain_names(entries, quantities, totals, letter):
 def shrink_and_compare(rules, totals, steps, *options):
     """Runs both models side by side, and returns the smaller one's size and the irrelevant names."""
     state = {name: fraction() for name in rules}
-    command = [os.environ["PROGRAM"], *options, "-"]
-    report = subprocess.check_output(
-        command, input=write_model(rules, totals, state), text=True, timeout=120
-    )
+    report = output(options, write_model(rules, totals, state))
     dictionary, small_rules, small_totals, small_state, irrelevant = read_report(report)
     assert rank(list(dictionary.values())) == len(small_rules)
     letter = "y" if "--ahead" in options else "z"
@@ -51,10 +46,9 @@ def check_small(rules, totals):
 
 
 def check_large(title, model, expected_size=None):
-    began = time.monotonic()
-    size, _ = shrink_and_compare(*model, steps=3)
+    with timed(title):
+        size, _ = shrink_and_compare(*model, steps=3)
     assert expected_size in (None, size), f"{title}: {size} variables"
-    print(f"{title}: {len(model[0])} to {size}, checked in {time.monotonic() - began:.1f} s")
 
 
 for _ in range(100):

@@ -1,5 +1,5 @@
 #!/usr/bin/env -S python3 -B
-"""Checks that the built program, $PROGRAM, doesn't take minutes to find a short answer.
+"""Checks that the built program doesn't take minutes to find a short answer.
 
 The models have hundreds of quantities, and their numbers are as long as a float's. They differ in
 how many terms a rule has, and in which of the numbers share a denominator.
@@ -8,14 +8,11 @@ import functools
 import itertools
 import math
 import multiprocessing
-import os
 import random
-import resource
-import subprocess
-import time
 from fractions import Fraction
 
 from helpers.plain import read_report
+from helpers.program import cpu_limit, output, timed
 
 NAMES = [f"x{i}" for i in range(300)]
 MAX_CPU_SECONDS = 40
@@ -43,17 +40,9 @@ WEIGHTS = {
 
 
 def shrink(title, lines):
-    began = time.monotonic()
-    run = subprocess.run(
-        [os.environ["PROGRAM"], "-"],
-        input="\n".join(lines),
-        stdout=subprocess.PIPE,
-        text=True,
-        preexec_fn=lambda: resource.setrlimit(resource.RLIMIT_CPU, (MAX_CPU_SECONDS,) * 2),
-    )
-    assert run.returncode == 0, f"{title}: ended with {run.returncode}, where -9 is out of time"
-    print(f"{title}: {time.monotonic() - began:.1f} s", flush=True)
-    return read_report(run.stdout)
+    with timed(title):
+        report = output([], "\n".join(lines), **cpu_limit(MAX_CPU_SECONDS))
+    return read_report(report)
 
 
 def check_flows(target_count, rates, weights):
