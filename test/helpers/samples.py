@@ -1,4 +1,4 @@
-"""Models that several scripts use. Each is its rules and its totals, as dicts of sums."""
+"""Models that several scripts use. Most are their rules and their totals, as dicts of sums."""
 import random
 from fractions import Fraction
 
@@ -88,3 +88,19 @@ def pensions():
 def random_weights():
     rules = regions(5, 80)
     return rules, {f"t{i}": {name: rng.randint(1, 99) for name in rules} for i in range(3)}
+
+
+def probed_plate():
+    return heated_plate(20)[0], {"probe": {"p2_7": 1}}
+
+
+def trading_towns(size, distance):
+    """Each two towns trade at a rate of one over their distance.
+
+    This returns the rules as lines of text, since they'd be slow to add up as fractions.
+    """
+
+    def trade(i, j):
+        return f" + x{j}/{distance(i, j)} - x{i}/{distance(i, j)}" if i != j else ""
+
+    return [f"next x{i} = x{i}" + "".join(trade(i, j) for j in range(size)) for i in range(size)]

@@ -2,16 +2,16 @@
 """Checks that the built program doesn't take minutes over a short run."""
 import decimal
 import itertools
-import random
 from fractions import Fraction
 
+from helpers.plain import csv, plain_rows, write_model
 from helpers.program import cpu_limit, output, timed
+from helpers.samples import fraction, probed_plate, random_weights, rng, trading_towns
 
 MAX_CPU_SECONDS = 15
 TWELVE_DIGITS = decimal.Context(prec=12)
 
 decimal.getcontext().prec = 60
-rng = random.Random(1)
 
 
 def timed_rows(title, options, model, table=()):
@@ -30,11 +30,7 @@ def ring(size):
 
 
 def towns(size):
-    def trade(i, j):
-        distance = 10 + (i * i * j * j + i + j) ** 0.5
-        return f" + x{j}/{distance} - x{i}/{distance}" if i != j else ""
-
-    return [f"next x{i} = x{i}" + "".join(trade(i, j) for j in range(size)) for i in range(size)]
+    return trading_towns(size, lambda i, j: 10 + (i * i * j * j + i + j) ** 0.5)
 
 
 def mixing(size):
@@ -128,6 +124,21 @@ def check_parts(divisors, watched, last_step, interval):
     assert list(map(decimal.Decimal, rows[-1][1:])) == expected
 
 
+def thousand_steps(title, model):
+    with timed(f"{title}, 1,000 steps"):
+        return output(["--run=1000"], model, timeout=10)
+
+
+def check_long_run(title, rules, totals):
+    """A long run is quick, for the model as it's given and as it's shrunk by --ahead."""
+    state = {name: fraction() for name in rules}
+    model = write_model(rules, totals, state)
+    table = thousand_steps(title, model)
+    assert table.startswith(csv(["step", *totals], *plain_rows(rules, totals, state, 20)))
+    assert table.count("\n") == 1002
+    assert thousand_steps(f"{title}, ahead", output(["--ahead"], model)) == table
+
+
 for last_step in None, 0, 2:
     check_scenarios(ring, 2000, Fraction(1, 2), 3000, last_step)
     check_scenarios(mixing, 300, Fraction(1, 2), 300 if last_step else 20_000, last_step)
@@ -149,3 +160,6 @@ ROOTS = [n**0.5 for n in range(5, 305)]
 check_decays("square roots", ROOTS, 200, 1, is_total=False)
 check_decays("whole lifetimes", range(5, 305), 1000, 1, is_total=False)
 check_decays("the total of the square roots", ROOTS, 200, 200, is_total=True)
+
+check_long_run("plate", *probed_plate())
+check_long_run("five regions", *random_weights())

@@ -4,8 +4,8 @@ import itertools
 from fractions import Fraction
 
 from helpers.plain import csv, evaluate, plain_rows, read_report, write_model
-from helpers.program import output, timed
-from helpers.samples import disguised_model, fraction, half, heated_plate, random_model
+from helpers.program import output
+from helpers.samples import disguised_model, fraction, half, probed_plate, random_model
 from helpers.samples import random_weights, related_totals, rng
 
 
@@ -72,19 +72,9 @@ def check_rounding(digits):
     assert output(["--run=3", f"--digits={digits}"], write_model(rules, totals, {"a": 1})) == expected
 
 
-def timed_run(title, model):
-    with timed(f"{title}, 1,000 steps"):
-        return output(["--run=1000"], model, timeout=10)
-
-
-def check_large(title, rules, totals):
+def check_large(rules, totals):
     state = {name: fraction() for name in rules}
     model = write_model(rules, totals, state)
-    table = timed_run(title, model)
-    assert table.startswith(csv(["step", *totals], *plain_rows(rules, totals, state, 20)))
-    assert table.count("\n") == 1002
-    assert timed_run(f"{title}, ahead", output(["--ahead"], model)) == table
-
     scenarios, starts = random_scenarios(state, 2)
     options = ["--run=300", "--every=7", "--exact"]
     expected = output(options, model, scenarios)
@@ -98,8 +88,8 @@ for _ in range(100):
 for digits in 1, 2, 3, 4, 12:
     check_rounding(digits)
 
-check_large("plate", heated_plate(20)[0], {"probe": {"p2_7": 1}})
-check_large("five regions", *random_weights())
+check_large(*probed_plate())
+check_large(*random_weights())
 
 for _ in range(100):
     check_small(*related_totals(*disguised_model(rng.randint(4, 7), rng.randint(1, 4))))

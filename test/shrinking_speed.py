@@ -8,16 +8,14 @@ import functools
 import itertools
 import math
 import multiprocessing
-import random
 from fractions import Fraction
 
 from helpers.plain import read_report
 from helpers.program import cpu_limit, output, timed
+from helpers.samples import rng, trading_towns
 
 NAMES = [f"x{i}" for i in range(300)]
 MAX_CPU_SECONDS = 40
-
-rng = random.Random(1)
 
 
 @functools.cache
@@ -64,15 +62,9 @@ def check_flows(target_count, rates, weights):
 
 
 def check_towns():
-    """Each two towns trade at a rate of one over their distance."""
-    towns = {name: (rng.uniform(0, 9999), rng.uniform(0, 9999)) for name in NAMES}
-    lines = ["watch total = " + " + ".join(towns)]
-    for a in towns:
-        distances = {b: math.dist(towns[a], towns[b]) for b in towns if b != a}
-        trade = "".join(f" + {b}/{d} - {a}/{d}" for b, d in distances.items())
-        lines.append(f"next {a} = {a}{trade}")
-
-    _, rules, *_ = shrink("towns", lines)
+    places = [(rng.uniform(0, 9999), rng.uniform(0, 9999)) for _ in NAMES]
+    trade = trading_towns(len(NAMES), lambda i, j: math.dist(places[i], places[j]))
+    _, rules, *_ = shrink("towns", ["watch total = " + " + ".join(NAMES), *trade])
     assert rules == {"total": {"total": 1}}
 
 
