@@ -1,4 +1,4 @@
-import ./reading { read_model }
+import ./model_reader { read_model }
 
 fn basis_modulo_7(text: Str) -> Basis? { follow_totals(read_model(text), Field { prime: 7 }) }
 

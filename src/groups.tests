@@ -1,4 +1,4 @@
-import ./reading { read_model }
+import ./model_reader { read_model }
 
 const long_run = Workload { steps: 1000, rows: 1001, is_exact: false, start_bits: 1 }
 

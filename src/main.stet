@@ -8,12 +8,13 @@ import system
 import ./dictionary { Form }
 import ./field { Field }
 import ./model { Model }
-import ./reading
+import ./model_reader { read_model }
 import ./report
 import ./rounding { Digits }
+import ./scenario { Scenario }
 import ./shrink { shrink }
-import ./starts { Scenario }
-import ./tables { Interval, Plan, Step }
+import ./table_printer { Interval, Plan, Step, print_run, print_translation }
+import ./table_reader { read_scenarios }
 
 const default_digits = 12
 
@@ -57,18 +58,18 @@ fn Options.plan(self) -> Plan? {
 
 fn main() -> u8 {
   // The model and the table are each read from the whole of their input.
-  claim before reading.read_model(text) { last io.Reader.read_all returned bytes and bytes == text }
-  claim before starts.read_scenarios(csv, quantities) {
+  claim before read_model(text) { last io.Reader.read_all returned bytes and bytes == text }
+  claim before read_scenarios(csv, quantities) {
     last io.Reader.read_all returned csv
-      and any reading.read_model returned original { original.names == quantities }
+      and any read_model returned original { original.names == quantities }
   }
 
   // What's printed is for the options, the model and the scenarios that were read.
   claim before print_answer(options, original, _, scenarios) {
-    reading.read_model returned original and any cli.read<Options>(_, _, _, _, _) returned asked {
+    read_model returned original and any cli.read<Options>(_, _, _, _, _) returned asked {
       asked.plan() == options.plan()
         and if scenarios is some(given) {
-          asked.starts is not none and any starts.read_scenarios returned found { found == given }
+          asked.starts is not none and any read_scenarios returned found { found == given }
         } else {
           asked.starts is none
         }
@@ -76,18 +77,18 @@ fn main() -> u8 {
   }
 
   // Files that are accepted get one answer.
-  claim if reading.read_model returned _ and any cli.read<Options>(_, _, _, _, _) returned asked {
-    asked.starts is none or starts.read_scenarios returned _
+  claim if read_model returned _ and any cli.read<Options>(_, _, _, _, _) returned asked {
+    asked.starts is none or read_scenarios returned _
   } {
     print_answer.calls.size == 1
   }
 
   // Apart from the help, nothing else is printed, and the exit code tells of a mistake or a loss.
   claim never uses Stdout except [print_answer, print_help, cli.read, cli.report]
-  claim if reading.read_model failed _ { result == 1 }
-  claim if starts.read_scenarios failed _ { result == 1 and print_answer never called }
+  claim if read_model failed _ { result == 1 }
+  claim if read_scenarios failed _ { result == 1 and print_answer never called }
   claim if io.write_stdout failed _ { result == 3 }
-  claim if io.Reader.read_all returned _ and reading.read_model never called { result == 1 }
+  claim if io.Reader.read_all returned _ and read_model never called { result == 1 }
 
   // The library's own printing can't report a loss with our exit code, so it prints no output.
   claim before cli.read<Options>(_, _, _, _, prints_help) { not prints_help }
@@ -105,11 +106,11 @@ fn main() -> u8 {
 
   bytes = io.reader_or_stdin(options.file.path()).read_all() catch e { return give_up(2, "{e}") }
   text = bytes.utf8() else return give_up(1, "the model isn't UTF-8 text")
-  original = reading.read_model(text) catch mistake { return give_up(1, "{mistake}") }
+  original = read_model(text) catch mistake { return give_up(1, "{mistake}") }
   var scenarios: List<Scenario>? = none
   if options.starts is some(file) {
     csv = io.reader_or_stdin(file.path()).read_all() catch e { return give_up(2, "{e}") }
-    scenarios = starts.read_scenarios(csv, original.names) catch mistake {
+    scenarios = read_scenarios(csv, original.names) catch mistake {
       return give_up(1, "{file.file()?.text() else "standard input"}: {mistake}")
     }
   }
@@ -140,14 +141,14 @@ fn print_answer(options: Options, original: Model, source: [u8], scenarios: [Sce
   claim if options.run is none and scenarios is none { io.write_stdout.calls.size == 1 }
 
   // With --run, what's printed is the run, and with only --starts, it's the translation.
-  claim tables.print_run.calls.size == if options.run is none { 0 } else { 1 }
-  claim before tables.print_run(given, those, plan) {
+  claim print_run.calls.size == if options.run is none { 0 } else { 1 }
+  claim before print_run(given, those, plan) {
     given == original and those == scenarios and options.plan() == plan
   }
 
-  claim tables.print_translation.calls.size
+  claim print_translation.calls.size
     == if options.run is none and scenarios is not none { 1 } else { 0 }
-  claim before tables.print_translation(given, reduction, those) {
+  claim before print_translation(given, reduction, those) {
     given == original and scenarios == those and reduction.keeps_totals(original)
   }
 
@@ -156,7 +157,7 @@ fn print_answer(options: Options, original: Model, source: [u8], scenarios: [Sce
   claim never uses Stdout except [io.write_stdout]
 
   // Shrinking can take far longer than a run, which gives the same totals without it.
-  if options.plan() is some(plan) { return tables.print_run(original, scenarios, plan) }
+  if options.plan() is some(plan) { return print_run(original, scenarios, plan) }
 
   // Numbers can look long modulo primes that are all unlucky, so a model can't pick its primes.
   form: Form = if options.ahead { :ahead } else { :echelon }
@@ -164,7 +165,7 @@ fn print_answer(options: Options, original: Model, source: [u8], scenarios: [Sce
     Log.line("shrink: the dictionary needs very long numbers, so --ahead may be faster and shorter")
   })
 
-  if scenarios is some(all) { return tables.print_translation(original, reduction, all) }
+  if scenarios is some(all) { return print_translation(original, reduction, all) }
   io.write_stdout(report.describe(original, reduction))
 }
 

@@ -25,6 +25,26 @@ pub spec fn are_distinct(names: [Text]) -> Bool {
   }
 }
 
+pub spec fn is_index(variables: Map<Text, Size>) -> Bool {
+  every i, entry in variables.entry_list() { entry.value == i }
+}
+
+// Returns each name's position.
+pub fn index_of(names: [Text]) -> Map<Text, Size> {
+  claim if are_distinct(names) { is_index(result) and result.keys() == names }
+
+  var variables = Map<Text, Size>()
+  for variable, name in names {
+    invariant if are_distinct(names) {
+      is_index(variables) and variables.keys() == names[..variable]
+    }
+
+    variables[name] = variable
+  }
+
+  variables
+}
+
 // A total may still share a name with a quantity.
 pub spec fn Model.has_distinct_names(self) -> Bool {
   are_distinct(@names) and are_distinct(@total_names)

@@ -1,5 +1,5 @@
 import ./echelon { Echelon }
-import ./reading { read_model }
+import ./model_reader { read_model }
 import ./samples { row }
 
 const tanks = """

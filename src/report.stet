@@ -2,10 +2,10 @@
 import ./fraction { Fraction }
 import ./linear { Combination, Term }
 import ./model { Model, are_distinct, is_equation, is_start_line }
+import ./model_reader
 import ./notation {
   WrittenTerm, is_name, is_one_line, is_plain, product_at, statements_in, terms_in,
 }
-import ./reading
 import ./reduction { Reduction }
 
 part proofs/report
@@ -36,8 +36,8 @@ pub fn describe(original: Model, reduction: Reduction) -> Text {
   claim describes(result, original, reduction)
 
   // The text is of the kind that `read_model` never refuses, and reads back as the smaller model.
-  claim reading.is_file_of(result, reduction.smaller)
-  claim if reading.read_model(result) returns again { again.equals(reduction.smaller) }
+  claim model_reader.is_file_of(result, reduction.smaller)
+  claim if model_reader.read_model(result) returns again { again.equals(reduction.smaller) }
 
   smaller = reduction.smaller
   names = smaller.names

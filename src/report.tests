@@ -21,14 +21,14 @@ test "the output means the smaller model to the plain reader too" (
     text += "start {name} = {start[i]}/6\n"
   }
 
-  original = reading.read_model(text)
+  original = model_reader.read_model(text)
   reduction = shrunk(original, form)
   expect plain_model(describe(original, reduction)) is some(printed)
     and are_same_model(printed, reduction.smaller)
 }
 
 test "everything is in the order of the next lines, and a total keeps the name z1" {
-  original = reading.read_model("""
+  original = model_reader.read_model("""
     watch z1 = -2 a + 4 c - 6/4 b
     next y = y
     next c = -c

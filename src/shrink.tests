@@ -1,6 +1,6 @@
 import big { Integer }
 import ./linear { Combination }
-import ./reading { read_model }
+import ./model_reader { read_model }
 import ./samples { Flow, are_same_sums, inflow, quantity_count, shrunk }
 
 // The dictionary's coefficients, with a semicolon between entries.

@@ -1,5 +1,5 @@
 import ./groups { Workload }
-import ./reading { read_model }
+import ./model_reader { read_model }
 import ./samples { DrawnRow, ratio, row }
 
 // With so few rows, quantities are kept apart wherever they can be.

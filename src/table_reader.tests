@@ -1,4 +1,4 @@
-import ./reading { read_model }
+import ./model_reader { read_model }
 
 const sample = "next a = a\nnext b = b\nnext scenario = a\nwatch a\nstart a = 1\nstart b = 2"
 

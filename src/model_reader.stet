@@ -1,21 +1,12 @@
-// Puts a file's statements together into a model. They may come in any order.
+// Reads a model's file, by putting its statements together. They may come in any order.
 import ./fraction { Fraction }
 import ./linear { Combination, Term }
-import ./model { Model }
+import ./mistake { Mistake, stray_code }
+import ./model { Model, index_of, is_index }
 import ./notation { is_name }
 import ./statement { NamedTerm, Statement, as_written, ratio_of }
 
-part proofs/reading
-
-pub data Mistake { line: Int? = none, column: Int? = none, message: Text }
-
-pub Mistake is Shown {
-  fn text(self) -> Text {
-    line = @line else return @message
-    column = @column else return "line {line}: {@message}"
-    "line {line}, column {column}: {@message}"
-  }
-}
+part proofs/model_reader
 
 data OnLine<T> { line: Int, value: T }
 
@@ -81,18 +72,6 @@ fn read_statements(text: Str) -> Statements {
   all
 }
 
-// A character that no statement may hold can be invisible, or look like one that's allowed. This
-// gives its code, if a mistake is at one, or at a word that one cuts short, as in `1e−5`.
-pub fn stray_code(from_mistake: Str, whole: Str) -> Text {
-  after_word = from_mistake[notation.leading_word(from_mistake).size..]
-  stray = after_word.chars.first() else return ""
-  if stray < '\u{80}' { return "" }
-
-  " ({code_of(stray)} can't be part of {whole})"
-}
-
-pub fn code_of(char: Char) -> Text { "U+{Int(char).hex(4).upper_ascii()}" }
-
 fn Statements.add(edit self, line: Int, take added: Statement) {
   claim if (old self).have_names() and has_name(old added) { @have_names() }
   claim every printed: Model {
@@ -117,21 +96,6 @@ fn add_once<T>(edit seen: Map<Text, OnLine<T>>, keyword: Str, name: Str, take en
   }
 
   seen[name] = entry
-}
-
-pub fn index_of(names: [Text]) -> Map<Text, Size> {
-  claim if model.are_distinct(names) { is_index(result) and result.keys() == names }
-
-  var variables = Map<Text, Size>()
-  for variable, name in names {
-    invariant if model.are_distinct(names) {
-      is_index(variables) and variables.keys() == names[..variable]
-    }
-
-    variables[name] = variable
-  }
-
-  variables
 }
 
 fn starting_values(

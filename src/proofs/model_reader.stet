@@ -1,5 +1,5 @@
 // Why a printed model's statements are put back together as that model.
-part of reading
+part of model_reader
 
 spec fn has_name(found: Statement) -> Bool {
   if found is :next(name, _) | :watch(name, _) { is_name(name) }
@@ -137,10 +137,6 @@ proof fn one_more_line(text: [u8], index: Int, parsed: Statement?) {
 }
 
 // ## From names to variables
-
-spec fn is_index(variables: Map<Text, Size>) -> Bool {
-  every i, entry in variables.entry_list() { entry.value == i }
-}
 
 spec fn are_constants(
   start: [Combination],

@@ -1,39 +1,13 @@
-// Reads a CSV table of scenarios, each of which changes some of a model's starting values.
-import ./fraction { Fraction }
-import ./linear { Combination }
-import ./model { Model }
-import ./reading { Mistake, code_of, stray_code }
+// Reads a CSV table of scenarios.
+import ./mistake { Mistake, code_of, stray_code }
+import ./model { index_of }
+import ./scenario { Change, Scenario }
 import ./statement
-
-pub data Scenario { name: Text, changes: List<Change> }
-pub data Change { quantity: Size, value: Fraction }
 
 // The cells of a line, which aren't all empty.
 data Row { line: Int, cells: List<Text> }
 
 const spaces = ascii_set(" \t")
-
-// Each quantity has a value that the scenario gives it, or if there's none, the model's own.
-pub spec fn Scenario.gives(self, start: [Combination], model: Model) -> Bool {
-  start.size == model.size() and every quantity, value in start {
-    if any change in @changes { change.quantity == quantity } {
-      any change in @changes {
-        change.quantity == quantity and value == Combination.constant(change.value)
-      }
-    } else {
-      value == model.start[quantity]
-    }
-  }
-}
-
-pub fn Scenario.start(self, model: Model) -> List<Combination> {
-  claim @gives(result, model)
-
-  var start = model.start
-  for change in @changes { start[change.quantity] = Combination.constant(change.value) }
-
-  start
-}
 
 pub fn read_scenarios(bytes: [u8], quantities: [Text]) -> List<Scenario> {
   var columns: List<Size>? = none, scenarios = List<Scenario>(), name_lines = Map<Text, Int>()
@@ -95,7 +69,7 @@ fn Row.columns(self, quantities: [Text]) -> List<Size> {
     fail @mistake("the first heading has to be scenario{stray_code(@cells[0], "a heading")}")
   }
 
-  known = reading.index_of(quantities)
+  known = index_of(quantities)
   var columns = List<Size>()
   for name in @cells[1..] {
     if name.is_empty() { fail @mistake("a column has no heading") }

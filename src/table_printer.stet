@@ -6,8 +6,8 @@ import ./linear { Combination, State }
 import ./model { Model, Run }
 import ./reduction { Reduction }
 import ./rounding { Digits }
+import ./scenario { Scenario }
 import ./simulation { Rules, Sum, Values, are_totals, are_values, is_translation, reaches }
-import ./starts { Scenario }
 
 pub type Step = Int where 0 <= it <= 1_000_000_000
 pub type Interval = Int where 1 <= it <= 1_000_000_000
