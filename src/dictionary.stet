@@ -1,5 +1,6 @@
 // What each variable of a smaller model stands for.
-import ./linear { Combination, State, maps, same_value }
+import ./fraction { Fraction }
+import ./linear { Combination, State, Unit, are_values, is_value, maps, same_value }
 import ./model { are_distinct }
 import ./notation { is_name }
 
@@ -45,6 +46,40 @@ pub fn Dictionary.confirms(self, original: Combination, shorter: Combination) ->
   claim if result { @translates(original, shorter) }
 
   original.is_same_as(shorter.substitute(@entries, @width))
+}
+
+// These are exactly the values of a dictionary's entries at this start.
+pub spec fn is_translation(found: [Fraction], entries: [Combination], start: [Fraction]) -> Bool {
+  every state: State, unit: Unit {
+    if state.holds(start, unit) { are_values(found, entries, state, unit) }
+  }
+}
+
+pub fn Dictionary.translate(self, start: [Fraction]) -> List<Fraction> {
+  claim is_translation(result, @entries, start)
+
+  // A number is a combination of one variable that stands for 1, so substitution can do the work.
+  constants = start.map(value => {
+    Combination { numerators: [value.numerator], denominator: value.denominator }
+  })
+
+  var values = List<Fraction>()
+  for i, entry in @entries {
+    invariant values.size == i and is_translation(values, @entries[..i], start)
+
+    found = entry.substitute(constants, 1)
+    prove every state: State, unit: Unit {
+      if state.holds(start, unit) { is_value(found.coefficient(0), entry, state, unit) }
+    } by {
+      one = State { values: [unit.one] }
+      prove maps(constants, one, state)
+      prove found.numerator_in(one) == found.numerators[0].value() * unit.one
+    }
+
+    values.push(found.coefficient(0))
+  }
+
+  values
 }
 
 pub spec fn Dictionary.mentions_all_but(self, quantities: [Size]) -> Bool {

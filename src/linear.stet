@@ -16,7 +16,17 @@ pub data Term { variable: Size, coefficient: Fraction }
 // fractions are whole in the unit of their common denominator.
 pub spec data State { values: List<Int> }
 
+// How much the number 1 is in that unit.
+pub spec data Unit { one: Int }
+
 pub spec fn State.at(self, variable: Int) -> Int { @values.get(variable) else 0 }
+
+// Each variable has exactly the value of its fraction.
+pub spec fn State.holds(self, fractions: [Fraction], unit: Unit) -> Bool {
+  every i, each in fractions {
+    each.numerator.value() * unit.one == each.denominator.value() * @at(i)
+  }
+}
 
 pub spec fn State.is_zero_outside(self, variables: [Size], width: Int) -> Bool {
   every i in 0..width {
@@ -45,6 +55,16 @@ pub spec fn maps(sums: [Combination], input: State, output: State) -> Bool {
   every i, sum in sums {
     sum.numerator_in(input) == sum.denominator.value() * output.at(i)
   }
+}
+
+// Each fraction is exactly the value of its sum in the state.
+pub spec fn are_values(found: [Fraction], sums: [Combination], state: State, unit: Unit) -> Bool {
+  found.size == sums.size and every i, sum in sums { is_value(found[i], sum, state, unit) }
+}
+
+pub spec fn is_value(found: Fraction, sum: Combination, state: State, unit: Unit) -> Bool {
+  found.numerator.value() * unit.one * sum.denominator.value()
+    == sum.numerator_in(state) * found.denominator.value()
 }
 
 // The combination is 1 times this variable, and nothing else.
@@ -97,11 +117,6 @@ pub fn Combination.of_terms(width: Size, terms: [Term]) -> Combination {
   }
 
   Combination { numerators, denominator }
-}
-
-// A plain number, as a combination of one variable that stands for 1.
-pub fn Combination.constant(number: Fraction) -> Combination {
-  Combination { numerators: [number.numerator], denominator: number.denominator }
 }
 
 pub fn Combination.coefficient(self, variable: Size) -> Fraction {

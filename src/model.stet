@@ -1,11 +1,12 @@
 // A linear simulation. The original and its smaller replacement are both of this type.
+import ./fraction { Fraction }
 import ./linear { Combination, State, maps, same_value }
 import ./notation { is_name, right_side }
 
 pub data Model {
   names: List<Text>,
   rules: List<Combination>,  // each variable's next value, from all the current ones
-  start: List<Combination>,  // each variable's first value, as a constant
+  start: List<Fraction>,     // each variable's first value
   total_names: List<Text>,
   totals: List<Combination>,
 }
@@ -13,7 +14,6 @@ pub data Model {
     and start.size == names.size
     and totals.size == total_names.size
     and every rule in rules { rule.numerators.size == names.size }
-    and every value in start { value.numerators.size == 1 }
     and every total in totals { total.numerators.size == names.size }
 
 // The number of variables.
@@ -63,7 +63,7 @@ pub spec fn Model.equals(self, other: Model) -> Bool {
     and @total_names == other.total_names
     and have_same_coefficients(@rules, other.rules)
     and have_same_coefficients(@totals, other.totals)
-    and have_same_coefficients(@start, other.start)
+    and every i, value in @start { value.is_same_as(other.start[i]) }
 }
 
 pub spec fn have_same_coefficients(a: [Combination], b: [Combination]) -> Bool {
@@ -101,10 +101,8 @@ pub spec fn is_equation(
   right_side(line, keyword, name) is some(right) and sum.is_written_as(right, names)
 }
 
-pub spec fn is_start_line(line: [u8], name: Text, value: Combination) -> Bool {
-  value.numerators.size == 1
-    and right_side(line, "start", name) is some(right)
-    and value.fraction_at(0).is_written_as(right)
+pub spec fn is_start_line(line: [u8], name: Text, value: Fraction) -> Bool {
+  right_side(line, "start", name) is some(right) and value.is_written_as(right)
 }
 
 // For claims, the state at each of any number of steps.

@@ -101,18 +101,18 @@ fn add_once<T>(edit seen: Map<Text, OnLine<T>>, keyword: Str, name: Str, take en
 fn starting_values(
   variables: Map<Text, Size>,
   given: Map<Text, OnLine<Fraction>>,
-) -> List<Combination> {
+) -> List<Fraction> {
   claim if is_index(variables) and given.keys() == variables.keys() {
-    succeeds and result.size == given.size and are_constants(result, given, given.size)
+    succeeds and result.size == given.size and are_given(result, given, given.size)
   }
 
-  var start = List.filled(variables.size, Combination.constant(Fraction.whole(0)))
+  var start = List.filled(variables.size, Fraction.whole(0))
   for i, name in given.keys() {
     invariant if is_index(variables) and given.keys() == variables.keys() {
-      are_constants(start, given, i)
+      are_given(start, given, i)
     }
 
-    start[look_up(variables, name, given[name].line)] = Combination.constant(given[name].value)
+    start[look_up(variables, name, given[name].line)] = given[name].value
   }
 
   start

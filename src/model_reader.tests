@@ -1,5 +1,5 @@
 import ./plain_reader { plain_model }
-import ./samples { are_same_model, row }
+import ./samples { are_same_model, ratio, row }
 
 fn mistake_in(text: Str) -> Text {
   _ = read_model(text) catch mistake { return "{mistake}" }
@@ -12,7 +12,7 @@ test "statements come in any order, and a quantity starts at 0 unless it says ot
   expect read_model(sample) == Model {
     names: ["b", "a"],
     rules: [row([0, 1], over: 2), row([2, 0])],
-    start: [row([0]), row([-3], over: 4)],
+    start: [ratio(0, 1), ratio(-3, 4)],
     total_names: ["t"],
     totals: [row([1, 1])],
   }

@@ -27,14 +27,14 @@ pub fn plain_model(text: Str) -> Model? {
   names = rules.map(line => line.name)
   if totals.is_empty() { return none }
 
-  var start = List.filled(names.size, add_up([], [""]))
+  var start = List.filled(names.size, Fraction.whole(0))
   for line in lines {
     if lines.count(other => other.keyword == line.keyword and other.name == line.name) > 1 {
       return none
     }
 
     if line.keyword == "start" {
-      start[try names.find(line.name)] = add_up(line.terms, [""])
+      start[try names.find(line.name)] = line.terms[0].value
     } else if not line.terms.all(term => names.has(term.name) or term.is_plain_zero()) {
       return none
     }

@@ -1,7 +1,7 @@
 // Builds a smaller model from a proposed dictionary, and decides whether it's exact.
-import ./dictionary { Dictionary }
+import ./dictionary { Dictionary, is_translation }
 import ./hidden { is_hidden, reveals }
-import ./linear { Combination, State, are_proportional, maps, same_value, zero_state }
+import ./linear { Combination, State, Unit, are_proportional, maps, same_value, zero_state }
 import ./model { Model, Run, are_distinct, same_totals, same_totals_throughout }
 
 part proofs/naming, proofs/reduction, proofs/smallest
@@ -12,11 +12,10 @@ pub spec fn Reduction.keeps_totals(self, original: Model) -> Bool {
   @smaller.replaces(original, @dictionary.entries)
 }
 
-// The smaller model's starting values are the original's, translated by the dictionary. The only
-// variable of `one` is the number 1, in the unit of the other states.
+// The smaller model's starting values are the original's, translated by the dictionary.
 pub spec fn Reduction.translates_start(self, original: Model) -> Bool {
-  every one: State, first: State, small_first: State {
-    if maps(original.start, one, first) and maps(@smaller.start, one, small_first) {
+  every unit: Unit, first: State, small_first: State {
+    if first.holds(original.start, unit) and small_first.holds(@smaller.start, unit) {
       maps(@dictionary.entries, first, small_first)
     }
   }
@@ -135,7 +134,7 @@ pub fn Reduction.of(
   smaller = Model {
     names: dictionary.names(original.names, original.total_names, totals),
     rules,
-    start: substitute_all(dictionary.entries, original.start, 1),
+    start: dictionary.translate(original.start),
     total_names: original.total_names,
     totals,
   }

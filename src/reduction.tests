@@ -23,7 +23,7 @@ test "a dictionary that's enough gives the smaller model" {
   expect smaller.rules[0].is_same_as(row([3, 4], over: 4))
   expect smaller.rules[1].is_same_as(row([0, 1], over: 3))
   expect smaller.totals[0].is_same_as(row([2, 0]))
-  expect smaller.start.map(value => "{value.coefficient(0)}") == ["5/6", "0"]
+  expect smaller.start.map(value => "{value}") == ["5/6", "0"]
   expect reduction.irrelevant == [3]
 }
 

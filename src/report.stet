@@ -150,10 +150,7 @@ fn start_lines(model: Model) -> List<Text> {
   claim result.size == model.size() and all_begin("start ", result)
   claim every i, line in result { is_start_line(line, model.names[i], model.start[i]) }
 
-  List.filled_by(
-    model.size(),
-    i => equation("start", model.names[i], "{model.start[i].coefficient(0)}"),
-  )
+  List.filled_by(model.size(), i => equation("start", model.names[i], "{model.start[i]}"))
 }
 
 fn equation(keyword: Str, name: Str, right: Str) -> Text {

@@ -26,7 +26,8 @@ pub fn are_same_sums(a: [Combination], b: [Combination]) -> Bool {
 pub fn are_same_model(a: Model, b: Model) -> Bool {
   a.names == b.names
     and a.total_names == b.total_names
-    and are_same_sums(a.rules + a.start + a.totals, b.rules + b.start + b.totals)
+    and are_same_sums(a.rules + a.totals, b.rules + b.totals)
+    and a.start.map(value => "{value}") == b.start.map(value => "{value}")
 }
 
 // This starts from the largest prime, so that a test can make the first ones unlucky.

@@ -1,9 +1,10 @@
 // Works out a model's values from step to step, exactly.
 import big { Integer }
+import ./dictionary { is_translation }
 import ./fraction { Denominator, Fraction, exact_quotient, gcd, lcm }
 import ./groups { Groups }
 import ./hidden
-import ./linear { Combination, State, maps }
+import ./linear { Combination, State, Unit, are_values, is_value, maps }
 import ./model { Model, Run }
 
 part proofs/agreement, proofs/simulation
@@ -12,63 +13,40 @@ part proofs/agreement, proofs/simulation
 pub data Values { numerators: List<Integer>, group_of: List<Size>, denominators: List<Denominator> }
   where group_of.size == numerators.size and every group in group_of { group < denominators.size }
 
-// Claims count in a unit that makes every value whole. The only variable of `one` is the number 1,
-// in that unit.
-pub spec fn Values.are(self, state: State, one: State) -> Bool {
+pub spec fn Values.are(self, state: State, unit: Unit) -> Bool {
   every i, numerator in @numerators {
-    numerator.value() * one.at(0) == state.at(i) * @denominators[@group_of[i]].value()
+    numerator.value() * unit.one == state.at(i) * @denominators[@group_of[i]].value()
   }
-}
-
-// Each fraction is exactly the value of its sum in the state.
-pub spec fn are_values(found: [Fraction], sums: [Combination], state: State, one: State) -> Bool {
-  found.size == sums.size and every i, sum in sums { is_value(found[i], sum, state, one) }
-}
-
-pub spec fn is_value(found: Fraction, sum: Combination, state: State, one: State) -> Bool {
-  found.numerator.value() * one.at(0) * sum.denominator.value()
-    == sum.numerator_in(state) * found.denominator.value()
 }
 
 // The run follows the model's rules from this start, at least as far as this step.
-pub spec fn reaches(run: Run, model: Model, start: [Combination], step: Int, one: State) -> Bool {
-  model.produces(run) and maps(start, one, run.states[0]) and 0 <= step < run.states.size
+pub spec fn reaches(run: Run, model: Model, start: [Fraction], step: Int, unit: Unit) -> Bool {
+  model.produces(run) and run.states[0].holds(start, unit) and 0 <= step < run.states.size
 }
 
 // These are exactly the model's totals, so many steps after this start.
-pub spec fn are_totals(found: [Fraction], model: Model, start: [Combination], step: Int) -> Bool {
-  every run: Run, one: State {
-    if reaches(run, model, start, step, one) {
-      are_values(found, model.totals, run.states[step], one)
+pub spec fn are_totals(found: [Fraction], model: Model, start: [Fraction], step: Int) -> Bool {
+  every run: Run, unit: Unit {
+    if reaches(run, model, start, step, unit) {
+      are_values(found, model.totals, run.states[step], unit)
     }
-  }
-}
-
-// These are exactly the values of a dictionary's entries at this start.
-pub spec fn is_translation(
-  found: [Fraction],
-  entries: [Combination],
-  start: [Combination],
-) -> Bool {
-  every state: State, one: State {
-    if maps(start, one, state) { are_values(found, entries, state, one) }
   }
 }
 
 // A replacement that's run from a start's translation has the original's totals at every step.
 pub proof fn runs_agree(
   original: Model,
-  start: [Combination],
+  start: [Fraction],
   smaller: Model,
-  small_start: [Combination],
+  small_start: [Fraction],
   entries: [Combination],
   step: Int,
   totals: [Fraction],
   small_totals: [Fraction],
 ) {
-  require is_start(start, original), is_start(small_start, smaller), step >= 0
+  require start.size == original.size(), small_start.size == smaller.size(), step >= 0
   require smaller.replaces(original, entries)
-  require is_translation(fractions_of(small_start), entries, start)
+  require is_translation(small_start, entries, start)
   require are_totals(totals, original, start, step)
   require are_totals(small_totals, smaller, small_start, step)
   claim totals.size == small_totals.size
@@ -76,12 +54,12 @@ pub proof fn runs_agree(
 
   // Each run is scaled to the other's unit.
   (own, other) = (unit_for(original, start, step), unit_for(smaller, small_start, step))
-  one = State { values: [own * other] }
+  unit = Unit { one: own * other }
   run = run_from(original, start, step, other)
   small_run = run_from(smaller, small_start, step, own)
-  run_reaches(original, start, step, other, one)
-  run_reaches(smaller, small_start, step, own, one)
-  translation_maps(entries, run.states[0], small_start, small_run.states[0], one)
+  run_reaches(original, start, step, other, unit)
+  run_reaches(smaller, small_start, step, own, unit)
+  linear.values_are_mapped(entries, run.states[0], small_start, small_run.states[0], unit)
   prove model.same_totals_throughout(original, run, smaller, small_run)
   prove model.same_totals(original, run.states[step], smaller, small_run.states[step])
   prove every i, total in totals { total.is_same_as(small_totals[i]) } by {
@@ -92,32 +70,31 @@ pub proof fn runs_agree(
       small_totals[i],
       smaller.totals[i],
       small_run.states[step],
-      one,
+      unit,
     )
   }
 }
 
-pub fn Values.of(constants: [Combination], group_of: [Size]) -> Values {
-  require group_of.size == constants.size
-  require every constant in constants { constant.numerators.size == 1 }
-  claim result.numerators.size == constants.size
-  claim every state: State, one: State {
-    if maps(constants, one, state) { result.are(state, one) }
+pub fn Values.of(start: [Fraction], group_of: [Size]) -> Values {
+  require group_of.size == start.size
+  claim result.numerators.size == start.size
+  claim every state: State, unit: Unit {
+    if state.holds(start, unit) { result.are(state, unit) }
   }
 
   var denominators = List<Denominator>()
   for i, group in group_of {
     denominators.grow_to(group + 1, Integer.from_int(1))
-    denominators[group] = lcm(denominators[group], constants[i].denominator)
+    denominators[group] = lcm(denominators[group], start[i].denominator)
   }
 
-  numerators = List.filled_by(constants.size, i => {
-    scale = exact_quotient(denominators[group_of[i]], constants[i].denominator)
-    constants[i].numerators[0].mul(scale)
+  numerators = List.filled_by(start.size, i => {
+    scale = exact_quotient(denominators[group_of[i]], start[i].denominator)
+    start[i].numerator.mul(scale)
   })
 
   values = Values { numerators, group_of, denominators }
-  proof constants_are_kept(values, constants)
+  proof start_is_kept(values, start)
   values
 }
 
@@ -175,8 +152,8 @@ pub fn Sum.of(combination: Combination, group_of: [Size]) -> Sum {
 }
 
 pub fn Sum.value_in(self, values: Values) -> Fraction {
-  claim every sum: Combination, state: State, one: State {
-    if @stands_for(sum) and values.are(state, one) { is_value(result, sum, state, one) }
+  claim every sum: Combination, state: State, unit: Unit {
+    if @stands_for(sum) and values.are(state, unit) { is_value(result, sum, state, unit) }
   }
 
   Fraction { numerator, denominator } = values.add_up(@parts)

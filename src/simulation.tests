@@ -62,7 +62,7 @@ test "a run matches one in plain fractions" (
   model = Model {
     names: ["a", "b", "c"],
     rules: kept.map(rule => rule.combination()),
-    start: state.map(value => Combination.constant(value)),
+    start: state.map(value => value),
     total_names: ["t"],
     totals: [total.combination()],
   }

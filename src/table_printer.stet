@@ -1,13 +1,14 @@
 // Prints CSV tables, each row as soon as it's known.
 import io
+import ./dictionary { is_translation }
 import ./fraction { Fraction }
 import ./groups { Groups, Workload }
-import ./linear { Combination, State }
+import ./linear { Unit }
 import ./model { Model, Run }
 import ./reduction { Reduction }
 import ./rounding { Digits }
 import ./scenario { Scenario }
-import ./simulation { Rules, Sum, Values, are_totals, are_values, is_translation, reaches }
+import ./simulation { Rules, Sum, Values, are_totals, reaches }
 
 pub type Step = Int where 0 <= it <= 1_000_000_000
 pub type Interval = Int where 1 <= it <= 1_000_000_000
@@ -47,7 +48,7 @@ pub fn print_run(model: Model, scenarios: [Scenario]?, plan: Plan) {
 
 fn workload(model: Model, scenarios: [Scenario], plan: Plan) -> Workload {
   changes = scenarios.flat_map(scenario => scenario.changes.map(change => bits_below(change.value)))
-  own = model.start.map(value => bits_below(value.coefficient(0)))
+  own = model.start.map(value => bits_below(value))
   Workload {
     steps: plan.last_step,
     rows: plan.last_step.ceil_div(plan.interval) + 1,
@@ -62,7 +63,7 @@ fn print_steps(
   model: Model,
   rules: Rules,
   totals: [Sum],
-  start: [Combination],
+  start: [Fraction],
   prefix: Str,
   plan: Plan,
 ) {
@@ -80,8 +81,8 @@ fn print_steps(
 
   var values = Values.of(start, rules.groups.group_of)
   for step in 0..=plan.last_step {
-    invariant every run: Run, one: State {
-      if reaches(run, model, start, step, one) { values.are(run.states[max(step - 1, 0)], one) }
+    invariant every run: Run, unit: Unit {
+      if reaches(run, model, start, step, unit) { values.are(run.states[max(step - 1, 0)], unit) }
     }
 
     if step > 0 { values = rules.step(values) }
@@ -95,7 +96,7 @@ fn print_steps(
 pub fn print_translation(original: Model, reduction: Reduction, scenarios: [Scenario]) {
   // A row is its scenario's start, translated by the dictionary and not rounded.
   claim before print_row(label, found, precision) {
-    precision is :exact and any scenario in scenarios, start: List<Combination> {
+    precision is :exact and any scenario in scenarios, start: List<Fraction> {
       label == scenario.name
         and scenario.gives(start, original)
         and is_translation(found, reduction.dictionary.entries, start)

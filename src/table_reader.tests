@@ -7,7 +7,7 @@ fn outcome(bytes: [u8]) -> Text {
   model = read_model(sample)
   scenarios = read_scenarios(bytes, model.names) catch mistake { return "{mistake}" }
   scenarios
-    .map(each => "{each.name}: {each.start(model).map(v => "{v.coefficient(0)}").join(" ")}")
+    .map(each => "{each.name}: {each.start(model).map(value => "{value}").join(" ")}")
     .join("; ")
 }
 

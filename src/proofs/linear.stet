@@ -308,6 +308,17 @@ pub proof fn same_whole_value(
   claim a.numerator_in(a_state) == a.denominator.value() * value
 }
 
+pub proof fn values_are_mapped(
+  sums: [Combination],
+  input: State,
+  values: [Fraction],
+  output: State,
+  unit: Unit,
+) {
+  require are_values(values, sums, input, unit), output.holds(values, unit)
+  claim maps(sums, input, output)
+}
+
 pub spec fn difference(a: State, b: State, width: Int) -> State {
   State { values: range_list(0, width).map(i => a.at(i) - b.at(i)) }
 }

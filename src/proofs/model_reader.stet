@@ -36,7 +36,7 @@ spec fn Statements.are_first_of(self, printed: Model, count: Int) -> Bool {
     and are_sums_of(@rules, printed.rules, printed.names)
     and are_sums_of(@totals, printed.totals, printed.names)
     and every i, entry in @start.entry_list() {
-      printed.start[i].fraction_at(0).equals(ratio_of(entry.value.value))
+      printed.start[i].equals(ratio_of(entry.value.value))
     }
 }
 
@@ -52,7 +52,7 @@ spec fn is_statement_of(printed: Model, position: Int, found: Statement) -> Bool
       and printed.totals[total].has_terms(as_written(sum), printed.names)
     :start(name, value) => 0 <= start < printed.size()
       and name == printed.names[start]
-      and printed.start[start].fraction_at(0).equals(ratio_of(value))
+      and printed.start[start].equals(ratio_of(value))
   }
 }
 
@@ -138,14 +138,10 @@ proof fn one_more_line(text: [u8], index: Int, parsed: Statement?) {
 
 // ## From names to variables
 
-spec fn are_constants(
-  start: [Combination],
-  given: Map<Text, OnLine<Fraction>>,
-  count: Int,
-) -> Bool {
-  count <= start.size and count <= given.size and every i in 0..count {
-    start[i].numerators.size == 1 and start[i].fraction_at(0) == given.entry_list()[i].value.value
-  }
+spec fn are_given(start: [Fraction], given: Map<Text, OnLine<Fraction>>, count: Int) -> Bool {
+  count <= start.size
+    and count <= given.size
+    and every i in 0..count { start[i] == given.entry_list()[i].value.value }
 }
 
 spec fn are_resolved(terms: [Term], named: [NamedTerm], variables: Map<Text, Size>) -> Bool {

@@ -103,20 +103,16 @@ proof fn start_is_translated(original: Model, reduction: Reduction) {
   spec entries = reduction.dictionary.entries
   spec start = reduction.smaller.start
 
-  require are_substituted(entries, original.start, start)
+  require is_translation(start, entries, original.start)
 
   claim reduction.translates_start(original)
 
-  prove every one: State, first: State, small_first: State {
-    if maps(original.start, one, first) and maps(start, one, small_first) {
+  prove every unit: Unit, first: State, small_first: State {
+    if first.holds(original.start, unit) and small_first.holds(start, unit) {
       maps(entries, first, small_first)
     }
   } by {
-    prove every i, entry in entries {
-      entry.numerator_in(first) == entry.denominator.value() * small_first.at(i)
-    } by {
-      linear.same_whole_value(entry, first, start[i], one, small_first.at(i))
-    }
+    linear.values_are_mapped(entries, first, start, small_first, unit)
   }
 }
 

@@ -33,15 +33,15 @@ pub spec fn Rules.stand_for(self, rules: [Combination]) -> Bool {
 
 // `total / below` is the values' weighted sum.
 spec fn is_weighed(total: Int, below: Int, weights: [Weight], values: Values) -> Bool {
-  every state: State, one: State {
-    if values.are(state, one) { total * one.at(0) == weigh(weights, state) * below }
+  every state: State, unit: Unit {
+    if values.are(state, unit) { total * unit.one == weigh(weights, state) * below }
   }
 }
 
 spec fn is_added_up(sum: Fraction, parts: [Part], values: Values) -> Bool {
-  every state: State, one: State {
-    if values.are(state, one) {
-      sum.numerator.value() * one.at(0) == weigh_parts(parts, state) * sum.denominator.value()
+  every state: State, unit: Unit {
+    if values.are(state, unit) {
+      sum.numerator.value() * unit.one == weigh_parts(parts, state) * sum.denominator.value()
     }
   }
 }
@@ -61,9 +61,9 @@ proof fn halves_add_up(
   require sum.denominator.value() == a.denominator.value() * b.denominator.value()
   claim is_added_up(sum, parts, values)
 
-  prove every state: State, one: State {
-    if values.are(state, one) {
-      sum.numerator.value() * one.at(0) == weigh_parts(parts, state) * sum.denominator.value()
+  prove every state: State, unit: Unit {
+    if values.are(state, unit) {
+      sum.numerator.value() * unit.one == weigh_parts(parts, state) * sum.denominator.value()
     }
   } by {
     (first, second) = (weigh_parts(parts[..half], state), weigh_parts(parts[half..], state))
@@ -73,9 +73,9 @@ proof fn halves_add_up(
 
 // The rules that these stand for lead from one state to the other.
 pub spec fn Rules.lead(self, before: Values, after: Values) -> Bool {
-  every rules: List<Combination>, state: State, next: State, one: State {
-    if @stand_for(rules) and before.are(state, one) and maps(rules, state, next) {
-      after.are(next, one)
+  every rules: List<Combination>, state: State, next: State, unit: Unit {
+    if @stand_for(rules) and before.are(state, unit) and maps(rules, state, next) {
+      after.are(next, unit)
     }
   }
 }
@@ -86,23 +86,22 @@ proof fn ratios_chain(a: Int, b: Int, c: Int, d: Int, e: Int, f: Int) {
   claim a * f == e * b
 }
 
-proof fn constants_are_kept(values: Values, constants: [Combination]) {
-  require values.numerators.size == constants.size
-  require every i, constant in constants {
-    constant.numerators.size == 1
-      and values.numerators[i].value() * constant.denominator.value()
-        == constant.numerators[0].value() * values.denominators[values.group_of[i]].value()
+proof fn start_is_kept(values: Values, start: [Fraction]) {
+  require values.numerators.size == start.size
+  require every i, value in start {
+    values.numerators[i].value() * value.denominator.value()
+      == value.numerator.value() * values.denominators[values.group_of[i]].value()
   }
 
-  claim every state: State, one: State {
-    if maps(constants, one, state) { values.are(state, one) }
+  claim every state: State, unit: Unit {
+    if state.holds(start, unit) { values.are(state, unit) }
   } by {
     prove every i, numerator in values.numerators {
-      numerator.value() * one.at(0) == state.at(i) * values.denominators[values.group_of[i]].value()
+      numerator.value() * unit.one == state.at(i) * values.denominators[values.group_of[i]].value()
     } by {
-      (above, below) = (constants[i].numerators[0].value(), constants[i].denominator.value())
+      (above, below) = (start[i].numerator.value(), start[i].denominator.value())
       common = values.denominators[values.group_of[i]].value()
-      ratios_chain(numerator.value(), common, above, below, state.at(i), one.at(0))
+      ratios_chain(numerator.value(), common, above, below, state.at(i), unit.one)
     }
   }
 }
@@ -130,19 +129,19 @@ proof fn step_is_exact(
 
   claim sparse.lead(before, after)
 
-  prove every rules: List<Combination>, state: State, next: State, one: State {
-    if sparse.stand_for(rules) and before.are(state, one) and maps(rules, state, next) {
-      after.are(next, one)
+  prove every rules: List<Combination>, state: State, next: State, unit: Unit {
+    if sparse.stand_for(rules) and before.are(state, unit) and maps(rules, state, next) {
+      after.are(next, unit)
     }
   } by {
     prove every i, numerator in after.numerators {
-      numerator.value() * one.at(0) == next.at(i) * after.denominators[after.group_of[i]].value()
+      numerator.value() * unit.one == next.at(i) * after.denominators[after.group_of[i]].value()
     } by {
       group = groups.group_of[i]
       scaled = totals[i].value() * sparse.scales[i].value()
       below = groups.denominators[group].value() * before.denominators[group].value()
       prove weigh(sparse.weights[i], state) == rules[i].denominator.value() * next.at(i)
-      prove scaled * one.at(0) == next.at(i) * below
+      prove scaled * unit.one == next.at(i) * below
 
       // The same factor was taken out of the numerator and the denominator.
       prove numerator.value() * below == scaled * after.denominators[group].value()
@@ -152,7 +151,7 @@ proof fn step_is_exact(
         scaled,
         below,
         next.at(i),
-        one.at(0),
+        unit.one,
       )
     }
   }
