@@ -5,7 +5,6 @@
 import big { Integer }
 import graph { UnionFind }
 import ./fraction { Denominator, lcm }
-import ./linear { Combination }
 import ./model { Model }
 
 // Each group's denominator is the least that all of its quantities' rules can be written over.
@@ -21,20 +20,11 @@ pub fn Groups.of(model: Model, workload: Workload) -> Groups {
     denominators: model.rules.map(rule => rule.denominator),
   }
 
-  totals = model.totals.map(total => quantities_in(total))
-  linked = alone.joined(List.filled_by(model.size(), i => quantities_in(model.rules[i]) + [i]))
+  totals = model.totals.map(total => total.variables())
+  linked = alone.joined(List.filled_by(model.size(), i => model.rules[i].variables() + [i]))
   apart = linked.without_repeats()
   together = linked.joined(totals).without_repeats()
   if apart.cost(totals, workload) < together.cost(totals, workload) { apart } else { together }
-}
-
-fn quantities_in(sum: Combination) -> List<Size> {
-  var quantities = List<Size>()
-  for quantity in 0..sum.numerators.size {
-    if sum.mentions(quantity) { quantities.push(quantity) }
-  }
-
-  quantities
 }
 
 // Merges groups until each of these sets of quantities is inside one.

@@ -125,6 +125,29 @@ pub fn Combination.coefficient(self, variable: Size) -> Fraction {
 
 pub fn Combination.mentions(self, variable: Size) -> Bool { not @numerators[variable].is_zero() }
 
+// Returns the variables that it mentions, in order.
+pub fn Combination.variables(self) -> List<Size> {
+  claim @mentions_only(result, @numerators.size)
+
+  var variables = List<Size>()
+  for variable in 0..@numerators.size {
+    if @mentions(variable) { variables.push(variable) }
+  }
+
+  variables
+}
+
+// These variables are in order, and no other of the first `count` has a coefficient.
+pub spec fn Combination.mentions_only(self, variables: [Size], count: Int) -> Bool {
+  count <= @numerators.size
+    and (every j, variable in variables {
+      variable < count and every i in 0..j { variables[i] < variable }
+    })
+    and every variable in 0..count {
+      @numerators[variable].value() == 0 or any each in variables { each == variable }
+    }
+}
+
 // Returns the variable that the combination is exactly, if there is one.
 pub fn Combination.only_variable(self) -> Size? {
   claim if result is some(variable) { variable < @numerators.size }
@@ -147,14 +170,7 @@ pub fn Combination.terms(self) -> List<Term> {
     not @mentions(variable) or any term in result { term.variable == variable }
   }
 
-  var terms = List<Term>()
-  for variable in 0..@numerators.size {
-    if @mentions(variable) {
-      terms.push(Term { variable, coefficient: @coefficient(variable) })
-    }
-  }
-
-  terms
+  @variables().map(variable => Term { variable, coefficient: @coefficient(variable) })
 }
 
 // Substituting multiplies the denominators, which soon makes them far longer than they need be.
@@ -216,7 +232,7 @@ const short_bits = 1024
 
 // The definitions that this mentions have long denominators, whose common multiple is far longer.
 fn Combination.have_unrelated_denominators(self, definitions: [Combination]) -> Bool {
-  denominators = @terms().map(term => definitions[term.variable].denominator)
+  denominators = @variables().map(variable => definitions[variable].denominator)
   longest = denominators.map(each => each.magnitude.bit_length()).max() else 0
   if longest <= short_bits { return false }
 

@@ -104,9 +104,11 @@ data Weight { variable: Size, numerator: Integer }
 fn weights_of(combination: Combination) -> List<Weight> {
   claim are_weights_of(result, combination)
 
-  var weights = List<Weight>()
-  for variable, numerator in combination.numerators {
-    if not numerator.is_zero() { weights.push(Weight { variable, numerator }) }
+  variables = combination.variables()
+  weights =
+    variables.map(variable => Weight { variable, numerator: combination.numerators[variable] })
+  prove every state: State { weigh(weights, state) == combination.numerator_in(state) } by {
+    zeros_add_nothing(combination, variables, weights, state, combination.numerators.size)
   }
 
   weights

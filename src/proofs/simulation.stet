@@ -14,6 +14,27 @@ spec fn are_weights_of(weights: [Weight], combination: Combination) -> Bool {
   every state: State { weigh(weights, state) == combination.numerator_in(state) }
 }
 
+proof fn zeros_add_nothing(
+  combination: Combination,
+  variables: [Size],
+  weights: [Weight],
+  state: State,
+  count: Int,
+) {
+  require combination.mentions_only(variables, count), weights.size == variables.size, count >= 0
+  require every i, weight in weights {
+    weight.variable == variables[i] and weight.numerator == combination.numerators[variables[i]]
+  }
+
+  decreases count
+  claim weigh(weights, state) == linear.weighted_sum(combination.numerators, state, count)
+
+  if count > 0 {
+    earlier = if variables.last() == count - 1 { variables.size - 1 } else { variables.size }
+    zeros_add_nothing(combination, variables[..earlier], weights[..earlier], state, count - 1)
+  }
+}
+
 pub spec fn Sum.stands_for(self, combination: Combination) -> Bool {
   @denominator == combination.denominator and every state: State {
     weigh_parts(@parts, state) == combination.numerator_in(state)
