@@ -4,15 +4,31 @@
 // step. So quantities are kept apart unless their rules link them, or sharing saves time.
 import big { Integer }
 import graph { UnionFind }
-import ./fraction { Denominator, lcm }
+import ./fraction { Denominator, Fraction, lcm }
 import ./model { Model }
+import ./plan { Plan }
+import ./scenario { Scenario }
 
 // Each group's denominator is the least that all of its quantities' rules can be written over.
 pub data Groups { group_of: List<Size>, denominators: List<Denominator> }
   where every group in group_of { group < denominators.size }
 
-// `start_bits` is the length of the longest denominator in any start.
+// What the estimate of a run's cost needs to know. `start_bits` is the length of the longest
+// denominator in any start.
 pub data Workload { steps: Size, rows: Size, is_exact: Bool, start_bits: Size }
+
+pub fn Workload.of(model: Model, scenarios: [Scenario], plan: Plan) -> Workload {
+  changes = scenarios.flat_map(scenario => scenario.changes.map(change => bits_below(change.value)))
+  own = model.start.map(value => bits_below(value))
+  Workload {
+    steps: plan.last_step,
+    rows: plan.last_step.ceil_div(plan.interval) + 1,
+    is_exact: plan.precision is :exact,
+    start_bits: (own + changes).max() else 0,
+  }
+}
+
+fn bits_below(value: Fraction) -> Size { value.denominator.magnitude.bit_length() }
 
 pub fn Groups.of(model: Model, workload: Workload) -> Groups {
   alone = Groups {

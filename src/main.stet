@@ -9,11 +9,12 @@ import ./dictionary { Form }
 import ./field { Field }
 import ./model { Model }
 import ./model_reader { read_model }
+import ./plan { Interval, Plan, Step }
 import ./report
 import ./rounding { Digits }
 import ./scenario { Scenario }
 import ./shrink { shrink }
-import ./table_printer { Interval, Plan, Step, print_run, print_translation }
+import ./table_printer { print_run, print_translation }
 import ./table_reader { read_scenarios }
 
 const default_digits = 12

@@ -3,11 +3,11 @@ import ./model_reader { read_model }
 import ./samples { DrawnRow, ratio, row }
 
 // With so few rows, quantities are kept apart wherever they can be.
-const long_run = Workload { steps: 1_000_000, rows: 2, is_exact: false, start_bits: 1 }
+const few_rows = Workload { steps: 1_000_000, rows: 2, is_exact: false, start_bits: 1 }
 
 fn values_after(text: Str, steps: Int) -> Values {
   model = read_model(text)
-  groups = Groups.of(model, long_run)
+  groups = Groups.of(model, few_rows)
   rules = Rules.of(model.rules, groups)
   var values = Values.of(model.start, groups.group_of)
   for _ in 0..steps { values = rules.step(values) }
@@ -67,7 +67,7 @@ test "a run matches one in plain fractions" (
     totals: [total.combination()],
   }
 
-  groups = Groups.of(model, long_run)
+  groups = Groups.of(model, few_rows)
   rules = Rules.of(model.rules, groups)
   var values = Values.of(model.start, groups.group_of)
   for _ in 0..8 {

@@ -5,15 +5,11 @@ import ./fraction { Fraction }
 import ./groups { Groups, Workload }
 import ./linear { Unit }
 import ./model { Model, Run }
+import ./plan { Plan, Precision }
 import ./reduction { Reduction }
-import ./rounding { Digits }
+import ./rounding
 import ./scenario { Scenario }
 import ./simulation { Rules, Sum, Values, are_totals, reaches }
-
-pub type Step = Int where 0 <= it <= 1_000_000_000
-pub type Interval = Int where 1 <= it <= 1_000_000_000
-pub type Precision = exact | rounded(Digits)
-pub data Plan { last_step: Step, interval: Interval, precision: Precision }
 
 pub fn print_run(model: Model, scenarios: [Scenario]?, plan: Plan) {
   // Each run is of this model, from its own start or else from that of the scenario that it names.
@@ -32,7 +28,7 @@ pub fn print_run(model: Model, scenarios: [Scenario]?, plan: Plan) {
   claim if succeeds { print_steps.calls.size == (scenarios?.size else 1) }
 
   // This can take far longer than a short run, so all the scenarios share it.
-  groups = Groups.of(model, workload(model, scenarios else [], plan))
+  groups = Groups.of(model, Workload.of(model, scenarios else [], plan))
   rules = Rules.of(model.rules, groups)
   totals = model.totals.map(total => Sum.of(total, groups.group_of))
   if scenarios is some(all) {
@@ -45,19 +41,6 @@ pub fn print_run(model: Model, scenarios: [Scenario]?, plan: Plan) {
     print_steps(model, rules, totals, model.start, "", plan)
   }
 }
-
-fn workload(model: Model, scenarios: [Scenario], plan: Plan) -> Workload {
-  changes = scenarios.flat_map(scenario => scenario.changes.map(change => bits_below(change.value)))
-  own = model.start.map(value => bits_below(value))
-  Workload {
-    steps: plan.last_step,
-    rows: plan.last_step.ceil_div(plan.interval) + 1,
-    is_exact: plan.precision is :exact,
-    start_bits: (own + changes).max() else 0,
-  }
-}
-
-fn bits_below(value: Fraction) -> Size { value.denominator.magnitude.bit_length() }
 
 fn print_steps(
   model: Model,
