@@ -1,22 +1,40 @@
-// Works out a model's values from step to step, exactly.
+// Works out a model's totals from step to step, and translates its starts, exactly.
 import big { Integer }
-import ./dictionary { is_translation }
+import ./dictionary { Dictionary, is_translation }
 import ./fraction { Denominator, Fraction, exact_quotient, gcd, lcm }
-import ./groups { Groups }
+import ./groups { Groups, Workload }
 import ./hidden
 import ./linear { Combination, State, Unit, are_values, is_value, maps }
 import ./model { Model, Run }
 
 part proofs/agreement, proofs/simulation
 
-// Variable i has the value `numerators[i] / denominators[group_of[i]]`.
-pub data Values { numerators: List<Integer>, group_of: List<Size>, denominators: List<Denominator> }
-  where group_of.size == numerators.size and every group in group_of { group < denominators.size }
+// A model that's prepared for running. That can take far longer than a short run, so one simulation
+// serves any number of starts.
+pub type Simulation {
+  pub readonly model: read Model,
+  groups: Groups,
+  rules: List<PreparedRule>,
+  totals: List<PreparedCombination>,
+}
+  claim rules_stand_for(@rules, @model.rules, @groups)
+  claim all_stand_for(@totals, @model.totals, @groups.group_of)
 
-pub spec fn Values.are(self, state: State, unit: Unit) -> Bool {
-  every i, numerator in @numerators {
-    numerator.value() * unit.one == state.at(i) * @denominators[@group_of[i]].value()
-  }
+// A dictionary that's prepared for translating any number of starts.
+pub type Translator {
+  pub readonly dictionary: read Dictionary,
+  group_of: List<Size>,
+  entries: List<PreparedCombination>,
+}
+  claim all_stand_for(@entries, @dictionary.entries, @group_of)
+
+// The quantities' values at one step, as a numerator for each quantity and a denominator for each
+// group. Only the simulation or the translator that made them knows which group a quantity is in.
+pub type Values { numerators: List<Integer>, denominators: List<Denominator> }
+
+// To this simulation, the values mean exactly that state.
+pub spec fn Simulation.means(self, values: Values, state: State, unit: Unit) -> Bool {
+  values.are(@groups.group_of, state, unit)
 }
 
 // The run follows the model's rules from this start, at least as far as this step.
@@ -75,11 +93,85 @@ pub proof fn runs_agree(
   }
 }
 
-pub fn Values.of(start: [Fraction], group_of: [Size]) -> Values {
-  require group_of.size == start.size
-  claim result.numerators.size == start.size
+pub fn Simulation.of(model: Model, workload: Workload) -> Simulation {
+  claim result.model == model
+
+  groups = Groups.of(model, workload)
+  rules = List.filled_by(model.size(), i => {
+    PreparedRule.of(model.rules[i], groups.group_of[i], groups)
+  })
+
+  totals = model.totals.map(total => PreparedCombination.of(total, groups.group_of))
+  Simulation { model, groups, rules, totals }
+}
+
+pub fn Simulation.first_values(self, start: [Fraction]) -> Values {
   claim every state: State, unit: Unit {
-    if state.holds(start, unit) { result.are(state, unit) }
+    if state.holds(start, unit) { @means(result, state, unit) }
+  }
+
+  Values.of(start, @groups.group_of)
+}
+
+// A group's denominator gains only as much of its rules' as it has to. With all of it, the rules
+// from `--ahead` would add hundreds of digits at each step. To cancel any more would take a slow
+// search for the common factors of long numbers.
+pub fn Simulation.step(self, values: Values) -> Values {
+  claim @leads(values, result)
+
+  group_of = @groups.group_of
+  weighed = @rules.map(rule => values.weighed(rule.weights))
+  scaled = List.filled_by(group_of.size, i => weighed[i].mul(@rules[i].scale))
+  var common = copy @groups.denominators
+  for i, group in group_of { common[group] = gcd(scaled[i], common[group]) }
+
+  after = Values {
+    numerators: List.filled_by(group_of.size, i => exact_quotient(scaled[i], common[group_of[i]])),
+    denominators: List.filled_by(common.size, group => {
+      exact_quotient(@groups.denominators[group], common[group]).mul(values.denominators[group])
+    }),
+  }
+
+  proof step_is_exact(self, values, weighed, common, after)
+  after
+}
+
+// The model's rules lead from the state that one means to the state that the other does.
+pub spec fn Simulation.leads(self, before: Values, after: Values) -> Bool {
+  every state: State, next: State, unit: Unit {
+    if @means(before, state, unit) and maps(@model.rules, state, next) { @means(after, next, unit) }
+  }
+}
+
+pub fn Simulation.totals_in(self, values: Values) -> List<Fraction> {
+  claim every state: State, unit: Unit {
+    if @means(values, state, unit) { are_values(result, @model.totals, state, unit) }
+  }
+
+  @totals.map(total => total.value_in(values))
+}
+
+pub fn Translator.of(dictionary: Dictionary) -> Translator {
+  claim result.dictionary == dictionary
+
+  // Separate groups only keep denominators from growing at each step. A translation takes no steps,
+  // so all the quantities share one, which makes them quickest to add up.
+  group_of = List.filled(dictionary.width, Size(0))
+  entries = dictionary.entries.map(entry => PreparedCombination.of(entry, group_of))
+  Translator { dictionary, group_of, entries }
+}
+
+pub fn Translator.translate(self, start: [Fraction]) -> List<Fraction> {
+  claim is_translation(result, @dictionary.entries, start)
+
+  values = Values.of(start, @group_of)
+  @entries.map(entry => entry.value_in(values))
+}
+
+fn Values.of(start: [Fraction], group_of: [Size]) -> Values {
+  require group_of.size == start.size
+  claim every state: State, unit: Unit {
+    if state.holds(start, unit) { result.are(group_of, state, unit) }
   }
 
   var denominators = List<Denominator>()
@@ -93,8 +185,8 @@ pub fn Values.of(start: [Fraction], group_of: [Size]) -> Values {
     start[i].numerator.mul(scale)
   })
 
-  values = Values { numerators, group_of, denominators }
-  proof start_is_kept(values, start)
+  values = Values { numerators, denominators }
+  proof start_is_kept(values, group_of, start)
   values
 }
 
@@ -114,15 +206,13 @@ fn weights_of(combination: Combination) -> List<Weight> {
   weights
 }
 
-// Returns the numerator of a weighted sum, over the group's denominator.
-fn Values.weighed(self, weights: [Weight], group: Size) -> Integer {
-  require group < @denominators.size
-  require every weight in weights { @group_of[weight.variable] == group }
-  claim is_weighed(result.value(), @denominators[group].value(), weights, self)
+// If the weights' quantities are in one group, their sum is this over that group's denominator.
+fn Values.weighed(self, weights: [Weight]) -> Integer {
+  claim result.value() == weigh(weights, @above())
 
   var total = Integer.from_int(0)
   for i, weight in weights {
-    invariant is_weighed(total.value(), @denominators[group].value(), weights[..i], self)
+    invariant total.value() == weigh(weights[..i], @above())
 
     total = total.add(weight.numerator.mul(@numerators[weight.variable]))
   }
@@ -130,19 +220,37 @@ fn Values.weighed(self, weights: [Weight], group: Size) -> Integer {
   total
 }
 
-// A combination, with a part for each group that it draws on.
-pub type Sum { parts: List<Part>, denominator: Denominator }
+// The scale brings the rule to its group's denominator.
+data PreparedRule { weights: List<Weight>, scale: Integer }
+
+fn PreparedRule.of(rule: Combination, group: Size, groups: Groups) -> PreparedRule {
+  claim result.stands_for(rule, group, groups)
+
+  weights = weights_of(rule)
+  for weight in weights {
+    if groups.group_of[weight.variable] != group { panic("a rule draws on only its own group") }
+  }
+
+  PreparedRule { weights, scale: exact_quotient(groups.denominators[group], rule.denominator) }
+}
+
+// It has a part for each group that it draws on.
+data PreparedCombination { parts: List<Part>, denominator: Denominator }
 
 data Part { group: Size, weights: List<Weight> }
 
-pub fn Sum.of(combination: Combination, group_of: [Size]) -> Sum {
+fn PreparedCombination.of(combination: Combination, group_of: [Size]) -> PreparedCombination {
   require group_of.size == combination.numerators.size
-  claim result.stands_for(combination)
+  claim result.stands_for(combination, group_of)
 
   weights = weights_of(combination)
   var parts = List<Part>(), positions = Map<Size, Size>()
   for i, weight in weights {
     invariant every state: State { weigh_parts(parts, state) == weigh(weights[..i], state) }
+    invariant keep_to_their_groups(parts, group_of)
+    invariant every group, position in positions {
+      position < parts.size and parts[position].group == group
+    }
 
     group = group_of[weight.variable]
     position = positions.get_or_insert(group, parts.size)
@@ -150,12 +258,14 @@ pub fn Sum.of(combination: Combination, group_of: [Size]) -> Sum {
     parts[position].weights.push(weight)
   }
 
-  Sum { parts, denominator: combination.denominator }
+  PreparedCombination { parts, denominator: combination.denominator }
 }
 
-pub fn Sum.value_in(self, values: Values) -> Fraction {
-  claim every sum: Combination, state: State, unit: Unit {
-    if @stands_for(sum) and values.are(state, unit) { is_value(result, sum, state, unit) }
+fn PreparedCombination.value_in(self, values: Values) -> Fraction {
+  claim every sum: Combination, group_of: List<Size>, state: State, unit: Unit {
+    if @stands_for(sum, group_of) and values.are(group_of, state, unit) {
+      is_value(result, sum, state, unit)
+    }
   }
 
   Fraction { numerator, denominator } = values.add_up(@parts)
@@ -169,8 +279,8 @@ fn Values.add_up(self, parts: [Part]) -> Fraction {
 
   if parts.is_empty() { return Fraction.whole(0) }
   if parts is [only] {
-    numerator = @weighed(only.weights, only.group)
-    return Fraction { numerator, denominator: @denominators[only.group] }
+    proof part_is_weighed(only.weights, only.group, self)
+    return Fraction { numerator: @weighed(only.weights), denominator: @denominators[only.group] }
   }
 
   half = parts.size / 2
@@ -182,43 +292,4 @@ fn Values.add_up(self, parts: [Part]) -> Fraction {
 
   proof halves_add_up(a, b, sum, parts, half, self)
   sum
-}
-
-// Each rule's scale brings it to its group's denominator.
-pub type Rules { weights: List<List<Weight>>, scales: List<Integer>, pub readonly groups: Groups }
-
-pub fn Rules.of(rules: [Combination], groups: Groups) -> Rules {
-  require groups.group_of.size == rules.size
-  claim result.stand_for(rules)
-
-  scales = List.filled_by(rules.size, i => {
-    exact_quotient(groups.denominators[groups.group_of[i]], rules[i].denominator)
-  })
-
-  Rules { weights: rules.map(rule => weights_of(rule)), scales, groups }
-}
-
-// A group's denominator gains only as much of its rules' as it has to. With all of it, the rules
-// from `--ahead` would add hundreds of digits at each step. To cancel any more would take a slow
-// search for the common factors of long numbers.
-pub fn Rules.step(self, values: Values) -> Values {
-  require values.group_of == @groups.group_of
-  claim @lead(values, result)
-
-  group_of = values.group_of
-  totals = List.filled_by(group_of.size, i => values.weighed(@weights[i], group_of[i]))
-  scaled = List.filled_by(group_of.size, i => totals[i].mul(@scales[i]))
-  var common = copy @groups.denominators
-  for i, group in group_of { common[group] = gcd(scaled[i], common[group]) }
-
-  after = Values {
-    numerators: List.filled_by(group_of.size, i => exact_quotient(scaled[i], common[group_of[i]])),
-    group_of: copy group_of,
-    denominators: List.filled_by(common.size, group => {
-      exact_quotient(@groups.denominators[group], common[group]).mul(values.denominators[group])
-    }),
-  }
-
-  proof step_is_exact(self, values, totals, common, after)
-  after
 }

@@ -1,32 +1,34 @@
-import ./groups { Workload }
 import ./model_reader { read_model }
-import ./samples { DrawnRow, ratio, row }
+import ./samples { DrawnRow, ratio }
 
 // With so few rows, quantities are kept apart wherever they can be.
 const few_rows = Workload { steps: 1_000_000, rows: 2, is_exact: false, start_bits: 1 }
 
-fn values_after(text: Str, steps: Int) -> Values {
-  model = read_model(text)
-  groups = Groups.of(model, few_rows)
-  rules = Rules.of(model.rules, groups)
-  var values = Values.of(model.start, groups.group_of)
-  for _ in 0..steps { values = rules.step(values) }
+// Returns the values and the totals after so many steps from the model's own start.
+fn run_of(model: Model, steps: Int) -> (Values, List<Text>) {
+  simulation = Simulation.of(model, few_rows)
+  var values = simulation.first_values(model.start)
+  for _ in 0..steps { values = simulation.step(values) }
 
-  values
+  totals = simulation.totals_in(values).map(total => "{total}")
+  (values, totals)
 }
 
-fn Values.show(self, sum: Combination) -> Text { "{Sum.of(sum, @group_of).value_in(self)}" }
-
 test "all rules apply at once" {
-  values = values_after("next a = a/2 + b/3\nnext b = -a\nwatch a\nstart a = 6", 4)
-  expect values.show(row([1, 1])) == "19/24"
-  expect values.show(row([0, -2], over: 3)) == "-5/6"
-  expect values.show(row([0, 0])) == "0"
+  model = read_model("""
+    next a = a/2 + b/3
+    next b = -a
+    watch both = a + b
+    watch one = -2/3 b
+    watch neither = 0
+    start a = 6
+    """)
+  expect run_of(model, 4).1 == ["19/24", "-5/6", "0"]
 }
 
 test "values that repeat don't grow a long denominator" {
-  text = "next a = 1000 b\nnext b = a/1000\nwatch a\nstart a = 1\nstart b = 1/3"
-  expect values_after(text, 100).denominators == [Integer.from_int(3000)]
+  model = read_model("next a = 1000 b\nnext b = a/1000\nwatch a\nstart a = 1\nstart b = 1/3")
+  expect run_of(model, 100).0.denominators == [Integer.from_int(3000)]
 }
 
 type Numerator = Int where -9 <= it <= 9
@@ -62,17 +64,13 @@ test "a run matches one in plain fractions" (
   model = Model {
     names: ["a", "b", "c"],
     rules: kept.map(rule => rule.combination()),
-    start: state.map(value => value),
+    start: copy state[..],
     total_names: ["t"],
     totals: [total.combination()],
   }
 
-  groups = Groups.of(model, few_rows)
-  rules = Rules.of(model.rules, groups)
-  var values = Values.of(model.start, groups.group_of)
-  for _ in 0..8 {
-    expect values.show(total.combination()) == "{plain_value(total, state)}"
-    values = rules.step(values)
+  for step in 0..8 {
+    expect run_of(model, step).1 == ["{plain_value(total, state)}"]
     state = kept.map(rule => plain_value(rule, state))
   }
 }

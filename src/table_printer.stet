@@ -2,19 +2,19 @@
 import io
 import ./dictionary { is_translation }
 import ./fraction { Fraction }
-import ./groups { Groups, Workload }
+import ./groups { Workload }
 import ./linear { Unit }
 import ./model { Model, Run }
 import ./plan { Plan, Precision }
 import ./reduction { Reduction }
 import ./rounding
 import ./scenario { Scenario }
-import ./simulation { Rules, Sum, Values, are_totals, reaches }
+import ./simulation { Simulation, Translator, are_totals, reaches }
 
 pub fn print_run(model: Model, scenarios: [Scenario]?, plan: Plan) {
   // Each run is of this model, from its own start or else from that of the scenario that it names.
-  claim before print_steps(given, _, _, start, prefix, followed) {
-    given == model
+  claim before print_steps(simulation, start, prefix, followed) {
+    simulation.model == model
       and followed == plan
       and if scenarios is some(all) {
         any scenario in all {
@@ -27,50 +27,39 @@ pub fn print_run(model: Model, scenarios: [Scenario]?, plan: Plan) {
 
   claim if succeeds { print_steps.calls.size == (scenarios?.size else 1) }
 
-  // This can take far longer than a short run, so all the scenarios share it.
-  groups = Groups.of(model, Workload.of(model, scenarios else [], plan))
-  rules = Rules.of(model.rules, groups)
-  totals = model.totals.map(total => Sum.of(total, groups.group_of))
+  simulation = Simulation.of(model, Workload.of(model, scenarios else [], plan))
   if scenarios is some(all) {
     io.write_stdout(row("scenario,step", model.total_names))
     for scenario in all {
-      print_steps(model, rules, totals, scenario.start(model), "{scenario.name},", plan)
+      print_steps(simulation, scenario.start(model), "{scenario.name},", plan)
     }
   } else {
     io.write_stdout(row("step", model.total_names))
-    print_steps(model, rules, totals, model.start, "", plan)
+    print_steps(simulation, model.start, "", plan)
   }
 }
 
-fn print_steps(
-  model: Model,
-  rules: Rules,
-  totals: [Sum],
-  start: [Fraction],
-  prefix: Str,
-  plan: Plan,
-) {
-  proved require rules.stand_for(model.rules), totals.size == model.totals.size
-  proved require every i, total in totals { total.stands_for(model.totals[i]) }
-
+fn print_steps(simulation: Simulation, start: [Fraction], prefix: Str, plan: Plan) {
   // A row is for a step that the plan keeps, and is printed from that step's exact totals.
   claim before print_row(label, found, precision) {
     precision == plan.precision and any step in 0..=plan.last_step {
       (step % plan.interval == 0 or step == plan.last_step)
         and label == "{prefix}{step}"
-        and are_totals(found, model, start, step)
+        and are_totals(found, simulation.model, start, step)
     }
   }
 
-  var values = Values.of(start, rules.groups.group_of)
+  var values = simulation.first_values(start)
   for step in 0..=plan.last_step {
     invariant every run: Run, unit: Unit {
-      if reaches(run, model, start, step, unit) { values.are(run.states[max(step - 1, 0)], unit) }
+      if reaches(run, simulation.model, start, step, unit) {
+        simulation.means(values, run.states[max(step - 1, 0)], unit)
+      }
     }
 
-    if step > 0 { values = rules.step(values) }
+    if step > 0 { values = simulation.step(values) }
     if step % plan.interval == 0 or step == plan.last_step {
-      print_row("{prefix}{step}", totals.map(total => total.value_in(values)), plan.precision)
+      print_row("{prefix}{step}", simulation.totals_in(values), plan.precision)
     }
   }
 }
@@ -89,11 +78,9 @@ pub fn print_translation(original: Model, reduction: Reduction, scenarios: [Scen
   claim if succeeds { print_row.calls.size == scenarios.size }
 
   io.write_stdout(row("scenario", reduction.smaller.names))
-  one_group = List.filled(original.size(), Size(0))
-  entries = reduction.dictionary.entries.map(entry => Sum.of(entry, one_group))
+  translator = Translator.of(reduction.dictionary)
   for scenario in scenarios {
-    values = Values.of(scenario.start(original), one_group)
-    print_row(scenario.name, entries.map(entry => entry.value_in(values)), :exact)
+    print_row(scenario.name, translator.translate(scenario.start(original)), :exact)
   }
 }
 

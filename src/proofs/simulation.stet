@@ -1,6 +1,16 @@
 // Why leaving out zeros and sharing denominators keeps every value exact.
 part of simulation
 
+spec fn Values.are(self, group_of: [Size], state: State, unit: Unit) -> Bool {
+  @numerators.size == group_of.size and every i, group in group_of {
+    group < @denominators.size
+      and @numerators[i].value() * unit.one == state.at(i) * @denominators[group].value()
+  }
+}
+
+// The numerators by themselves.
+spec fn Values.above(self) -> State { State { values: @numerators.map(each => each.value()) } }
+
 spec fn weigh(weights: [Weight], state: State) -> Int {
   last = weights.last() else return 0
   weigh(weights[..weights.size - 1], state) + last.numerator.value() * state.at(last.variable)
@@ -35,33 +45,81 @@ proof fn zeros_add_nothing(
   }
 }
 
-pub spec fn Sum.stands_for(self, combination: Combination) -> Bool {
-  @denominator == combination.denominator and every state: State {
-    weigh_parts(@parts, state) == combination.numerator_in(state)
+spec fn are_in(weights: [Weight], group: Int, group_of: [Size]) -> Bool {
+  every weight in weights {
+    weight.variable < group_of.size and group_of[weight.variable] == group
   }
 }
 
-pub spec fn Rules.stand_for(self, rules: [Combination]) -> Bool {
-  @weights.size == rules.size
-    and @scales.size == rules.size
-    and @groups.group_of.size == rules.size
-    and every i, rule in rules {
-      are_weights_of(@weights[i], rule)
-        and @scales[i].value() * rule.denominator.value()
-          == @groups.denominators[@groups.group_of[i]].value()
+spec fn keep_to_their_groups(parts: [Part], group_of: [Size]) -> Bool {
+  every each in parts { are_in(each.weights, each.group, group_of) }
+}
+
+spec fn PreparedCombination.stands_for(self, combination: Combination, group_of: [Size]) -> Bool {
+  @denominator == combination.denominator
+    and keep_to_their_groups(@parts, group_of)
+    and every state: State {
+      weigh_parts(@parts, state) == combination.numerator_in(state)
     }
 }
 
-// `total / below` is the values' weighted sum.
-spec fn is_weighed(total: Int, below: Int, weights: [Weight], values: Values) -> Bool {
-  every state: State, unit: Unit {
-    if values.are(state, unit) { total * unit.one == weigh(weights, state) * below }
+spec fn all_stand_for(
+  prepared: [PreparedCombination],
+  sums: [Combination],
+  group_of: [Size],
+) -> Bool {
+  prepared.size == sums.size and every i, sum in sums { prepared[i].stands_for(sum, group_of) }
+}
+
+spec fn PreparedRule.stands_for(self, rule: Combination, group: Size, groups: Groups) -> Bool {
+  are_weights_of(@weights, rule)
+    and are_in(@weights, group, groups.group_of)
+    and group < groups.denominators.size
+    and @scale.value() * rule.denominator.value() == groups.denominators[group].value()
+}
+
+spec fn rules_stand_for(prepared: [PreparedRule], rules: [Combination], groups: Groups) -> Bool {
+  prepared.size == rules.size
+    and rules.size <= groups.group_of.size
+    and every i, rule in rules { prepared[i].stands_for(rule, groups.group_of[i], groups) }
+}
+
+// Values that share a denominator add up as their numerators do.
+proof fn numerators_add_up(
+  weights: [Weight],
+  group: Size,
+  values: Values,
+  group_of: [Size],
+  state: State,
+  unit: Unit,
+) {
+  require are_in(weights, group, group_of), group < values.denominators.size
+  require values.are(group_of, state, unit)
+  decreases weights.size
+  claim weigh(weights, values.above()) * unit.one
+    == weigh(weights, state) * values.denominators[group].value()
+
+  if weights.size > 0 {
+    numerators_add_up(weights[..weights.size - 1], group, values, group_of, state, unit)
+  }
+}
+
+proof fn part_is_weighed(weights: [Weight], group: Size, values: Values) {
+  claim every group_of: List<Size>, state: State, unit: Unit {
+    if are_in(weights, group, group_of)
+        and group < values.denominators.size
+        and values.are(group_of, state, unit) {
+      weigh(weights, values.above()) * unit.one
+        == weigh(weights, state) * values.denominators[group].value()
+    }
+  } by {
+    numerators_add_up(weights, group, values, group_of, state, unit)
   }
 }
 
 spec fn is_added_up(sum: Fraction, parts: [Part], values: Values) -> Bool {
-  every state: State, unit: Unit {
-    if values.are(state, unit) {
+  every group_of: List<Size>, state: State, unit: Unit {
+    if keep_to_their_groups(parts, group_of) and values.are(group_of, state, unit) {
       sum.numerator.value() * unit.one == weigh_parts(parts, state) * sum.denominator.value()
     }
   }
@@ -82,22 +140,13 @@ proof fn halves_add_up(
   require sum.denominator.value() == a.denominator.value() * b.denominator.value()
   claim is_added_up(sum, parts, values)
 
-  prove every state: State, unit: Unit {
-    if values.are(state, unit) {
+  prove every group_of: List<Size>, state: State, unit: Unit {
+    if keep_to_their_groups(parts, group_of) and values.are(group_of, state, unit) {
       sum.numerator.value() * unit.one == weigh_parts(parts, state) * sum.denominator.value()
     }
   } by {
     (first, second) = (weigh_parts(parts[..half], state), weigh_parts(parts[half..], state))
     prove weigh_parts(parts, state) == first + second
-  }
-}
-
-// The rules that these stand for lead from one state to the other.
-pub spec fn Rules.lead(self, before: Values, after: Values) -> Bool {
-  every rules: List<Combination>, state: State, next: State, unit: Unit {
-    if @stand_for(rules) and before.are(state, unit) and maps(rules, state, next) {
-      after.are(next, unit)
-    }
   }
 }
 
@@ -107,21 +156,22 @@ proof fn ratios_chain(a: Int, b: Int, c: Int, d: Int, e: Int, f: Int) {
   claim a * f == e * b
 }
 
-proof fn start_is_kept(values: Values, start: [Fraction]) {
-  require values.numerators.size == start.size
+proof fn start_is_kept(values: Values, group_of: [Size], start: [Fraction]) {
+  require values.numerators.size == start.size, group_of.size == start.size
   require every i, value in start {
-    values.numerators[i].value() * value.denominator.value()
-      == value.numerator.value() * values.denominators[values.group_of[i]].value()
+    group_of[i] < values.denominators.size
+      and values.numerators[i].value() * value.denominator.value()
+        == value.numerator.value() * values.denominators[group_of[i]].value()
   }
 
   claim every state: State, unit: Unit {
-    if state.holds(start, unit) { values.are(state, unit) }
+    if state.holds(start, unit) { values.are(group_of, state, unit) }
   } by {
     prove every i, numerator in values.numerators {
-      numerator.value() * unit.one == state.at(i) * values.denominators[values.group_of[i]].value()
+      numerator.value() * unit.one == state.at(i) * values.denominators[group_of[i]].value()
     } by {
       (above, below) = (start[i].numerator.value(), start[i].denominator.value())
-      common = values.denominators[values.group_of[i]].value()
+      common = values.denominators[group_of[i]].value()
       ratios_chain(numerator.value(), common, above, below, state.at(i), unit.one)
     }
   }
@@ -129,39 +179,42 @@ proof fn start_is_kept(values: Values, start: [Fraction]) {
 
 // `common` has the part of each group's denominator that cancels.
 proof fn step_is_exact(
-  sparse: Rules,
+  simulation: Simulation,
   before: Values,
-  totals: [Integer],
+  weighed: [Integer],
   common: [Denominator],
   after: Values,
 ) {
-  spec groups = sparse.groups
+  spec groups = simulation.groups
+  spec rules = simulation.rules
 
-  require before.group_of == groups.group_of, after.group_of == groups.group_of
-  require totals.size == groups.group_of.size, common.size == groups.denominators.size
-  require totals.size <= sparse.weights.size, totals.size <= sparse.scales.size
+  require weighed.size == rules.size, rules.size == groups.group_of.size
+  require common.size == groups.denominators.size, common.size <= before.denominators.size
+  require after.numerators.size == rules.size, after.denominators.size == common.size
   require every i, group in groups.group_of {
-    is_weighed(totals[i].value(), before.denominators[group].value(), sparse.weights[i], before)
+    weighed[i].value() == weigh(rules[i].weights, before.above())
       and after.numerators[i].value() * common[group].value()
-        == totals[i].value() * sparse.scales[i].value()
+        == weighed[i].value() * rules[i].scale.value()
       and after.denominators[group].value() * common[group].value()
         == groups.denominators[group].value() * before.denominators[group].value()
   }
 
-  claim sparse.lead(before, after)
+  claim simulation.leads(before, after)
 
-  prove every rules: List<Combination>, state: State, next: State, unit: Unit {
-    if sparse.stand_for(rules) and before.are(state, unit) and maps(rules, state, next) {
-      after.are(next, unit)
+  prove every state: State, next: State, unit: Unit {
+    if simulation.means(before, state, unit) and maps(simulation.model.rules, state, next) {
+      simulation.means(after, next, unit)
     }
   } by {
     prove every i, numerator in after.numerators {
-      numerator.value() * unit.one == next.at(i) * after.denominators[after.group_of[i]].value()
+      numerator.value() * unit.one == next.at(i) * after.denominators[groups.group_of[i]].value()
     } by {
       group = groups.group_of[i]
-      scaled = totals[i].value() * sparse.scales[i].value()
+      scaled = weighed[i].value() * rules[i].scale.value()
       below = groups.denominators[group].value() * before.denominators[group].value()
-      prove weigh(sparse.weights[i], state) == rules[i].denominator.value() * next.at(i)
+      numerators_add_up(rules[i].weights, group, before, groups.group_of, state, unit)
+      prove weigh(rules[i].weights, state)
+        == simulation.model.rules[i].denominator.value() * next.at(i)
       prove scaled * unit.one == next.at(i) * below
 
       // The same factor was taken out of the numerator and the denominator.
