@@ -175,7 +175,7 @@ pub fn Combination.terms(self) -> List<Term> {
 
 // Substituting multiplies the denominators, which soon makes them far longer than they need be.
 pub fn Combination.in_lowest_terms(self) -> Combination {
-  claim are_proportional(result, self)
+  claim have_same_coefficients(result, self)
 
   var common: Denominator = @denominator
   for numerator in @numerators { common = gcd(numerator, common) }
@@ -187,7 +187,7 @@ pub fn Combination.in_lowest_terms(self) -> Combination {
 }
 
 // Both have the same coefficients, though perhaps over different denominators.
-pub spec fn are_proportional(a: Combination, b: Combination) -> Bool {
+pub spec fn have_same_coefficients(a: Combination, b: Combination) -> Bool {
   a.numerators.size == b.numerators.size and every i in 0..a.numerators.size {
     a.numerators[i].value() * b.denominator.value()
       == b.numerators[i].value() * a.denominator.value()

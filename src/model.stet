@@ -61,13 +61,13 @@ pub spec fn Model.is_writable(self) -> Bool {
 pub spec fn Model.equals(self, other: Model) -> Bool {
   @names == other.names
     and @total_names == other.total_names
-    and have_same_coefficients(@rules, other.rules)
-    and have_same_coefficients(@totals, other.totals)
+    and all_have_same_coefficients(@rules, other.rules)
+    and all_have_same_coefficients(@totals, other.totals)
     and every i, value in @start { value.is_same_as(other.start[i]) }
 }
 
-pub spec fn have_same_coefficients(a: [Combination], b: [Combination]) -> Bool {
-  a.size == b.size and every i in 0..a.size { linear.are_proportional(a[i], b[i]) }
+pub spec fn all_have_same_coefficients(a: [Combination], b: [Combination]) -> Bool {
+  a.size == b.size and every i in 0..a.size { linear.have_same_coefficients(a[i], b[i]) }
 }
 
 // Apart from remarks, the text has a line for each rule, each total and each starting value, in

@@ -126,7 +126,7 @@ fn resolve_all(
     if is_index(variables)
         and sums.size == printed.size
         and are_sums_of(sums, printed, variables.keys()) {
-      succeeds and model.have_same_coefficients(result, printed)
+      succeeds and model.all_have_same_coefficients(result, printed)
     }
   }
 
@@ -139,7 +139,7 @@ fn resolve_all(
 fn resolve(variables: Map<Text, Size>, sum: OnLine<List<NamedTerm>>) -> Combination {
   claim every printed: Combination {
     if is_index(variables) and printed.has_terms(as_written(sum.value), variables.keys()) {
-      succeeds and linear.are_proportional(result, printed)
+      succeeds and linear.have_same_coefficients(result, printed)
     }
   }
 

@@ -1,7 +1,7 @@
 // Builds a smaller model from a proposed dictionary, and decides whether it's exact.
 import ./dictionary { Dictionary, is_translation }
 import ./hidden { is_hidden, reveals }
-import ./linear { Combination, State, Unit, are_proportional, maps, same_value, zero_state }
+import ./linear { Combination, State, Unit, have_same_coefficients, maps, same_value, zero_state }
 import ./model { Model, Run, are_distinct, same_totals, same_totals_throughout }
 
 part proofs/naming, proofs/reduction, proofs/smallest
@@ -91,7 +91,7 @@ pub spec fn Reduction.has_named_totals(self, original: Model, state: State, smal
 pub spec fn Reduction.names_every_total(self, original: Model) -> Bool {
   @smaller.size() == @dictionary.entries.size and every variable, name in @smaller.names {
     every i, total in original.totals {
-      if are_proportional(total, @dictionary.entries[variable])
+      if have_same_coefficients(total, @dictionary.entries[variable])
           and not original.names.has(original.total_names[i]) {
         original.names.has(name) or any first in 0..=i { name == original.total_names[first] }
       }

@@ -268,12 +268,12 @@ pub spec fn holds_terms(numerators: [Integer], denominator: Integer, terms: [Ter
     }
 }
 
-proof fn sums_are_proportional(a: Combination, b: Combination, state: State, count: Int) {
-  require are_proportional(a, b)
+proof fn first_terms_are_equal(a: Combination, b: Combination, state: State, count: Int) {
+  require have_same_coefficients(a, b)
   claim weighted_sum(a.numerators, state, count) * b.denominator.value()
     == weighted_sum(b.numerators, state, count) * a.denominator.value()
 
-  if count > 0 { sums_are_proportional(a, b, state, count - 1) }
+  if count > 0 { first_terms_are_equal(a, b, state, count - 1) }
 }
 
 proof fn scales_are_fair(a: Combination, a_scale: Int, b: Combination, b_scale: Int) {
@@ -284,15 +284,15 @@ proof fn scales_are_fair(a: Combination, a_scale: Int, b: Combination, b_scale: 
   claim if b.numerators.size == width and every i in 0..width {
     a.numerators[i].value() * a_scale == b.numerators[i].value() * b_scale
   } {
-    are_proportional(a, b)
+    have_same_coefficients(a, b)
   }
 }
 
 pub proof fn same_coefficients(a: Combination, b: Combination) {
   claim every state: State {
-    if are_proportional(a, b) { same_value(a, state, b, state) }
+    if have_same_coefficients(a, b) { same_value(a, state, b, state) }
   } by {
-    sums_are_proportional(a, b, state, a.numerators.size)
+    first_terms_are_equal(a, b, state, a.numerators.size)
   }
 }
 

@@ -164,7 +164,7 @@ proof fn terms_give_coefficients(
 
   claim every printed: Combination {
     if is_index(variables) and printed.has_terms(written, names) {
-      linear.are_proportional(found, printed)
+      linear.have_same_coefficients(found, printed)
     }
   } by {
     prove every i, term in terms {

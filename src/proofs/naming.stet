@@ -80,7 +80,7 @@ proof fn isolated_coefficient(
   require reduction.keeps_totals(original), reduction.smaller.size() == entries.size
   require 0 <= total < min(original.totals.size, reduction.smaller.totals.size)
   require 0 <= variable < entries.size, 0 <= other < entries.size
-  require are_proportional(original.totals[total], entries[variable])
+  require have_same_coefficients(original.totals[total], entries[variable])
   require reduction.dictionary.isolates(other, state, small)
 
   claim sum.numerators[other].value() == if other == variable { sum.denominator.value() } else { 0 }
@@ -112,7 +112,7 @@ proof fn matching_total_is_variable(
   require reduction.dictionary.is_independent()
   require 0 <= total < min(original.totals.size, reduction.smaller.totals.size)
   require 0 <= variable < entries.size
-  require are_proportional(original.totals[total], entries[variable])
+  require have_same_coefficients(original.totals[total], entries[variable])
 
   claim sum.is_just(variable)
 
@@ -137,7 +137,7 @@ pub proof fn Reduction.no_total_is_missed(self, original: Model) {
 
   prove every variable, name in @smaller.names {
     every i, total in original.totals {
-      if are_proportional(total, @dictionary.entries[variable])
+      if have_same_coefficients(total, @dictionary.entries[variable])
           and not original.names.has(original.total_names[i]) {
         original.names.has(name) or any first in 0..=i { name == original.total_names[first] }
       }
