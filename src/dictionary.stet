@@ -1,7 +1,9 @@
 // What each variable of a smaller model stands for.
 import ./fraction { Fraction }
-import ./linear { Combination, State, Unit, are_values, is_value, maps, same_value }
-import ./model { are_distinct }
+import ./linear {
+  Combination, State, Unit, are_values, have_same_coefficients, is_value, maps, same_value,
+}
+import ./model { Model, are_distinct }
 import ./notation { is_name }
 
 part proofs/dictionary
@@ -103,55 +105,58 @@ pub fn Dictionary.unmentioned(self) -> List<Size> {
   quantities
 }
 
-// A variable has a quantity's name if, and only if, it's exactly that quantity. Otherwise it has a
-// total's name if, and only if, that's the first total that's just this variable and isn't named
-// like a quantity. Any other name begins with the form's letter.
-pub spec fn Dictionary.is_fair_name(
-  self,
-  name: Text,
-  variable: Int,
-  quantities: [Text],
-  totals: [Text],
-  sums: [Combination],
-) -> Bool {
-  0 <= variable < @entries.size
-    and sums.size == totals.size
-    and (every i, quantity in quantities { (name == quantity) == @entries[variable].is_just(i) })
-    and (quantities.has(name) or totals.has(name) or name.starts_with(@form.letter))
-    and (quantities.has(name) or every i, total in totals {
-      (name == total)
-        == (sums[i].is_just(variable) and not quantities.has(total) and every earlier in 0..i {
-          not sums[earlier].is_just(variable) or quantities.has(totals[earlier])
-        })
-    })
+// A variable has a quantity's name if, and only if, it's exactly that quantity.
+pub spec fn Dictionary.keeps_quantity_names(self, names: [Text], original: Model) -> Bool {
+  names.size <= @entries.size and every variable, name in names {
+    every i, quantity in original.names { (name == quantity) == @entries[variable].is_just(i) }
+  }
 }
 
-// An entry that's just one quantity keeps its name, and one that's exactly a total takes the
-// total's. The others have the form's letter and a number, as in z1, skipping names that are taken.
+// Any other variable has a total's name if, and only if, that's the first total that fits it. A
+// name that's neither a quantity's nor a total's begins with the form's letter.
+pub spec fn Dictionary.prefers_total_names(self, names: [Text], original: Model) -> Bool {
+  names.size <= @entries.size and every variable, name in names {
+    if not original.names.has(name) {
+      (every total, total_name in original.total_names {
+        (name == total_name) == is_first_to_fit(total, @entries[variable], original)
+      }) and (original.total_names.has(name) or name.starts_with(@form.letter))
+    }
+  }
+}
+
+spec fn is_first_to_fit(total: Int, entry: Combination, original: Model) -> Bool {
+  fits(total, entry, original) and every earlier in 0..total { not fits(earlier, entry, original) }
+}
+
+// The total is exactly the entry, and its name isn't a quantity's.
+spec fn fits(total: Int, entry: Combination, original: Model) -> Bool {
+  0 <= total < original.totals.size
+    and have_same_coefficients(original.totals[total], entry)
+    and not original.names.has(original.total_names[total])
+}
+
+// Returns a name for each variable. One that's neither a quantity nor a total has the form's letter
+// and a number, as in z1, skipping names that are taken.
 //
-// `sums` has each total as a combination of the entries. Since they're independent, a total can
-// equal an entry only by being just that one, which saves comparing every pair.
-pub fn Dictionary.names(
-  self,
-  quantities: [Text],
-  totals: [Text],
-  sums: [Combination],
-) -> List<Text> {
-  require quantities.size == @width, sums.size == totals.size
-  require every sum in sums { sum.numerators.size == @entries.size }
+// `totals` has each of the original's totals as a combination of the entries. Since they're
+// independent, a total can equal an entry only by being just that one, which saves comparing every
+// pair.
+pub fn Dictionary.names(self, original: Model, totals: [Combination]) -> List<Text> {
+  require original.size() == @width, totals.size == original.totals.size
+  require every total in totals { total.numerators.size == @entries.size }
   claim result.size == @entries.size
-  claim if (every name in quantities { is_name(name) }) and every name in totals { is_name(name) } {
+  claim if original.is_writable() {
     every name in result { is_name(name) }
   }
 
-  claim if are_distinct(quantities) and are_distinct(totals) and @is_independent() {
-    are_distinct(result)
-      and every i, name in result { @is_fair_name(name, i, quantities, totals, sums) }
-  }
+  claim if @can_name(original, totals) { @accepts_names(result, original) }
+
+  quantity_names = original.names
+  total_names = original.total_names
 
   // The variable that each total could name. A quantity's name never stands for anything else.
   namesakes = List.filled_by(totals.size, total => {
-    if quantities.has(totals[total]) { none } else { sums[total].only_variable() }
+    if quantity_names.has(total_names[total]) { none } else { totals[total].only_variable() }
   })
 
   letter = @form.letter
@@ -161,28 +166,28 @@ pub fn Dictionary.names(
 
     invariant every later: Int {
       if later >= number and names.has("{letter}{later}") {
-        quantities.has("{letter}{later}") or totals.has("{letter}{later}")
+        quantity_names.has("{letter}{later}") or total_names.has("{letter}{later}")
       }
     }
 
     // Independence is what stops two entries from taking the same quantity's name.
-    invariant if are_distinct(quantities) and are_distinct(totals) and @is_independent() {
-      are_distinct(names)
-        and every j, name in names { @is_fair_name(name, j, quantities, totals, sums) }
-    }
+    invariant if @can_name(original, totals) { @accepts_names(names, original) }
 
     proof if @is_independent() { @has_no_twin(i) }
     if entry.only_variable() is some(quantity) {
-      names.push(quantities[quantity])
+      names.push(quantity_names[quantity])
       continue
     }
 
     if namesakes.find_where(variable => variable == i) is some(total) {
-      names.push(totals[total])
+      names.push(total_names[total])
       continue
     }
 
-    while quantities.has("{letter}{number}") or totals.has("{letter}{number}") { number += 1 }
+    while quantity_names.has("{letter}{number}") or total_names.has("{letter}{number}") {
+      number += 1
+    }
+
     proof notation.ascii_word("{letter}{number}")
     names.push("{letter}{number}")
     number += 1

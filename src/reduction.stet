@@ -2,7 +2,7 @@
 import ./dictionary { Dictionary, is_translation }
 import ./hidden { is_hidden, reveals }
 import ./linear { Combination, State, Unit, have_same_coefficients, maps, same_value, zero_state }
-import ./model { Model, Run, are_distinct, same_totals, same_totals_throughout }
+import ./model { Model, Run, same_totals, same_totals_throughout }
 
 part proofs/naming, proofs/reduction, proofs/smallest
 
@@ -45,55 +45,35 @@ pub spec fn Reduction.lists_every_irrelevant(self, original: Model) -> Bool {
   }
 }
 
-pub spec fn Reduction.has_just_enough(self, original: Model) -> Bool {
-  @keeps_totals(original)
-    and original.needs_variables(@smaller.size())
-    and @ignores_safely(original)
-    and @lists_every_irrelevant(original)
-    and @smaller.size() == @dictionary.entries.size
-    and @dictionary.width == original.size()
-}
-
-pub spec fn Reduction.is_named_fairly(self, original: Model) -> Bool {
-  are_distinct(@smaller.names)
-    and @smaller.size() == @dictionary.entries.size
-    and every i, name in @smaller.names {
-      @dictionary.is_fair_name(name, i, original.names, original.total_names, @smaller.totals)
-    }
+// The dictionary has an entry for each variable, as a combination of the original's quantities.
+pub spec fn Reduction.has_shape_for(self, original: Model) -> Bool {
+  @smaller.size() == @dictionary.entries.size and @dictionary.width == original.size()
 }
 
 // From any start, a variable that's called after a total equals that total at every step.
-pub spec fn Reduction.follows_named_totals(self, original: Model) -> Bool {
+pub spec fn Reduction.variables_equal_their_totals(self, original: Model) -> Bool {
   every run: Run, small_run: Run {
     if original.produces(run)
         and @smaller.produces(small_run)
         and maps(@dictionary.entries, run.states[0], small_run.states[0]) {
       every step in 0..min(run.states.size, small_run.states.size) {
-        @has_named_totals(original, run.states[step], small_run.states[step])
+        @equal_their_totals_in(original, run.states[step], small_run.states[step])
       }
     }
   }
 }
 
-// A name that a total shares with a quantity means the quantity.
-pub spec fn Reduction.has_named_totals(self, original: Model, state: State, small: State) -> Bool {
+// The same, for one step. A name that a total shares with a quantity means the quantity.
+pub spec fn Reduction.equal_their_totals_in(
+  self,
+  original: Model,
+  state: State,
+  small: State,
+) -> Bool {
   every variable, name in @smaller.names {
     every i, total in original.totals {
       if name == original.total_names[i] and not original.names.has(name) {
         total.numerator_in(state) == total.denominator.value() * small.at(variable)
-      }
-    }
-  }
-}
-
-// An entry that has a total's coefficients is called after it, an earlier total or a quantity,
-// unless the total's name is a quantity's.
-pub spec fn Reduction.names_every_total(self, original: Model) -> Bool {
-  @smaller.size() == @dictionary.entries.size and every variable, name in @smaller.names {
-    every i, total in original.totals {
-      if have_same_coefficients(total, @dictionary.entries[variable])
-          and not original.names.has(original.total_names[i]) {
-        original.names.has(name) or any first in 0..=i { name == original.total_names[first] }
       }
     }
   }
@@ -104,11 +84,10 @@ pub spec fn Reduction.is_exact(self, original: Model) -> Bool {
   @keeps_totals(original)
     and @translates_start(original)
     and @ignores_safely(original)
-    and @smaller.size() == @dictionary.entries.size
-    and @dictionary.width == original.size()
+    and @has_shape_for(original)
     and @dictionary.mentions_all_but(@irrelevant)
     and if @dictionary.is_independent() {
-      (if original.has_distinct_names() { @is_named_fairly(original) })
+      (if original.has_distinct_names() { @dictionary.accepts_names(@smaller.names, original) })
         and if original.is_writable() { @smaller.is_writable() }
     }
 }
@@ -132,7 +111,7 @@ pub fn Reduction.of(
   if not confirms_all(dictionary, next_values, rules) { return none }
 
   smaller = Model {
-    names: dictionary.names(original.names, original.total_names, totals),
+    names: dictionary.names(original, totals),
     rules,
     start: dictionary.translate(original.start),
     total_names: original.total_names,
@@ -145,6 +124,7 @@ pub fn Reduction.of(
     totals_are_kept(original, reduction)
     start_is_translated(original, reduction)
     irrelevant_have_no_effect(original, reduction)
+    if reduction.dictionary.is_independent() { totals_are_identified(original, reduction) }
   }
 
   reduction

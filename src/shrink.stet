@@ -8,50 +8,44 @@ import ./field { Field }
 import ./hidden { reveals }
 import ./lifting { Lifting }
 import ./linear { State, maps }
-import ./model { Model }
+import ./model { Model, are_distinct }
 import ./reduction { Reduction }
 
 // The search uses the primes from `first` down, and its answer doesn't depend on which they are. If
 // it finds that an echelon form needs long numbers, it calls `on_long_numbers` once, and carries
 // on.
 pub fn shrink(original: Model, form: Form, first: Field, on_long_numbers: fn()) -> Reduction {
-  // The smaller model gives exactly the same totals at every step, from any starting values.
+  // Rule 1 of NOTES.md: the smaller model gives exactly the same totals at every step, from any
+  // starting values.
   claim result.keeps_totals(original)
 
-  // Its starting values are the original's, translated by the dictionary.
+  // Rule 2: its starting values are the original's, translated by the dictionary.
   claim result.translates_start(original)
 
-  // None of its variables is a linear combination of the others.
-  claim result.smaller.size() == result.dictionary.entries.size
-    and result.dictionary.is_independent()
+  // Rule 3: none of its variables is a linear combination of the others.
+  claim result.dictionary.is_independent()
 
-  // The quantities that are called irrelevant can never affect a watched total.
-  claim result.ignores_safely(original)
+  // Rule 4: the quantities that are called irrelevant can never affect a total, and the others can.
+  claim result.ignores_safely(original) and result.lists_every_irrelevant(original)
 
-  // Each of the other quantities can.
-  claim result.lists_every_irrelevant(original)
-
-  // No exact linear replacement has fewer variables.
+  // Rule 5: no exact linear replacement has fewer variables.
   claim original.needs_variables(result.smaller.size())
 
-  // That's all that `answers_agree` asks of an answer.
-  claim result.has_just_enough(original)
+  // Rule 7: the variables have different names, and each is the quantity or the total that it's
+  // called after.
+  claim if original.has_distinct_names() {
+    are_distinct(result.smaller.names)
+      and result.dictionary.keeps_quantity_names(result.smaller.names, original)
+      and result.variables_equal_their_totals(original)
+  }
 
-  // Its variables have different names. One has a quantity's name only if it's exactly that
-  // quantity, and is called after a total only if that's the first that fits.
-  claim if original.has_distinct_names() { result.is_named_fairly(original) }
+  // A variable that isn't a quantity is called after the first total that fits, as README.md says.
+  claim if original.has_distinct_names() {
+    result.dictionary.prefers_total_names(result.smaller.names, original)
+  }
 
-  // A variable that's called after a total equals that total at every step, from any start.
-  claim if original.has_distinct_names() { result.follows_named_totals(original) }
-
-  // It's in the form that was asked for, which decides the letter of its numbered variables.
-  claim result.dictionary.form == form
-
-  // No total is overlooked in naming a variable, however its sum was written.
-  claim if original.has_distinct_names() { result.names_every_total(original) }
-
-  // A file can hold it, and its dictionary.
-  claim result.dictionary.width == original.size()
+  // It's in the form that was asked for, and a file can hold it and its dictionary.
+  claim result.dictionary.form == form and result.has_shape_for(original)
   claim if original.is_writable() { result.smaller.is_writable() }
 
   (reduction, pivots) = match form {
@@ -60,26 +54,27 @@ pub fn shrink(original: Model, form: Form, first: Field, on_long_numbers: fn()) 
   }
 
   proof reduction.has_nothing_spare(original, pivots)
-  proof if original.has_distinct_names() {
-    reduction.named_totals_are_followed(original)
-    reduction.no_total_is_missed(original)
-  }
-
+  proof if original.has_distinct_names() { reduction.named_totals_are_followed(original) }
   reduction
 }
 
-// Any two answers, such as the two forms, have the same number of variables and the same irrelevant
-// quantities.
-pub proof fn answers_agree(original: Model, a: Reduction, b: Reduction) {
-  require a.has_just_enough(original), b.has_just_enough(original)
-  claim a.smaller.size() == b.smaller.size()
-  claim every quantity in 0..original.size() {
-    a.irrelevant.has(quantity) == b.irrelevant.has(quantity)
-  }
+// Rule 10: any two answers, such as the two forms, have the same number of variables and the same
+// irrelevant quantities. Nothing calls this, which is here for its claim.
+pub fn answers_agree(original: Model, forms: [Form; 2], primes: [Field; 2]) -> ProofOnly<Bool> {
+  claim result
+
+  a = shrink(original, forms[0], primes[0], () => {})
+  b = shrink(original, forms[1], primes[1], () => {})
+  proof_only(
+    a.smaller.size() == b.smaller.size() and every quantity in 0..original.size() {
+      a.irrelevant.has(quantity) == b.irrelevant.has(quantity)
+    }
+  )
 }
 
-// A name that both forms use has the same value in both, whatever start they translate. So a table
-// from one form either has a heading that the other refuses, or is the other's own translation.
+// Rule 13: a name that both forms use has the same value in both, whatever start they translate. So
+// a table from one form either has a heading that the other refuses, or is the other's own
+// translation.
 pub proof fn forms_agree(
   original: Model,
   a: Reduction,
@@ -89,9 +84,13 @@ pub proof fn forms_agree(
   in_b: State,
 ) {
   require a.dictionary.form != b.dictionary.form
-  require a.dictionary.width == original.size(), b.dictionary.width == original.size()
-  require a.is_named_fairly(original), a.follows_named_totals(original)
-  require b.is_named_fairly(original), b.follows_named_totals(original)
+  require every each in [a, b] {
+    each.has_shape_for(original)
+      and each.dictionary.keeps_quantity_names(each.smaller.names, original)
+      and each.dictionary.prefers_total_names(each.smaller.names, original)
+      and each.variables_equal_their_totals(original)
+  }
+
   require maps(a.dictionary.entries, start, in_a), maps(b.dictionary.entries, start, in_b)
   claim every i, name in a.smaller.names {
     every j, other in b.smaller.names {

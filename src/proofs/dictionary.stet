@@ -31,3 +31,23 @@ proof fn Dictionary.has_no_twin(self, i: Int) {
     linear.same_coefficients(@entries[i], other)
   }
 }
+
+// Each total is just one variable if, and only if, it has the coefficients of that one's entry.
+pub spec fn Dictionary.identifies(self, originals: [Combination], shorter: [Combination]) -> Bool {
+  shorter.size == originals.size and every i, original in originals {
+    every variable, entry in @entries {
+      shorter[i].is_just(variable) == have_same_coefficients(original, entry)
+    }
+  }
+}
+
+// What `names` relies on, and what it then gives.
+spec fn Dictionary.can_name(self, original: Model, totals: [Combination]) -> Bool {
+  original.has_distinct_names() and @is_independent() and @identifies(original.totals, totals)
+}
+
+pub spec fn Dictionary.accepts_names(self, names: [Text], original: Model) -> Bool {
+  are_distinct(names)
+    and @keeps_quantity_names(names, original)
+    and @prefers_total_names(names, original)
+}

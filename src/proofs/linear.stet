@@ -125,12 +125,28 @@ pub proof fn denominator_is_a_factor(sums: [Combination], i: Int) {
 }
 
 // Each definition's coefficient of one variable, times their common denominator.
-spec fn whole_column(definitions: [Combination], column: Int) -> State {
+pub spec fn whole_column(definitions: [Combination], column: Int) -> State {
   common = common_denominator(definitions)
   State {
     values: definitions.map(each => {
       common / each.denominator.value() * (each.numerators.get(column)?.value() else 0)
     }),
+  }
+}
+
+pub proof fn column_is_mapped(definitions: [Combination], column: Int, width: Int) {
+  spec input = only(width, column, common_denominator(definitions))
+  spec output = whole_column(definitions, column)
+
+  require 0 <= column < width, every each in definitions { each.numerators.size == width }
+
+  claim maps(definitions, input, output)
+
+  prove every i, each in definitions {
+    each.numerator_in(input) == each.denominator.value() * output.at(i)
+  } by {
+    denominator_is_a_factor(definitions, i)
+    sum_of_one_term(each.numerators, input, column, width)
   }
 }
 

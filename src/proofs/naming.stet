@@ -9,9 +9,11 @@ proof fn named_total_is_variable(
 ) {
   spec smaller = reduction.smaller
 
-  require reduction.is_named_fairly(original), same_totals(original, state, smaller, small)
+  require reduction.has_shape_for(original), same_totals(original, state, smaller, small)
+  require reduction.dictionary.prefers_total_names(smaller.names, original)
+  require reduction.dictionary.identifies(original.totals, smaller.totals)
 
-  claim reduction.has_named_totals(original, state, small)
+  claim reduction.equal_their_totals_in(original, state, small)
 
   prove every variable, name in smaller.names {
     every i, total in original.totals {
@@ -26,20 +28,22 @@ proof fn named_total_is_variable(
 }
 
 pub proof fn Reduction.named_totals_are_followed(self, original: Model) {
-  require @keeps_totals(original), @is_named_fairly(original)
-  claim @follows_named_totals(original)
+  require @keeps_totals(original), @has_shape_for(original), @dictionary.is_independent()
+  require @dictionary.prefers_total_names(@smaller.names, original)
+  claim @variables_equal_their_totals(original)
 
+  totals_are_identified(original, self)
   prove every run: Run, small_run: Run {
     if original.produces(run)
         and @smaller.produces(small_run)
         and maps(@dictionary.entries, run.states[0], small_run.states[0]) {
       every step in 0..min(run.states.size, small_run.states.size) {
-        @has_named_totals(original, run.states[step], small_run.states[step])
+        @equal_their_totals_in(original, run.states[step], small_run.states[step])
       }
     }
   } by {
     prove every step in 0..min(run.states.size, small_run.states.size) {
-      @has_named_totals(original, run.states[step], small_run.states[step])
+      @equal_their_totals_in(original, run.states[step], small_run.states[step])
     } by {
       named_total_is_variable(original, self, run.states[step], small_run.states[step])
     }
@@ -48,9 +52,10 @@ pub proof fn Reduction.named_totals_are_followed(self, original: Model) {
 
 // A variable has the value of the quantity or the total that it's called after.
 pub proof fn Reduction.names_have_their_values(self, original: Model, state: State, small: State) {
-  require @is_named_fairly(original), @follows_named_totals(original)
-  require @dictionary.width == original.size(), maps(@dictionary.entries, state, small)
-  claim @has_named_totals(original, state, small)
+  require @dictionary.keeps_quantity_names(@smaller.names, original)
+  require @variables_equal_their_totals(original)
+  require @has_shape_for(original), maps(@dictionary.entries, state, small)
+  claim @equal_their_totals_in(original, state, small)
   claim every variable, name in @smaller.names {
     every i, quantity in original.names {
       if name == quantity { small.at(variable) == state.at(i) }
@@ -131,18 +136,58 @@ proof fn matching_total_is_variable(
   }
 }
 
-pub proof fn Reduction.no_total_is_missed(self, original: Model) {
-  require @keeps_totals(original), @is_named_fairly(original), @dictionary.is_independent()
-  claim @names_every_total(original)
+// A total that's just one variable has its entry's value in a state where only one quantity isn't
+// 0. That gives away its coefficient for that quantity.
+proof fn variable_matches_total(original: Model, reduction: Reduction, total: Int, variable: Int) {
+  spec entries = reduction.dictionary.entries
+  spec sum = original.totals[total]
 
-  prove every variable, name in @smaller.names {
-    every i, total in original.totals {
-      if have_same_coefficients(total, @dictionary.entries[variable])
-          and not original.names.has(original.total_names[i]) {
-        original.names.has(name) or any first in 0..=i { name == original.total_names[first] }
-      }
+  require reduction.keeps_totals(original), reduction.has_shape_for(original)
+  require 0 <= total < min(original.totals.size, reduction.smaller.totals.size)
+  require 0 <= variable < entries.size, reduction.smaller.totals[total].is_just(variable)
+
+  claim have_same_coefficients(sum, entries[variable])
+
+  prove every quantity in 0..original.size() {
+    sum.numerators[quantity].value() * entries[variable].denominator.value()
+      == entries[variable].numerators[quantity].value() * sum.denominator.value()
+  } by {
+    state = linear.only(original.size(), quantity, linear.common_denominator(entries))
+    small = linear.whole_column(entries, quantity)
+    linear.column_is_mapped(entries, quantity, original.size())
+    (run, small_run) = (Run { states: [state] }, Run { states: [small] })
+    prove same_totals_throughout(original, run, reduction.smaller, small_run)
+    linear.value_of_variable(reduction.smaller.totals[total], variable, small)
+    linear.same_whole_value(sum, state, reduction.smaller.totals[total], small, small.at(variable))
+    linear.sum_of_one_term(sum.numerators, state, quantity, original.size())
+    linear.sum_of_one_term(entries[variable].numerators, state, quantity, original.size())
+    (common, value) = (state.at(quantity), small.at(variable))
+    prove common > 0
+    prove sum.numerators[quantity].value() * common == value * sum.denominator.value()
+    prove entries[variable].numerators[quantity].value() * common
+      == value * entries[variable].denominator.value()
+  }
+}
+
+proof fn totals_are_identified(original: Model, reduction: Reduction) {
+  spec entries = reduction.dictionary.entries
+  spec totals = reduction.smaller.totals
+
+  require reduction.keeps_totals(original), reduction.has_shape_for(original)
+  require reduction.dictionary.is_independent()
+
+  claim reduction.dictionary.identifies(original.totals, totals)
+
+  zeros = Run { states: [zero_state()] }
+  prove same_totals_throughout(original, zeros, reduction.smaller, zeros)
+  prove every i, total in original.totals {
+    every variable, entry in entries {
+      totals[i].is_just(variable) == have_same_coefficients(total, entry)
     }
   } by {
-    matching_total_is_variable(original, self, i, variable)
+    if totals[i].is_just(variable) { variable_matches_total(original, reduction, i, variable) }
+    if have_same_coefficients(total, entry) {
+      matching_total_is_variable(original, reduction, i, variable)
+    }
   }
 }
