@@ -7,9 +7,11 @@ import io
 import system
 import ./dictionary { Form }
 import ./field { Field }
+import ./mistake { Mistake }
 import ./model { Model }
 import ./model_reader { read_model }
 import ./plan { Interval, Plan, Step }
+import ./reduction { Reduction }
 import ./report
 import ./rounding { Digits }
 import ./scenario { Scenario }
@@ -57,6 +59,29 @@ fn Options.plan(self) -> Plan? {
   }
 }
 
+// What to print for a model. A run needs no search, which can take far longer than the run itself.
+type Job =
+  | report(search: Search)
+  | translation(search: Search, scenarios: List<Scenario>)
+  | run(plan: Plan, scenarios: List<Scenario>?)
+
+// The form that's wanted for the smaller model, and the prime that the search for it begins with.
+data Search { form: Form, first: Field }
+
+// It's the job that these options ask for, with the scenarios that were read for it.
+spec fn Options.ask_for(self, job: Job) -> Bool {
+  match job {
+    :report(_) => @run is none and @starts is none
+    :translation(_, scenarios) => @run is none and @gave(scenarios)
+    :run(plan, none) => @plan() == plan and @starts is none
+    :run(plan, some(scenarios)) => @plan() == plan and @gave(scenarios)
+  }
+}
+
+spec fn Options.gave(self, scenarios: [Scenario]) -> Bool {
+  @starts is not none and any read_scenarios returned found { found == scenarios }
+}
+
 fn main() -> u8 {
   // The model and the table are each read from the whole of their input.
   claim before read_model(text) { last io.Reader.read_all returned bytes and bytes == text }
@@ -66,15 +91,9 @@ fn main() -> u8 {
   }
 
   // What's printed is for the options, the model and the scenarios that were read.
-  claim before print_answer(options, original, _, scenarios) {
-    read_model returned original and any cli.read<Options>(_, _, _, _, _) returned asked {
-      asked.plan() == options.plan()
-        and if scenarios is some(given) {
-          asked.starts is not none and any read_scenarios returned found { found == given }
-        } else {
-          asked.starts is none
-        }
-    }
+  claim before print_answer(original, job) {
+    read_model returned original
+      and any cli.read<Options>(_, _, _, _, _) returned asked { asked.ask_for(job) }
   }
 
   // Files that are accepted get one answer.
@@ -84,14 +103,17 @@ fn main() -> u8 {
     print_answer.calls.size == 1
   }
 
-  // Apart from the help, nothing else is printed, and the exit code tells of a mistake or a loss.
+  // Apart from the help, nothing else is printed.
   claim never uses Stdout except [print_answer, print_help, cli.read, cli.report]
+
+  // Rule 6 of NOTES.md: a mistake that's found gets exit code 1, and no output.
   claim if read_model failed _ { result == 1 }
   claim if read_scenarios failed _ { result == 1 and print_answer never called }
-  claim if io.write_stdout failed _ { result == 3 }
   claim if io.Reader.read_all returned _ and read_model never called { result == 1 }
 
-  // The library's own printing can't report a loss with our exit code, so it prints no output.
+  // Rule 9: lost output gets exit code 3. The library's own printing can't report a loss with that
+  // code, so it prints no output.
+  claim if io.write_stdout failed _ { result == 3 }
   claim before cli.read<Options>(_, _, _, _, prints_help) { not prints_help }
   claim before cli.report(e) { e.reason is not :help }
 
@@ -100,23 +122,25 @@ fn main() -> u8 {
   claim if cli.read returned _ { (result == 0) == (print_answer returned _) }
 
   options = cli.read<Options>("shrink", reject_repeats: true, prints_help: false) catch e {
-    if e.reason is not :help { return cli.report(e) }
-    print_help(e.help) catch lost { return report_loss(lost) }
-    return 0
+    return explain_usage(e)
   }
 
-  bytes = io.reader_or_stdin(options.file.path()).read_all() catch e { return give_up(2, "{e}") }
-  text = bytes.utf8() else return give_up(1, "the model isn't UTF-8 text")
-  original = read_model(text) catch mistake { return give_up(1, "{mistake}") }
-  var scenarios: List<Scenario>? = none
-  if options.starts is some(file) {
-    csv = io.reader_or_stdin(file.path()).read_all() catch e { return give_up(2, "{e}") }
-    scenarios = read_scenarios(csv, original.names) catch mistake {
-      return give_up(1, "{file.file()?.text() else "standard input"}: {mistake}")
+  (original, job) = read_files(options) catch e {
+    return match e {
+      Mistake(mistake) => give_up(1, "{mistake}")
+      io.Error(reason) => give_up(2, "{reason}")
     }
   }
 
-  print_answer(options, original, bytes, scenarios) catch e { return report_loss(e) }
+  print_answer(original, job) catch e { return report_loss(e) }
+
+  0
+}
+
+// Prints the help, or else what's wrong with the command line, and returns the exit code.
+fn explain_usage(e: cli.Error) -> u8 {
+  if e.reason is not :help { return cli.report(e) }
+  print_help(e.help) catch lost { return report_loss(lost) }
 
   0
 }
@@ -127,47 +151,77 @@ fn print_help(lines: [LogLine]) {
   io.write_stdout(help.replace("standard input or output", "standard input"))
 }
 
-fn print_answer(options: Options, original: Model, source: [u8], scenarios: [Scenario]?) {
+// The model is checked before a table is opened.
+fn read_files(options: Options) -> (Model, Job) {
+  source = read_whole(options.file)
+  text = source.utf8() else fail Mistake { message: "the model isn't UTF-8 text" }
+  original = read_model(text)
+
+  var scenarios: List<Scenario>? = none
+  if options.starts is some(file) { scenarios = read_table(file, original.names) }
+
+  (original, options.job(source, scenarios))
+}
+
+fn read_table(file: cli.FileOrDash, quantities: [Text]) -> List<Scenario> {
+  csv = read_whole(file)
+  read_scenarios(csv, quantities) catch mistake {
+    fail Mistake { message: "{file.file()?.text() else "standard input"}: {mistake}" }
+  }
+}
+
+fn read_whole(file: cli.FileOrDash) -> List<u8> { io.reader_or_stdin(file.path()).read_all() }
+
+fn Options.job(self, source: [u8], take scenarios: List<Scenario>?) -> Job {
+  if @plan() is some(plan) { return :run(plan, scenarios) }
+
+  // Numbers can look long modulo primes that are all unlucky, so a model can't pick its primes.
+  search = Search { form: if @ahead { :ahead } else { :echelon }, first: Field.chosen_by(source) }
+  if take scenarios is some(all) { :translation(search, all) } else { :report(search) }
+}
+
+fn print_answer(original: Model, job: Job) {
   proved require original.is_writable()
 
-  // Without --run or --starts, what's printed is the answer for the model, whole and once.
+  // A report is the answer for this model, whole and once.
+  claim if job is :report(_) { io.write_stdout.calls.size == 1 }
   claim before io.write_stdout(output) {
-    options.run is not none
-      or scenarios is not none
-      or any shrink(original: given) returned reduction {
-        given == original and report.describes(output, original, reduction)
-      }
+    job is not :report(_) or any shrink(original: given) returned reduction {
+      given == original and report.describes(output, original, reduction)
+    }
   }
 
-  claim if options.run is none and scenarios is none { io.write_stdout.calls.size == 1 }
-
-  // With --run, what's printed is the run, and with only --starts, it's the translation.
-  claim print_run.calls.size == if options.run is none { 0 } else { 1 }
-  claim before print_run(given, those, plan) {
-    given == original and those == scenarios and options.plan() == plan
+  // A translation is of the job's scenarios, for an exact replacement of this model.
+  claim print_translation.calls.size == if job is :translation(_, _) { 1 } else { 0 }
+  claim before print_translation(given, reduction, scenarios) {
+    given == original
+      and reduction.keeps_totals(original)
+      and job is :translation(_, those)
+      and those == scenarios
   }
 
-  claim print_translation.calls.size
-    == if options.run is none and scenarios is not none { 1 } else { 0 }
-  claim before print_translation(given, reduction, those) {
-    given == original and scenarios == those and reduction.keeps_totals(original)
+  // A run is of this model, with the job's plan and scenarios.
+  claim print_run.calls.size == if job is :run(_, _) { 1 } else { 0 }
+  claim before print_run(given, scenarios, plan) {
+    given == original and job is :run(asked, those) and asked == plan and those == scenarios
   }
 
   // It fails if, and only if, some of the output was lost.
   claim fails == (io.write_stdout failed _)
   claim never uses Stdout except [io.write_stdout]
 
-  // Shrinking can take far longer than a run, which gives the same totals without it.
-  if options.plan() is some(plan) { return print_run(original, scenarios, plan) }
+  match job {
+    :report(search) => io.write_stdout(report.describe(original, search.reduce(original)))
+    :translation(search, scenarios) =>
+      print_translation(original, search.reduce(original), scenarios)
+    :run(plan, scenarios) => print_run(original, scenarios, plan)
+  }
+}
 
-  // Numbers can look long modulo primes that are all unlucky, so a model can't pick its primes.
-  form: Form = if options.ahead { :ahead } else { :echelon }
-  reduction = shrink(original, form, Field.chosen_by(source), () => {
+fn Search.reduce(self, original: Model) -> Reduction {
+  shrink(original, @form, @first, () => {
     Log.line("shrink: the dictionary needs very long numbers, so --ahead may be faster and shorter")
   })
-
-  if scenarios is some(all) { return print_translation(original, reduction, all) }
-  io.write_stdout(report.describe(original, reduction))
 }
 
 fn report_loss(e: io.Error) -> u8 { give_up(3, "the output is incomplete: {e}") }

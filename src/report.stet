@@ -35,7 +35,8 @@ pub fn describe(original: Model, reduction: Reduction) -> Text {
   proved require reduction.dictionary.width == original.size()
   claim describes(result, original, reduction)
 
-  // The text is of the kind that `read_model` never refuses, and reads back as the smaller model.
+  // Rule 8 of NOTES.md: the text is of the kind that `read_model` never refuses, and reads back as
+  // the smaller model.
   claim model_reader.is_file_of(result, reduction.smaller)
   claim if model_reader.read_model(result) returns again { again.equals(reduction.smaller) }
 

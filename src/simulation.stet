@@ -51,7 +51,8 @@ pub spec fn are_totals(found: [Fraction], model: Model, start: [Fraction], step:
   }
 }
 
-// A replacement that's run from a start's translation has the original's totals at every step.
+// Rule 12 of NOTES.md: a replacement that's run from a start's translation has the original's
+// totals at every step.
 pub proof fn runs_agree(
   original: Model,
   start: [Fraction],

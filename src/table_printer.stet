@@ -40,7 +40,8 @@ pub fn print_run(model: Model, scenarios: [Scenario]?, plan: Plan) {
 }
 
 fn print_steps(simulation: Simulation, start: [Fraction], prefix: Str, plan: Plan) {
-  // A row is for a step that the plan keeps, and is printed from that step's exact totals.
+  // Rule 11 of NOTES.md: a row is for a step that the plan keeps, and is printed from that step's
+  // exact totals.
   claim before print_row(label, found, precision) {
     precision == plan.precision and any step in 0..=plan.last_step {
       (step % plan.interval == 0 or step == plan.last_step)
@@ -66,7 +67,8 @@ fn print_steps(simulation: Simulation, start: [Fraction], prefix: Str, plan: Pla
 
 // The table gives every variable a value, so the smaller model's own start never shows through.
 pub fn print_translation(original: Model, reduction: Reduction, scenarios: [Scenario]) {
-  // A row is its scenario's start, translated by the dictionary and not rounded.
+  // Rule 2, for scenarios: a row is its scenario's start, translated by the dictionary and not
+  // rounded.
   claim before print_row(label, found, precision) {
     precision is :exact and any scenario in scenarios, start: List<Fraction> {
       label == scenario.name
