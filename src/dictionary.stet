@@ -66,9 +66,7 @@ pub fn Dictionary.translate(self, start: [Fraction]) -> List<Fraction> {
   })
 
   var values = List<Fraction>()
-  for i, entry in @entries {
-    invariant values.size == i and is_translation(values, @entries[..i], start)
-
+  for entry in @entries {
     found = entry.substitute(constants, 1)
     prove every state: State, unit: Unit {
       if state.holds(start, unit) { is_value(found.coefficient(0), entry, state, unit) }

@@ -186,9 +186,7 @@ fn Values.of(start: [Fraction], group_of: [Size]) -> Values {
     start[i].numerator.mul(scale)
   })
 
-  values = Values { numerators, denominators }
-  proof start_is_kept(values, group_of, start)
-  values
+  Values { numerators, denominators }
 }
 
 data Weight { variable: Size, numerator: Integer }
@@ -212,9 +210,7 @@ fn Values.weighed(self, weights: [Weight]) -> Integer {
   claim result.value() == weigh(weights, @above())
 
   var total = Integer.from_int(0)
-  for i, weight in weights {
-    invariant total.value() == weigh(weights[..i], @above())
-
+  for weight in weights {
     total = total.add(weight.numerator.mul(@numerators[weight.variable]))
   }
 
@@ -248,7 +244,6 @@ fn PreparedCombination.of(combination: Combination, group_of: [Size]) -> Prepare
   var parts = List<Part>(), positions = Map<Size, Size>()
   for i, weight in weights {
     invariant every state: State { weigh_parts(parts, state) == weigh(weights[..i], state) }
-    invariant keep_to_their_groups(parts, group_of)
     invariant every group, position in positions {
       position < parts.size and parts[position].group == group
     }

@@ -164,6 +164,8 @@ proof fn variable_matches_total(original: Model, reduction: Reduction, total: In
     (common, value) = (state.at(quantity), small.at(variable))
     prove common > 0
     prove sum.numerators[quantity].value() * common == value * sum.denominator.value()
+
+    // The entry has that value too.
     prove entries[variable].numerators[quantity].value() * common
       == value * entries[variable].denominator.value()
   }

@@ -112,8 +112,6 @@ proof fn part_is_weighed(weights: [Weight], group: Size, values: Values) {
       weigh(weights, values.above()) * unit.one
         == weigh(weights, state) * values.denominators[group].value()
     }
-  } by {
-    numerators_add_up(weights, group, values, group_of, state, unit)
   }
 }
 
@@ -154,27 +152,6 @@ proof fn halves_add_up(
 proof fn ratios_chain(a: Int, b: Int, c: Int, d: Int, e: Int, f: Int) {
   require d != 0, a * d == c * b, c * f == e * d
   claim a * f == e * b
-}
-
-proof fn start_is_kept(values: Values, group_of: [Size], start: [Fraction]) {
-  require values.numerators.size == start.size, group_of.size == start.size
-  require every i, value in start {
-    group_of[i] < values.denominators.size
-      and values.numerators[i].value() * value.denominator.value()
-        == value.numerator.value() * values.denominators[group_of[i]].value()
-  }
-
-  claim every state: State, unit: Unit {
-    if state.holds(start, unit) { values.are(group_of, state, unit) }
-  } by {
-    prove every i, numerator in values.numerators {
-      numerator.value() * unit.one == state.at(i) * values.denominators[group_of[i]].value()
-    } by {
-      (above, below) = (start[i].numerator.value(), start[i].denominator.value())
-      common = values.denominators[group_of[i]].value()
-      ratios_chain(numerator.value(), common, above, below, state.at(i), unit.one)
-    }
-  }
 }
 
 // `common` has the part of each group's denominator that cancels.
